@@ -1,0 +1,35 @@
+// The made-up year has 52 whole weeks of five business days, and no holidays.
+import time
+
+pub const days_in_year = 260
+pub const last_day = days_in_year - 1
+
+const first_monday = time.Date { year: 2027, month: 1, day: 4 }
+
+// A business day, counted from the first Monday.
+pub type Day = Int where 0 <= it < days_in_year
+
+pub table Weekday | label: Str {
+  monday          | "Monday"
+  tuesday         | "Tuesday"
+  wednesday       | "Wednesday"
+  thursday        | "Thursday"
+  friday          | "Friday"
+}
+
+// The days on which the firms value their trades, and may call for collateral.
+pub type Schedule = daily | weekly(Weekday) | monthly
+
+pub fn date_of(day: Day) -> time.Date {
+  first_monday.plus_days(day / 5 * 7 + day % 5) else panic("the year is within the calendar")
+}
+
+pub fn starts_month(day: Day) -> Bool { day == 0 or date_of(day - 1).month != date_of(day).month }
+
+pub fn Schedule.includes(self, day: Day) -> Bool {
+  match self {
+    :daily => true
+    :weekly(weekday) => day % 5 == Int(weekday)
+    :monthly => day == last_day or starts_month(day + 1)
+  }
+}

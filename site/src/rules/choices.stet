@@ -1,0 +1,118 @@
+// What the person has chosen, and the terms that follow from it. An option that's switched off
+// keeps its figures here, so that they come back when it's switched on again.
+import ./assets { Accepted, Asset, Discount }
+import ./calendar { Schedule }
+import ./calls { Rounding }
+import ./money { Amount }
+import ./terms { Firm, Terms, Tightening }
+
+pub type Switch =
+  | two_way
+  | thresholds
+  | minimum
+  | rounding
+  | accept(Asset)
+  | downgrade
+  | tighten(Measure)
+
+// Something that a downgrade can bring about.
+pub type Measure = lower_threshold | no_minimum | daily_valuation | cash_only
+
+pub data Names { ours: Text = "", theirs: Text = "" }
+
+pub data Choices {
+  names: Names = Names {},
+  switched_on: Set<Switch>,
+  our_threshold: Amount,
+  their_threshold: Amount,
+  lower_threshold: Amount,
+  minimum: Amount,
+  rounding: Rounding,
+  schedule: Schedule,
+  discounts: [Discount; 4],
+} where Asset.all.any(asset => switched_on.has(:accept(asset)))
+
+pub fn Choices.is_on(self, switch: Switch) -> Bool { @switched_on.has(switch) }
+
+pub fn Choices.discount(self, asset: Asset) -> Discount { @discounts[Int(asset)] }
+
+// The last acceptable asset has to stay, or a call couldn't be met.
+pub fn Choices.is_locked(self, switch: Switch) -> Bool {
+  switch is :accept(asset) and not @accepts_other_than(asset)
+}
+
+fn Choices.accepts_other_than(self, asset: Asset) -> Bool {
+  Asset.all.any(other => other != asset and @is_on(:accept(other)))
+}
+
+pub fn Choices.set(edit self, switch: Switch, is_on: Bool) {
+  // allow(slow-guard): there are only four assets to look through.
+  if is_on {
+    @switched_on.add(switch)
+  } else if not @is_locked(switch) {
+    @switched_on.swap_remove(switch)
+  }
+}
+
+// A measure needs something to tighten, and can't rest on an option that's switched off.
+pub fn Choices.allows(self, measure: Measure) -> Bool {
+  match measure {
+    :lower_threshold => @is_on(:thresholds) and @lower_threshold < @their_threshold
+    :no_minimum => @is_on(:minimum)
+    :daily_valuation => @schedule != :daily
+    :cash_only => @is_on(:accept(:cash)) and @accepts_other_than(:cash)
+  }
+}
+
+fn Choices.takes(self, measure: Measure) -> Bool {
+  @is_on(:downgrade) and @is_on(:tighten(measure)) and @allows(measure)
+}
+
+fn Choices.accepted(self) -> List<Accepted> {
+  assets = Asset.all.filter(asset => @is_on(:accept(asset)))
+  assets.map(asset => Accepted { asset, discount: @discount(asset) })
+}
+
+pub fn Choices.terms(self) -> Terms {
+  Terms {
+    is_two_way: @is_on(:two_way),
+    our_threshold: if @is_on(:thresholds) and @is_on(:two_way) { @our_threshold } else { none },
+    their_threshold: if @is_on(:thresholds) { @their_threshold } else { none },
+    minimum: if @is_on(:minimum) { @minimum } else { none },
+    rounding: if @is_on(:rounding) { @rounding } else { none },
+    schedule: @schedule,
+    accepted: @accepted(),
+    on_downgrade: Tightening {
+      threshold: if @takes(:lower_threshold) { @lower_threshold } else { none },
+      drops_minimum: @takes(:no_minimum),
+      is_daily: @takes(:daily_valuation),
+      is_cash_only: @takes(:cash_only),
+    },
+  }
+}
+
+// Until a downgrade clause applies to it, a firm is held to just what was chosen.
+pub proof fn duties_are_as_chosen(choices: Choices, firm: Firm, is_after_downgrade: Bool) {
+  require firm == :theirs or choices.is_on(:two_way)
+  require firm == :ours or not is_after_downgrade or not choices.is_on(:downgrade)
+
+  spec duties = choices.terms().duties(firm, is_after_downgrade)
+  spec threshold = if firm == :ours { choices.our_threshold } else { choices.their_threshold }
+
+  claim duties.limits.threshold == if choices.is_on(:thresholds) { some(threshold) } else { none }
+  claim duties.limits.minimum == if choices.is_on(:minimum) { some(choices.minimum) } else { none }
+  claim duties.limits.rounding
+    == if choices.is_on(:rounding) { some(choices.rounding) } else { none }
+  claim duties.schedule == choices.schedule and not duties.is_cash_only
+}
+
+// Whatever is chosen, a firm never gets easier terms by being downgraded.
+pub proof fn a_downgrade_never_loosens(choices: Choices, firm: Firm) {
+  spec usual = choices.terms().duties(firm, false)
+  spec later = choices.terms().duties(firm, true)
+
+  claim (later.limits.threshold else 0) <= (usual.limits.threshold else 0)
+  claim (later.limits.minimum else 0) <= (usual.limits.minimum else 0)
+  claim later.limits.rounding == usual.limits.rounding
+  claim later.schedule == usual.schedule or later.schedule == :daily
+}

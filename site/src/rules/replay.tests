@@ -1,0 +1,84 @@
+import ./assets { Accepted, percent }
+import ./calls { Rounding }
+import ./choices { Choices }
+import ./market { Price, Quote, Story }
+import ./terms { Tightening }
+
+fn plain_terms() -> Terms {
+  Terms {
+    is_two_way: true,
+    our_threshold: 500,
+    their_threshold: 1000,
+    minimum: 200,
+    rounding: Rounding { step: 100, direction: :protective },
+    schedule: :daily,
+    accepted: [Accepted { asset: :cash, discount: 0 }],
+    on_downgrade: Tightening {
+      threshold: none,
+      drops_minimum: false,
+      is_daily: false,
+      is_cash_only: false,
+    },
+  }
+}
+
+fn quote(exposure: Int, share_price: Price = 100) -> Quote {
+  Quote { exposure, prices: [100, 100, 100, share_price] }
+}
+
+// A week with a downgrade on its Wednesday.
+fn week() -> Market {
+  Market {
+    quotes: [1450, 1650, 2020, 1310, -920].map(exposure => quote(exposure)),
+    downgrade_day: 2,
+  }
+}
+
+fn transfers(terms: Terms, firm: Firm) -> List<Int> {
+  replay(terms, week(), firm).map(entry => entry.transfer())
+}
+
+test "collateral follows the debt, and changes sides with it" {
+  expect transfers(plain_terms(), :theirs) == [500, 0, 600, -700, -400]
+  expect transfers(plain_terms(), :ours) == [0, 0, 0, 0, 500]
+  uncovered = replay(plain_terms(), week(), :theirs).map(entry => Int(entry.uncovered()))
+  expect uncovered == [950, 1150, 920, 910, 0]
+}
+
+test "under one-way terms, only the counterparty delivers" {
+  expect transfers(Terms { ..plain_terms(), is_two_way: false }, :ours) == [0, 0, 0, 0, 0]
+}
+
+test "a downgrade's measures start on its own day" {
+  var terms = Terms { ..plain_terms(), schedule: :weekly(:monday) }
+  expect transfers(terms, :theirs) == [500, 0, 0, 0, 0]
+  terms.on_downgrade.is_daily = true
+  terms.on_downgrade.threshold = 0
+  expect transfers(terms, :theirs) == [500, 0, 1600, -700, -1400]
+}
+
+test "a fall in the collateral's price brings a call, though the debt is unchanged" {
+  terms = Terms { ..plain_terms(), accepted: [Accepted { asset: :shares, discount: 20 * percent }] }
+  market = Market { quotes: [quote(1800), quote(1800, share_price: 50)], downgrade_day: 9 }
+  entries = replay(terms, market, :theirs)
+  expect entries.map(entry => entry.transfer()) == [800, 400]
+
+  // Shares that count for 800 would sell for 1000.
+  expect entries[0].uncovered() == 800
+}
+
+test "any choices can be replayed, and only acceptable assets move" (
+  choices: Choices,
+  story: Story,
+  firm: Firm,
+) {
+  for entry in replay(choices.terms(), story.market(), firm) {
+    for at, holding in entry.after {
+      expect choices.is_on(:accept(holding.asset))
+      expect holding.discount == choices.discount(holding.asset)
+      if entry.duties.is_cash_only and holding.asset != :cash {
+        expect holding.worth <= entry.before[at].worth
+      }
+    }
+  }
+}

@@ -2,7 +2,7 @@
 import random
 import ./assets { Asset }
 import ./calendar { Day, days_in_year }
-import ./money { Cents, thousand }
+import ./money { Cents, max_amount, thousand }
 import ./terms { Firm }
 
 pub table Story | label: Str     | downgrade_day: Day | summary: Str {
@@ -13,8 +13,10 @@ pub table Story | label: Str     | downgrade_day: Day | summary: Str {
 
 pub type Price = Int where it >= 1
 
-// `exposure` is what the counterparty owes, and is negative when it is owed.
-pub data Quote { exposure: Int, prices: [Price; 4] }
+// What the counterparty owes. It's negative when the counterparty is the one that's owed.
+pub type Exposure = Int where -max_amount <= it <= max_amount
+
+pub data Quote { exposure: Exposure, prices: [Price; 4] }
 
 pub data Market { quotes: List<Quote>, downgrade_day: Day } where quotes.size <= days_in_year
 

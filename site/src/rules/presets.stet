@@ -34,7 +34,7 @@ fn balanced() -> Choices {
 fn strict() -> Choices {
   Choices {
     ..balanced(),
-    switched_on: all_but([:thresholds, :accept(:corporate_bonds), :accept(:shares)]),
+    switched_on: all_but([:thresholds, :downgrade, :accept(:corporate_bonds), :accept(:shares)]),
     minimum: 100 * thousand,
     rounding: Rounding { step: 10 * thousand, direction: :protective },
     schedule: :daily,

@@ -26,6 +26,10 @@ pub data Terms {
 // What changes for the counterparty's collateral once it has been downgraded.
 pub data Tightening { threshold: Amount?, drops_minimum: Bool, is_daily: Bool, is_cash_only: Bool }
 
+pub fn Tightening.changes_anything(self) -> Bool {
+  @threshold is not none or @drops_minimum or @is_daily or @is_cash_only
+}
+
 // What the terms ask of one firm at one time.
 pub data Duties { limits: Limits, schedule: Schedule, is_cash_only: Bool = false }
 

@@ -1,0 +1,125 @@
+// Which clauses a term sheet has. Each clause carries its own figures, and is worded from those
+// and the firms' names alone.
+import ./assets { Accepted }
+import ./calendar { Schedule }
+import ./calls { Rounding }
+import ./choices { Choices, Switch }
+import ./money { Amount }
+import ./terms { Firm, Terms, Tightening }
+
+pub type Clause =
+  | both_give
+  | one_gives
+  | amount_owed
+  | threshold(Firm, Amount)
+  | need_above_threshold
+  | need_in_full
+  | valuation(Schedule)
+  | transfers
+  | minimum(Amount)
+  | rounding(Rounding)
+  | to_the_cent
+  | minimum_after_rounding
+  | accepts(Accepted)
+  | fractions
+  | mix
+  | downgrade
+  | lower_threshold(Amount)
+  | no_minimum
+  | daily_valuation
+  | cash_only
+
+pub fn clauses_for(terms: Terms) -> List<Clause> {
+  // The sheet says all that's true of the terms, and nothing else.
+  claim every clause: Clause { result.has(clause) == is_true_of(clause, terms) }
+
+  on_need(terms)
+    + on_transfers(terms)
+    + on_assets(terms.accepted)
+    + on_downgrade(terms.on_downgrade)
+}
+
+fn on_need(terms: Terms) -> List<Clause> {
+  var clauses: List<Clause> = [if terms.is_two_way { :both_give } else { :one_gives }, :amount_owed]
+  clauses.push(if terms.their_threshold is none { :need_in_full } else { :need_above_threshold })
+  if terms.their_threshold is some(amount) { clauses.push(:threshold(:theirs, amount)) }
+  if terms.our_threshold is some(amount) { clauses.push(:threshold(:ours, amount)) }
+  clauses
+}
+
+fn on_transfers(terms: Terms) -> List<Clause> {
+  var clauses: List<Clause> = [:valuation(terms.schedule), :transfers]
+  if terms.minimum is some(amount) { clauses.push(:minimum(amount)) }
+  clauses.push(if terms.rounding is some(rounding) { :rounding(rounding) } else { :to_the_cent })
+  if terms.minimum is not none and terms.rounding is not none {
+    clauses.push(:minimum_after_rounding)
+  }
+
+  clauses
+}
+
+fn on_assets(accepted: [Accepted]) -> List<Clause> {
+  var clauses = accepted.map(item => Clause.accepts(item))
+  if accepted.any(item => item.discount > 0) { clauses.push(:fractions) }
+  if accepted.size > 1 { clauses.push(:mix) }
+  clauses
+}
+
+fn on_downgrade(tightening: Tightening) -> List<Clause> {
+  var clauses = List<Clause>()
+  if tightening.changes_anything() { clauses.push(:downgrade) }
+  if tightening.threshold is some(amount) { clauses.push(:lower_threshold(amount)) }
+  if tightening.drops_minimum { clauses.push(:no_minimum) }
+  if tightening.is_daily { clauses.push(:daily_valuation) }
+  if tightening.is_cash_only { clauses.push(:cash_only) }
+  clauses
+}
+
+pub spec fn is_true_of(clause: Clause, terms: Terms) -> Bool {
+  match clause {
+    :both_give => terms.is_two_way
+    :one_gives => not terms.is_two_way
+    :amount_owed | :transfers => true
+    :threshold(firm, amount) => terms.threshold_of(firm) == amount
+    :need_above_threshold => terms.their_threshold is not none
+    :need_in_full => terms.their_threshold is none
+    :valuation(schedule) => terms.schedule == schedule
+    :minimum(amount) => terms.minimum == amount
+    :rounding(rounding) => terms.rounding == rounding
+    :to_the_cent => terms.rounding is none
+    :minimum_after_rounding => terms.minimum is not none and terms.rounding is not none
+    :accepts(accepted) => terms.accepted.has(accepted)
+    :fractions => terms.accepted.any(item => item.discount > 0)
+    :mix => terms.accepted.size > 1
+    :downgrade => terms.on_downgrade.changes_anything()
+    :lower_threshold(amount) => terms.on_downgrade.threshold == amount
+    :no_minimum => terms.on_downgrade.drops_minimum
+    :daily_valuation => terms.on_downgrade.is_daily
+    :cash_only => terms.on_downgrade.is_cash_only
+  }
+}
+
+// Whether a clause states an option, or mentions it in passing.
+pub spec fn refers_to(clause: Clause, switch: Switch) -> Bool {
+  match clause {
+    :both_give => switch is :two_way
+    :threshold(:ours, _) => switch is :thresholds | :two_way
+    :threshold(:theirs, _) | :need_above_threshold => switch is :thresholds
+    :minimum(_) => switch is :minimum
+    :rounding(_) => switch is :rounding
+    :minimum_after_rounding => switch is :minimum | :rounding
+    :accepts(accepted) => switch == :accept(accepted.asset)
+    :downgrade => switch is :downgrade
+    :lower_threshold(_) => switch is :downgrade | :tighten(:lower_threshold) | :thresholds
+    :no_minimum => switch is :downgrade | :tighten(:no_minimum) | :minimum
+    :daily_valuation => switch is :downgrade | :tighten(:daily_valuation)
+    :cash_only => switch is :downgrade | :tighten(:cash_only) | :accept(:cash)
+    :one_gives | :amount_owed | :need_in_full | :valuation(_) => false
+    :transfers | :to_the_cent | :fractions | :mix => false
+  }
+}
+
+pub proof fn nothing_refers_to_what_is_off(choices: Choices, clause: Clause, switch: Switch) {
+  require is_true_of(clause, choices.terms()) and refers_to(clause, switch)
+  claim choices.is_on(switch)
+}

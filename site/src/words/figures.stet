@@ -1,0 +1,73 @@
+// How sums, percentages and dates are written, and how typed ones are read.
+import zone
+import ../rules/assets { Discount }
+import ../rules/calendar { Day, date_of }
+import ../rules/money { Amount, dollar, million, thousand }
+
+type Hundredths = Decimal(2)
+
+// Writes every cent, as in $1,250.00.
+pub fn exact(cents: Int) -> Text {
+  digits = "{(cents.abs() / dollar).with_commas()}.{(cents.abs() % dollar).zero_pad(2)}"
+  if cents < 0 { "−${digits}" } else { "${digits}" }
+}
+
+// Leaves off the cents if there are none, as in $1,250.
+pub fn dollars(cents: Int) -> Text {
+  text = exact(cents)
+  text.strip_suffix(".00") else text
+}
+
+// Rounds a sum for a headline or an axis, as in $1.25m.
+pub fn short(cents: Int) -> Text {
+  if cents < thousand { return dollars(cents) }
+  thousands = divide_to_nearest(cents, thousand)
+  if thousands < 1000 { return "${thousands}k" }
+  "${hundredths(divide_to_nearest(cents, million / 100))}m"
+}
+
+fn divide_to_nearest(number: Int, unit: Int) -> Int { (number + unit / 2) / unit }
+
+fn hundredths(count: Int) -> Text { Hundredths.units(count).text().without_trailing_zeros() }
+
+pub fn percentage(discount: Int) -> Text { "{hundredths(discount)}%" }
+
+pub fn long_date(day: Day) -> Text { format_day("%A %-d %B %Y", day) }
+pub fn short_date(day: Day) -> Text { format_day("%-d %b", day) }
+pub fn month_name(day: Day) -> Text { format_day("%b", day) }
+
+fn format_day(pattern: Str, day: Day) -> Text { zone.format(pattern, date_of(day).start_of_day()) }
+
+// Reads a sum such as "$250,000.50", "250k" or "1.5m". A fraction of a cent is refused.
+pub fn read_amount(typed: Str) -> Amount? {
+  lower = typed.trim().lower_ascii()
+  number = try without_commas((lower.strip_prefix("$") else lower).trim())
+  (digits, exponent) = if number.strip_suffix("k") is some(thousands) {
+    (thousands, 3)
+  } else if number.strip_suffix("m") is some(millions) {
+    (millions, 6)
+  } else {
+    (number[..], 0)
+  }
+
+  Amount.of((try Hundredths.read("{digits.trim()}e{exponent}")).units)
+}
+
+// A comma has to mark thousands. Someone who types "1,5m" doesn't mean fifteen million.
+fn without_commas(number: Str) -> Text? {
+  groups = number.split(',').list()
+  for at in 1..groups.size {
+    if groups[at - 1].has('.') or groups[at].bytes.skip(0, digit_set) != 3 { return none }
+  }
+
+  if groups.size > 1 and (groups[0].to_int() else 0) is not 1..=999 { return none }
+  groups.join("")
+}
+
+const digit_set = ascii_set("0123456789")
+
+// Reads a percentage such as "2.5" or "2.5%".
+pub fn read_discount(typed: Str) -> Discount? {
+  number = typed.trim().strip_suffix("%") else typed
+  Discount.of((try Hundredths.read(number.trim())).units)
+}

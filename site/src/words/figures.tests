@@ -1,0 +1,34 @@
+test "sums are written to the cent, or shortened for a headline" {
+  expect exact(123_456_705) == "$1,234,567.05" and exact(-5) == "−$0.05"
+  expect dollars(25_000_000) == "$250,000" and dollars(25_000_050) == "$250,000.50"
+  expect short(0) == "$0" and short(24_950_000) == "$250k" and short(99_960_000) == "$1m"
+  expect short(123_500_000) == "$1.24m" and short(10 * million) == "$10m"
+}
+
+test "percentages and dates are written plainly" {
+  expect [0, 250, 1000].map(discount => percentage(discount)) == ["0%", "2.5%", "10%"]
+  expect long_date(149) == "Friday 30 July 2027" and short_date(5) == "11 Jan"
+}
+
+test "a sum can be typed in the usual ways" {
+  for typed in ["250000", " $250,000.00 ", "250k", "250 K", "0.25m"] {
+    expect read_amount(typed) == 25_000_000
+  }
+
+  expect read_amount("1.23456789m") == 123_456_789
+}
+
+test "a sum is refused rather than guessed at" {
+  for typed in [
+    "", "k", "lots", "-5", "1.005", "1,5m", "0,250m", "1.000,000", "1,0000", "1e3", "1001m",
+  ] {
+    expect read_amount(typed) is none
+  }
+
+  for typed in ["", "100", "-1", "2,5", "0.125"] { expect read_discount(typed) is none }
+}
+
+test "what's written reads back the same" (amount: Amount, discount: Discount) {
+  expect read_amount(dollars(amount)) == amount
+  expect read_discount(percentage(discount)) == discount
+}

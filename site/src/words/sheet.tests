@@ -1,0 +1,68 @@
+import ../rules/choices { Choices, Switch }
+import ../rules/clauses { clauses_for }
+import ../rules/presets { Preset, all_switches }
+
+fn text_for(choices: Choices) -> Text {
+  Sheet(clauses_for(choices.terms()), Names { ours: "Elm", theirs: "Oak" }).plain_text()
+}
+
+// The words by which a reader would know that an option is being spoken of.
+fn telltales(switch: Switch) -> List<Text> {
+  match switch {
+    :two_way => ["each firm", "threshold for elm"]
+    :thresholds => ["threshold"]
+    :minimum => ["minimum"]
+    :rounding => ["round", "multiple"]
+    :accept(asset) => [asset.noun]
+    :downgrade => ["downgrade", "investment grade"]
+    :tighten(:lower_threshold) => ["falls to"]
+    :tighten(:no_minimum) => ["no longer"]
+    :tighten(:daily_valuation) => ["every business day"]
+    :tighten(:cash_only) => ["in cash"]
+  }
+}
+
+test "with any mix of switches, no word of the sheet speaks of one that's off" {
+  set_time_limit(120s)
+  switches = all_switches()
+  for mix in 0..1 << switches.size {
+    var choices = Choices { ..Preset.balanced.choices(), switched_on: Set.of(switches) }
+    for at, switch in switches { choices.set(switch, (mix >> at) & 1 == 0) }
+
+    text = text_for(choices).lower_ascii()
+    for switch in switches {
+      for word in telltales(switch) {
+        if not choices.is_on(switch) { expect not text.contains(word) }
+        if mix == 0 { expect text.contains(word) }
+      }
+    }
+  }
+}
+
+test "the barest terms still make a whole sheet" {
+  choices = Choices { ..Preset.relaxed.choices(), switched_on: Set.of([Switch.accept(:cash)]) }
+  expect text_for(choices) == """
+    Collateral term sheet
+    Between Elm and Oak
+
+    1. Who gives collateral, and how much
+    1.1 Oak gives collateral to Elm, as security for what it owes. Elm gives none.
+    1.2 What a firm owes is the net sum that it would pay if all their trades ended that day.
+    1.3 The collateral needed is the whole of what is owed, from the first cent.
+
+    2. When it moves
+    2.1 The trades and the collateral are valued on the last business day of each month.
+    2.2 If a firm's collateral then counts for less than is needed, it delivers the difference that day. If it counts for more, the difference is returned that day.
+    2.3 Each transfer is made to the exact cent.
+
+    3. What can be given
+    3.1 Cash may be given, and will count in full.
+
+    This is a draft for discussion. It is not a contract, or legal advice.
+
+    """
+}
+
+test "different clauses never read the same" (first: Clause, second: Clause) {
+  expect (wording(first, Names {}) == wording(second, Names {})) == (first == second)
+}

@@ -1,0 +1,82 @@
+// The words of each clause. A clause that comes to mention another option has to say so in
+// `refers_to`, in rules/clauses.stet.
+import ../rules/assets { Accepted, percent }
+import ../rules/calendar { Schedule }
+import ../rules/calls { Rounding }
+import ../rules/choices { Names }
+import ../rules/clauses { Clause }
+import ./figures { dollars, percentage }
+import ./firms { name_of }
+
+pub table Part | title: Str {
+  need         | "Who gives collateral, and how much"
+  transfers    | "When it moves"
+  assets       | "What can be given"
+  downgrade    | "After a credit downgrade"
+}
+
+pub fn part_of(clause: Clause) -> Part {
+  match clause {
+    :both_give | :one_gives | :amount_owed => :need
+    :threshold(_, _) | :need_above_threshold | :need_in_full => :need
+    :valuation(_) | :transfers | :minimum(_) => :transfers
+    :rounding(_) | :to_the_cent | :minimum_after_rounding => :transfers
+    :accepts(_) | :fractions | :mix => :assets
+    :downgrade | :lower_threshold(_) | :no_minimum | :daily_valuation | :cash_only => :downgrade
+  }
+}
+
+pub fn wording(clause: Clause, names: Names) -> Text {
+  (us, them) = (name_of(:ours, names), name_of(:theirs, names))
+  match clause {
+    :both_give => "Each firm gives collateral to the other, as security for what it owes."
+    :one_gives => "{them} gives collateral to {us}, as security for what it owes. {us} gives none."
+    :amount_owed =>
+      "What a firm owes is the net sum that it would pay if all their trades ended that day."
+    :need_above_threshold =>
+      "The collateral needed from a firm is what it owes above its threshold."
+    :need_in_full => "The collateral needed is the whole of what is owed, from the first cent."
+    :threshold(firm, amount) => "The threshold for {name_of(firm, names)} is {dollars(amount)}."
+    :valuation(schedule) => "The trades and the collateral are valued {when(schedule)}."
+    :transfers => "If a firm's collateral then counts for less than is needed, it delivers the difference that day. If it counts for more, the difference is returned that day."
+    :minimum(amount) =>
+      "The minimum transfer is {dollars(amount)}. Nothing moves for a smaller difference."
+    :rounding(rounding) => rounding_wording(rounding)
+    :to_the_cent => "Each transfer is made to the exact cent."
+    :minimum_after_rounding =>
+      "A transfer has to reach the minimum both before and after it is rounded."
+    :accepts(accepted) => asset_wording(accepted)
+    :fractions => "Where a discount leaves a fraction of a cent, the fraction does not count."
+    :mix => "A delivery is shared equally among these assets, by what they count for. A return is taken from them in proportion to what each counts for."
+    :downgrade => "If {them} is rated below investment grade, this section overrides the others from that day, for the collateral that {them} gives."
+    :lower_threshold(amount) => "Its threshold falls to {dollars(amount)}."
+    :no_minimum => "The minimum transfer no longer applies."
+    :daily_valuation => "What it owes and its collateral are valued every business day."
+    :cash_only => "New deliveries have to be in cash. What it has already given still counts."
+  }
+}
+
+pub fn when(schedule: Schedule) -> Text {
+  match schedule {
+    :daily => "every business day"
+    :weekly(weekday) => "every {weekday.label}"
+    :monthly => "on the last business day of each month"
+  }
+}
+
+fn rounding_wording(rounding: Rounding) -> Text {
+  step = dollars(rounding.step)
+  match rounding.direction {
+    :protective =>
+      "Deliveries are rounded up, and returns are rounded down, to a multiple of {step}."
+    :down => "Deliveries and returns are both rounded down to a multiple of {step}."
+    :nearest => "Each transfer is rounded to the nearest multiple of {step}, and a half goes up. A return is rounded down if it would otherwise be more than is held."
+  }
+}
+
+fn asset_wording(accepted: Accepted) -> Text {
+  (label, discount) = (accepted.asset.label, accepted.discount)
+  if discount == 0 { return "{label} may be given, and will count in full." }
+  counted = percentage(100 * percent - discount)
+  "{label} may be given at a discount of {percentage(discount)}, and will count for {counted} of market value."
+}

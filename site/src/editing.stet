@@ -1,0 +1,14 @@
+// The person's choices, and all that follows from them.
+import ./rules/market { Story }
+import ./rules/presets { Preset }
+import ./rules/preview { Preview }
+import ./words/sheet { Sheet }
+
+pub var choices = Preset.balanced.choices()
+pub var story = Story.storm
+
+pub live market = @story.market()
+pub live preview = Preview(@choices, @market)
+pub live sheet = Sheet(@preview.clauses, @choices.names)
+
+pub fn choose_story(chosen: Story) { @story = chosen }

@@ -1,0 +1,59 @@
+.chart {
+  position: relative;
+  margin: 1.5rem 0.5rem 0 2.75rem;
+  font-size: 0.75rem;
+  color: var(--muted-foreground);
+  user-select: none;
+}
+
+.levels { position: relative; height: clamp(12rem, 29vh, 22rem) }
+.calls { position: relative; height: 3.75rem; margin-top: 1.25rem }
+svg { position: absolute; inset: 0; width: 100%; height: 100% }
+.calls svg { overflow: visible }
+
+path { fill: none; vector-effect: non-scaling-stroke; stroke-linejoin: round }
+.debt { stroke: var(--foreground); stroke-width: 1.5 }
+.cover { fill: var(--cover-fill) }
+.cover-edge { stroke: var(--cover); stroke-width: 1.25 }
+.uncovered { fill: var(--uncovered-fill) }
+.threshold { stroke: var(--foreground); stroke-dasharray: 5 4; opacity: 0.55 }
+.deliveries, .returns { stroke-width: clamp(1.5px, 0.2vw, 3px); stroke-linecap: round }
+.deliveries { stroke: var(--cover) }
+.returns { stroke: var(--returned) }
+
+@media (prefers-reduced-motion: no-preference) {
+  .levels path { transition: d 0.2s ease-out }
+}
+
+.tick { position: absolute; inset-inline: 0; border-top: 1px solid var(--grid) }
+.tick.zero { border-color: var(--border) }
+.tick span { position: absolute; right: calc(100% + 0.5rem); translate: 0 -50% }
+
+.owes, .way { position: absolute; left: 0.375rem; max-width: 50%; overflow: hidden; white-space: nowrap; text-overflow: ellipsis }
+.owes { font-weight: 600 }
+.way { font-size: 0.6875rem }
+.owes[data-firm="theirs"], .up { top: 0.125rem }
+.owes[data-firm="ours"], .down { bottom: 0 }
+
+.months { position: relative; height: 1.5rem }
+.months span { position: absolute; padding: 0.25rem 0 0 0.25rem; border-left: 1px solid var(--border) }
+
+.downgrade {
+  position: absolute;
+  inset: 0 0 1.5rem;
+  border-left: 1px solid var(--uncovered);
+  background: color-mix(in srgb, var(--uncovered) 3%, transparent);
+}
+.downgrade span { position: absolute; bottom: calc(100% + 0.125rem); translate: -50%; color: var(--uncovered); font-weight: 600; white-space: nowrap }
+
+.legend { display: flex; flex-wrap: wrap; gap: 0.125rem 1rem; margin: 0; padding: 0; font-size: 0.8125rem; color: var(--muted-foreground) }
+.legend li { display: flex; align-items: center; gap: 0.375rem; margin: 0 }
+.legend i { width: 1rem }
+.key-debt { border-top: 2px solid var(--foreground) }
+.key-cover { height: 0.7rem; background: var(--cover-fill); border-top: 2px solid var(--cover) }
+.key-uncovered { height: 0.7rem; background: var(--uncovered-fill) }
+.key-threshold { border-top: 1px dashed var(--foreground) }
+
+@media (max-width: 40rem) {
+  .months span:nth-of-type(even) { display: none }
+}

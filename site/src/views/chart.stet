@@ -1,0 +1,99 @@
+// The year as a picture. The drawing stretches to fit, so its labels are HTML laid over it.
+import ../editing
+import ../rules/calendar { days_in_year, last_day, starts_month }
+import ../rules/money { thousand }
+import ../rules/terms { Firm }
+import ../words/figures { month_name, short, short_date }
+import ../words/firms { name_of }
+import ./plot { Scale }
+
+live scale = Scale([editing.preview])
+
+fn percent_across(day: Int) -> F64 { 100.0 * F64(day) / F64(last_day) }
+
+pub view Chart() {
+  <div class="chart">
+    <Levels/>
+    <Calls/>
+    <div class="months" aria-hidden="true">
+      for day in 0..days_in_year if starts_month(day) {
+        <span style.left="{percent_across(day)}%">{month_name(day)}</span>
+      }
+    </div>
+    <div class="downgrade" style.left="{percent_across(editing.market.downgrade_day)}%">
+      <span>"Downgraded {short_date(editing.market.downgrade_day)}"</span>
+    </div>
+  </div>
+}
+
+pub view Legend() {
+  <ul class="legend">
+    <li><i class="key-debt"></i>"Owed"</li>
+    <li><i class="key-cover"></i>"Collateral at market value"</li>
+    <li><i class="key-uncovered"></i>"Uncovered"</li>
+    if editing.preview.terms.their_threshold is not none {
+      <li><i class="key-threshold"></i>"Threshold"</li>
+    }
+  </ul>
+}
+
+view Levels() {
+  <div class="levels">
+    for level in @scale.ticks() {
+      <div class="tick" class.zero={level == 0} style.top="{@scale.percent_down(level)}%">
+        <span>{short(level.abs())}</span>
+      </div>
+    }
+    <svg
+      viewBox="0 {-@scale.above / thousand} {last_day} {(@scale.above + @scale.below) / thousand}"
+      preserveAspectRatio="none"
+      role="img"
+      aria-label="What is owed through the year, and how much of it is covered"
+    >
+      for firm in Firm.all { <Side firm={firm}/> }
+      <path class="debt" d={plot.debt_line(editing.preview)}/>
+    </svg>
+    for firm in Firm.all {
+      <span class="owes" data-firm={firm}>"{name_of(firm, editing.choices.names)} owes"</span>
+    }
+  </div>
+}
+
+view Side(firm: Firm) {
+  entries = editing.preview.entries(firm)
+
+  <g data-firm={firm}>
+    <path class="cover" d={plot.cover_area(entries, firm)}/>
+    <path class="uncovered" d={plot.uncovered_area(entries, firm)}/>
+    <path class="cover-edge" d={plot.cover_line(entries, firm)}/>
+    if editing.preview.terms.threshold_of(firm) is not none {
+      <path class="threshold" d={plot.threshold_line(entries, firm)}/>
+    }
+  </g>
+}
+
+view Calls() {
+  live reach = plot.call_reach(editing.preview)
+
+  <div class="calls">
+    <div class="tick" style.top="0%"><span>{short(@reach)}</span></div>
+    <div class="tick zero" style.top="50%"><span>"Calls"</span></div>
+    <div class="tick" style.top="100%"><span>{short(@reach)}</span></div>
+    <svg
+      viewBox="0 {-@reach / thousand} {last_day} {2 * @reach / thousand}"
+      preserveAspectRatio="none"
+      role="img"
+      aria-label="Each delivery and return"
+    >
+      for firm in Firm.all {
+        entries = editing.preview.entries(firm)
+        <g data-firm={firm}>
+          <path class="deliveries" d={plot.call_bars(entries, transfer => transfer > 0)}/>
+          <path class="returns" d={plot.call_bars(entries, transfer => transfer < 0)}/>
+        </g>
+      }
+    </svg>
+    <span class="way up">"Delivered"</span>
+    <span class="way down">"Returned"</span>
+  </div>
+}

@@ -1,4 +1,5 @@
 import icons { Icon }
+import ./views/draft { Draft }
 import ./views/year { Year }
 
 view Page() {
@@ -9,6 +10,7 @@ view Page() {
     </header>
     <main class="desk">
       <Year/>
+      <Draft/>
     </main>
   </div>
 }

@@ -1,0 +1,28 @@
+import test_tabs { css, open_tab }
+
+with test_tabs
+
+test "the first visit has the whole sheet for the balanced terms" {
+  tab = open_tab("/")
+  expect tab.texts(css(".parties")) == ["Between Alder Capital and Birch Trading"]
+  expect tab.texts(css(".paper li p")) == [
+    "Each firm gives collateral to the other, as security for what it owes.",
+    "What a firm owes is the net sum that it would pay if all their trades ended that day.",
+    "The collateral needed from a firm is what it owes above its threshold.",
+    "The threshold for Birch Trading is $3,000,000.",
+    "The threshold for Alder Capital is $2,000,000.",
+    "The trades and the collateral are valued every Wednesday.",
+    "If a firm's collateral then counts for less than is needed, it delivers the difference that day. If it counts for more, the difference is returned that day.",
+    "The minimum transfer is $250,000. Nothing moves for a smaller difference.",
+    "Deliveries are rounded up, and returns are rounded down, to a multiple of $50,000.",
+    "A transfer has to reach the minimum both before and after it is rounded.",
+    "Cash may be given, and will count in full.",
+    "Government bonds may be given at a discount of 2%, and will count for 98% of market value.",
+    "Corporate bonds may be given at a discount of 8%, and will count for 92% of market value.",
+    "Where a discount leaves a fraction of a cent, the fraction does not count.",
+    "A delivery is shared equally among these assets, by what they count for. A return is taken from them in proportion to what each counts for.",
+    "If Birch Trading is rated below investment grade, this section overrides the others from that day, for the collateral that Birch Trading gives.",
+    "Its threshold falls to $500,000.",
+    "What it owes and its collateral are valued every business day.",
+  ]
+}

@@ -40,3 +40,10 @@ h1, h2, h3, p { margin: 0 }
 .panel > header { display: flex; flex-wrap: wrap; align-items: center; justify-content: space-between; gap: 0.5rem 1rem }
 
 .year { display: grid; grid-template-columns: minmax(0, 1fr); gap: 0.75rem }
+
+@media screen and (min-width: 56rem) {
+  .desk { grid-template-columns: 21rem minmax(0, 1fr) }
+
+  /* The form scrolls by itself, so that the chart stays in view while any term is changed. */
+  .form { grid-area: 1 / 1 / span 2; position: sticky; top: 1rem; max-height: calc(100dvh - 4.5rem); overflow-y: auto; scrollbar-width: thin }
+}

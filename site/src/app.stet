@@ -1,5 +1,6 @@
 import icons { Icon }
 import ./views/draft { Draft }
+import ./views/form { Form }
 import ./views/year { Year }
 
 view Page() {
@@ -10,6 +11,7 @@ view Page() {
     </header>
     <main class="desk">
       <Year/>
+      <Form/>
       <Draft/>
     </main>
   </div>

@@ -1,4 +1,5 @@
 // The person's choices, and all that follows from them.
+import ./rules/choices { Choices }
 import ./rules/market { Story }
 import ./rules/presets { Preset }
 import ./rules/preview { Preview }
@@ -10,5 +11,11 @@ pub var story = Story.storm
 pub live market = @story.market()
 pub live preview = Preview(@choices, @market)
 pub live sheet = Sheet(@preview.clauses, @choices.names)
+
+pub fn change(make_change: fn(edit Choices)) {
+  var changed = @choices
+  make_change(edit changed)
+  @choices = changed
+}
 
 pub fn choose_story(chosen: Story) { @story = chosen }

@@ -1,0 +1,77 @@
+// The figures that the form sets, each by typing or with a slider.
+import ../rules/assets { Asset, max_discount, percent }
+import ../rules/choices { Choices }
+import ../rules/money { dollar, max_amount, thousand }
+import ../rules/terms { Firm }
+import ../words/figures { dollars, percentage, read_amount, read_discount }
+
+pub type Dial = threshold(Firm) | lower_threshold | minimum | step | discount(Asset)
+
+pub fn Dial.get(self, choices: Choices) -> Int {
+  match self {
+    :threshold(:ours) => choices.our_threshold
+    :threshold(:theirs) => choices.their_threshold
+    :lower_threshold => choices.lower_threshold
+    :minimum => choices.minimum
+    :step => choices.rounding.step
+    :discount(asset) => choices.discount(asset)
+  }
+}
+
+// `figure` has to be one that `read` or `stops` gave.
+pub fn Dial.set(self, edit choices: Choices, figure: Int) {
+  match self {
+    :threshold(:ours) => choices.our_threshold = figure
+    :threshold(:theirs) => choices.their_threshold = figure
+    :lower_threshold => choices.lower_threshold = figure
+    :minimum => choices.minimum = figure
+    :step => choices.rounding.step = figure
+    :discount(asset) => choices.discounts[Int(asset)] = figure
+  }
+}
+
+pub fn Dial.write(self, figure: Int) -> Text {
+  if self is :discount(_) { percentage(figure) } else { dollars(figure) }
+}
+
+pub fn Dial.read(self, typed: Str) -> Int? {
+  if self is :discount(_) { return try read_discount(typed) }
+  amount = try read_amount(typed)
+  if amount < @least() { none } else { amount }
+}
+
+fn Dial.least(self) -> Int {
+  if self == :step { 1 } else { 0 }
+}
+
+pub fn Dial.advice(self) -> Text {
+  if self is :discount(_) {
+    return "Enter 0% to {percentage(max_discount)}, to two decimal places."
+  }
+
+  "Enter {dollars(@least())} to {dollars(max_amount)} in whole cents, as in 250,000 or 1.5m."
+}
+
+// Where the slider can rest. Other figures can be typed.
+pub fn Dial.stops(self) -> List<Int> {
+  match self {
+    :threshold(_) | :lower_threshold => List.filled_by(41, at => at * 250 * thousand)
+    :minimum => List.filled_by(41, at => at * 50 * thousand)
+    :discount(_) => List.filled_by(101, at => at * percent / 2)
+    :step => usual_steps.map(step => step * dollar)
+  }
+}
+
+const usual_steps = [
+  1, 100, 1000, 5000, 10_000, 25_000, 50_000, 100_000, 250_000, 500_000, 1_000_000,
+]
+
+pub fn Dial.nearest_stop(self, figure: Int) -> Int {
+  stops = @stops()
+  var nearest = 0
+  for at, stop in stops {
+    if (stop - figure).abs() < (stops[nearest] - figure).abs() { nearest = at }
+  }
+
+  nearest
+}

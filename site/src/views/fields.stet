@@ -1,0 +1,69 @@
+// The controls that the form is made of.
+import ../editing
+import ../rules/choices { Switch }
+import ./dials { Dial }
+
+pub view Toggle(switch: Switch, label: Str) {
+  <label class="toggle">
+    <input
+      type="checkbox"
+      role="switch"
+      checked={editing.choices.is_on(switch)}
+      disabled={editing.choices.is_locked(switch)}
+      on.change={editing.change(choices => choices.set(switch, checked))}
+    />
+    {label}
+  </label>
+}
+
+// A figure takes effect once it has been entered, so a half-typed one never reaches the sheet.
+// `children` is drawn beside the field.
+pub view FigureField(dial: Dial, label: Str, is_shown: Bool = true, children: view()) {
+  var refused: Text? = none
+  live figure = dial.get(editing.choices)
+
+  task forget_refusal {
+    restart on @figure, is_shown
+
+    @refused = none
+  }
+
+  fn set(chosen: Int) {
+    @refused = none
+    editing.change(choices => dial.set(edit choices, chosen))
+  }
+
+  <div class="figure-field">
+    <div>children()</div>
+    if is_shown {
+      <input
+        class="typed"
+        aria-label={label}
+        autocomplete="off"
+        value={dial.write(@figure)}
+        on.change={if dial.read(value) is some(chosen) { set(chosen) } else { @refused = value }}
+      />
+      <input
+        type="range"
+        aria-label="{label}, slider"
+        aria-valuetext={dial.write(@figure)}
+        max={dial.stops().size - 1}
+        value={dial.nearest_stop(@figure)}
+        on.input={set(dial.stops()[value])}
+      />
+    }
+    if @refused is some(typed) {
+      <small class="danger" role="alert">
+        if typed.is_blank() { "A blank " } else { "“{typed}” " }
+        "won't do, so it's still {dial.write(@figure)}. {dial.advice()}"
+      </small>
+    }
+  </div>
+}
+
+// A switch, with its figure beside it while it's on.
+pub view SwitchedFigure(switch: Switch, switch_label: Str, dial: Dial, label: Str) {
+  <FigureField dial={dial} label={label} is_shown={editing.choices.is_on(switch)}>
+    <Toggle switch={switch} label={switch_label}/>
+  </FigureField>
+}

@@ -1,0 +1,71 @@
+import test_tabs { BrowserTab, css, open_tab, role }
+import ../helpers { corners }
+import ../rules/market { Story }
+
+with test_tabs
+
+fn says(tab: BrowserTab, words: Str) -> Bool { tab.has_text(css(".paper"), words) }
+
+test "a threshold changes the sheet and the chart together, by typing or by its slider" {
+  tab = open_tab("/")
+  tab.type("Threshold for Birch Trading", "4.5m")
+  expect says(tab, "The threshold for Birch Trading is $3,000,000.")
+  tab.press("enter")
+  expect tab.value("Threshold for Birch Trading") == "$4,500,000"
+  expect says(tab, "The threshold for Birch Trading is $4,500,000.")
+  expect corners(tab, "[data-firm=theirs] .threshold")[148..150] == [(148, 4500), (149, 500)]
+
+  tab.type("Threshold for Alder Capital, slider", "3")
+  expect says(tab, "The threshold for Alder Capital is $750,000.")
+  expect corners(tab, "[data-firm=ours] .threshold").all(corner => corner.1 == -750)
+}
+
+test "a figure that can't be used is explained, and changes nothing" {
+  tab = open_tab("/")
+  for typed in ["0", "plenty", "0.001"] {
+    tab.type("Rounding step", typed)
+    tab.press("enter")
+    expect tab.has_text(role(:alert), "“{typed}” won't do, so it's still $50,000.")
+    expect tab.value("Rounding step") == "$50,000" and says(tab, "a multiple of $50,000.")
+  }
+
+  tab.type("Rounding step, slider", "0")
+  expect not tab.is_visible(role(:alert)) and says(tab, "a multiple of $1.")
+}
+
+test "switching thresholds off takes them out of the downgrade clause and the chart too" {
+  tab = open_tab("/")
+  tab.click("Allow a threshold")
+  expect not says(tab, "threshold") and tab.count(css(".threshold, .key-threshold")) == 0
+  tab.click("Allow a threshold")
+  expect says(tab, "Its threshold falls to $500,000.") and tab.count(css(".threshold")) == 2
+}
+
+test "the calls that are drawn fall on the chosen weekday, and follow the minimum and rounding" {
+  tab = open_tab("/")
+  tab.type("Valued", "every Tuesday")
+  tab.type("Minimum amount", "600k")
+  tab.type("Rounding step", "300k")
+  tab.type("Way of rounding", "Always down")
+  expect says(tab, "valued every Tuesday.") and says(tab, "The minimum transfer is $600,000.")
+  expect says(tab, "both rounded down to a multiple of $300,000.")
+
+  // The first call is on the first Tuesday when $3m and the minimum are owed.
+  quotes = Story.storm.market().quotes
+  var first = 1
+  while quotes[first].exposure < 360_000_000 { first += 5 }
+  deliveries = corners(tab, "[data-firm=theirs] .deliveries")
+  expect deliveries[0] == (first, (quotes[first].exposure - 300_000_000) / 30_000_000 * 300)
+  for (day, size) in deliveries + corners(tab, "[data-firm=theirs] .returns") {
+    expect (day % 5 == 1 or day >= 149) and size.abs() >= 600 and size % 300 == 0
+  }
+}
+
+test "under one-way terms, your firm is never called" {
+  tab = open_tab("/")
+  expect not corners(tab, "[data-firm=ours] .deliveries").is_empty()
+  tab.click("Both firms give collateral")
+  expect says(tab, "Alder Capital gives none.")
+    and not tab.is_visible("Threshold for Alder Capital")
+  expect corners(tab, "[data-firm=ours] .deliveries").is_empty()
+}

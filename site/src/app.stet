@@ -1,4 +1,5 @@
 import icons { Icon }
+import widgets/tooltips
 import ./views/draft { Draft }
 import ./views/form { Form }
 import ./views/year { Year }
@@ -14,5 +15,6 @@ view Page() {
       <Form/>
       <Draft/>
     </main>
+    <tooltips.Tooltips/>
   </div>
 }

@@ -18,4 +18,7 @@ pub fn change(make_change: fn(edit Choices)) {
   @choices = changed
 }
 
+// Takes on other terms, for the same two firms.
+pub fn adopt(other: Choices) { change(it => it = Choices { ..other, names: it.names }) }
+
 pub fn choose_story(chosen: Story) { @story = chosen }

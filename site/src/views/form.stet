@@ -1,9 +1,12 @@
 // The form in which the terms are chosen.
 import ../editing
+import ../rules/assets { Asset }
 import ../rules/calendar { Schedule, Weekday }
 import ../rules/calls { Direction }
+import ../rules/choices { Measure }
+import ../rules/presets { Preset }
 import ../rules/terms { Firm }
-import ../words/firms { name_of }
+import ../words/firms { name_of, sample_name }
 import ../words/wording { when }
 import ./fields { FigureField, SwitchedFigure, Toggle }
 
@@ -13,9 +16,27 @@ const schedules =
 pub view Form() {
   <section class="panel form" aria-label="The terms">
     <h2>"Choose the terms"</h2>
+    <Presets/>
     <Thresholds/>
     <Transfers/>
+    <Assets/>
+    <Downgrade/>
+    <Firms/>
   </section>
+}
+
+view Presets() {
+  <div class="segmented" role="group" aria-label="Terms to start from">
+    for preset in Preset.all {
+      <button
+        aria-pressed={preset.choices().terms() == editing.preview.terms}
+        data-tip={preset.summary}
+        on.click={editing.adopt(preset.choices())}
+      >
+        {preset.label}
+      </button>
+    }
+  </div>
 }
 
 view Group(title: Str, hint: Str, children: view()) {
@@ -74,5 +95,88 @@ view Transfers() {
         }
       </select>
     }
+  </Group>
+}
+
+view Assets() {
+  <Group
+    title="What can be given"
+    hint="A discount, or haircut, leaves a cushion in case an asset's price falls."
+  >
+    for asset in Asset.all {
+      <SwitchedFigure
+        switch={:accept(asset)}
+        switch_label={asset.label}
+        dial={:discount(asset)}
+        label="Discount on {asset.noun}"
+      />
+      if editing.choices.is_locked(:accept(asset)) {
+        <small class="note">"At least one asset has to be acceptable."</small>
+      }
+    }
+  </Group>
+}
+
+view Downgrade() {
+  live name = name_of(:theirs, editing.choices.names)
+
+  <Group title="After a downgrade" hint="{@name} loses its investment grade during the year.">
+    <Toggle switch={:downgrade} label="Tighten its terms"/>
+    if editing.choices.is_on(:downgrade) {
+      <div class="measures">
+        for measure in Measure.all { <MeasureField measure={measure}/> }
+      </div>
+    }
+  </Group>
+}
+
+view MeasureField(measure: Measure) {
+  if measure == :lower_threshold {
+    <SwitchedFigure
+      switch={:tighten(measure)}
+      switch_label={label_of(measure)}
+      dial={:lower_threshold}
+      label="Threshold after a downgrade"
+    />
+  } else {
+    <Toggle switch={:tighten(measure)} label={label_of(measure)}/>
+  }
+  if editing.choices.is_on(:tighten(measure)) and not editing.choices.allows(measure) {
+    <small class="note">"Left out, since {why_left_out(measure)}."</small>
+  }
+}
+
+table label_of(measure: Measure) -> Str {
+  :lower_threshold => "Lower threshold"
+  :no_minimum      => "No minimum transfer"
+  :daily_valuation => "Value every day"
+  :cash_only       => "Deliver only cash"
+}
+
+table why_left_out(measure: Measure) -> Str {
+  :lower_threshold => "there's no higher threshold to fall from"
+  :no_minimum      => "there's no minimum to drop"
+  :daily_valuation => "every day is a valuation day already"
+  :cash_only       => "it needs both cash and another asset to be acceptable"
+}
+
+view Firms() {
+  <Group title="The firms" hint="The term sheet uses these names.">
+    <label class="inline">
+      "Your firm"
+      <input
+        placeholder={sample_name(:ours)}
+        value={editing.choices.names.ours}
+        on.change={editing.change(it => it.names.ours = copy value)}
+      />
+    </label>
+    <label class="inline">
+      "Counterparty"
+      <input
+        placeholder={sample_name(:theirs)}
+        value={editing.choices.names.theirs}
+        on.change={editing.change(it => it.names.theirs = copy value)}
+      />
+    </label>
   </Group>
 }

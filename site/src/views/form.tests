@@ -69,3 +69,47 @@ test "under one-way terms, your firm is never called" {
     and not tab.is_visible("Threshold for Alder Capital")
   expect corners(tab, "[data-firm=ours] .deliveries").is_empty()
 }
+
+test "a discount is written in the sheet, and brings in more of the asset" {
+  tab = open_tab("/")
+  for asset in ["Government bonds", "Corporate bonds"] { tab.click(asset) }
+  expect not says(tab, "bonds") and tab.is_disabled("Cash")
+  expect tab.is_visible("At least one asset has to be acceptable.")
+
+  (day, size) = corners(tab, "[data-firm=theirs] .deliveries")[0]
+  expect corners(tab, "[data-firm=theirs] .cover")[day].1 == size
+  tab.type("Discount on cash", "75")
+  tab.press("enter")
+  expect says(tab, "at a discount of 75%, and will count for 25% of market value.")
+  expect corners(tab, "[data-firm=theirs] .cover")[day].1 == 4 * size
+}
+
+test "a measure that rests on a switched-off option is left out, and the form says why" {
+  tab = open_tab("/")
+  for label in ["No minimum transfer", "Deliver only cash"] { tab.click(label) }
+  expect says(tab, "The minimum transfer no longer applies.") and says(tab, "have to be in cash")
+  for label in ["Minimum transfer", "Cash"] { tab.click(label) }
+  expect not says(tab, "minimum") and not says(tab, "cash")
+  expect tab.texts(css(".note")) == [
+    "Left out, since there's no minimum to drop.",
+    "Left out, since it needs both cash and another asset to be acceptable.",
+  ]
+}
+
+test "a downgrade can't raise the threshold" {
+  tab = open_tab("/")
+  tab.type("Threshold after a downgrade", "9m")
+  tab.press("enter")
+  expect not says(tab, "falls to") and tab.count(css(".note")) == 1
+  expect corners(tab, "[data-firm=theirs] .threshold").all(corner => corner.1 == 3000)
+}
+
+test "a preset replaces the terms, and keeps the firms' names" {
+  tab = open_tab("/")
+  tab.type("Counterparty", "Oak & Sons")
+  tab.click("Relaxed")
+  expect says(tab, "The threshold for Oak & Sons is $4,000,000.") and not says(tab, "downgrade")
+  expect tab.texts(css(".form [aria-pressed=true]")) == ["Relaxed"]
+  tab.click("Round transfers")
+  expect tab.count(css(".form [aria-pressed=true]")) == 0
+}

@@ -2,6 +2,7 @@
 import ../editing
 import ../rules/market { Story }
 import ./chart { Chart, Legend }
+import ./scores { Scores }
 
 pub view Year() {
   <section class="panel year" aria-label="The year">
@@ -18,6 +19,7 @@ pub view Year() {
         }
       </div>
     </header>
+    <Scores/>
     <Chart/>
     <Legend/>
   </section>

@@ -1,0 +1,49 @@
+import ../rules/calls { Rounding, work_out }
+import ../rules/choices { Choices }
+import ../rules/market { Story }
+import ../rules/presets { Preset }
+
+fn example_for(choices: Choices, day: Day) -> Example {
+  Example(Preview(choices, Story.storm.market()), day, Names { ours: "Elm", theirs: "Oak" })
+}
+
+fn outcomes(choices: Choices, day: Day) -> List<Text> {
+  example_for(choices, day).workings.map(working => working.outcome)
+}
+
+test "each firm's outcome is told, and so is any collateral that's left over" {
+  var choices = Preset.balanced.choices()
+  expect outcomes(choices, 42) == ["Oak gets back $750,000."]
+  expect outcomes(choices, 148) == ["Nothing moves for Oak, since valuations are every Wednesday."]
+  expect outcomes(choices, 82) == ["Elm delivers $1,600,000."]
+  expect example_for(choices, 82).asides == [
+    "Nothing moves for Oak, since the difference is under the minimum. It owes nothing, but $50,176.13 of its collateral is still held.",
+  ]
+
+  choices.set(:two_way, false)
+  expect outcomes(choices, 82)[0] == "Elm gives no collateral under these terms."
+}
+
+test "when the debt has changed sides, both firms get a working, and the debtor's is first" {
+  choices = Choices { ..Preset.strict.choices(), schedule: :monthly }
+  expect example_for(choices, 84).workings.map(working => working.firm) == [:ours, :theirs]
+}
+
+test "when nothing moves, the reason is the one that stopped it" {
+  rounded = Limits { rounding: Rounding { step: 100, direction: :down } }
+  both = Limits { ..rounded, minimum: 250 }
+  expect why_nothing_moves(work_out(both, 70, 70), both) == "there is no difference to settle"
+  expect why_nothing_moves(work_out(both, 249, 0), both) == "the difference is under the minimum"
+  expect why_nothing_moves(work_out(both, 250, 0), both).starts_with("rounding takes")
+  expect why_nothing_moves(work_out(rounded, 99, 0), rounded) == "the difference rounds to nothing"
+}
+
+test "an example never speaks of an option that's off" (choices: Choices, day: Day) {
+  for working in example_for(choices, day).workings {
+    text = working.outcome + working.steps.map(step => step.label + step.notes.join("")).join("")
+    expect choices.is_on(:thresholds) or not text.contains("threshold")
+    expect choices.is_on(:minimum) or not text.contains("minimum")
+    expect choices.is_on(:rounding) or not text.lower_ascii().contains("round")
+    expect choices.is_on(:accept(:cash)) or not text.contains("Cash")
+  }
+}

@@ -37,9 +37,10 @@ h1, h2, h3, p { margin: 0 }
   overflow-wrap: break-word;
 }
 .panel h2 { font-family: var(--font-serif); font-size: 1.3rem }
-.panel > header { display: flex; flex-wrap: wrap; align-items: center; justify-content: space-between; gap: 0.5rem 1rem }
+.panel > :is(header, footer) { display: flex; flex-wrap: wrap; align-items: center; justify-content: space-between; gap: 0.5rem 1rem }
 
 .year { display: grid; grid-template-columns: minmax(0, 1fr); gap: 0.75rem }
+.papers { display: grid; grid-template-columns: repeat(auto-fit, minmax(min(26rem, 100%), 1fr)); gap: 1rem; align-items: start }
 
 @media screen and (min-width: 56rem) {
   .desk { grid-template-columns: 21rem minmax(0, 1fr) }

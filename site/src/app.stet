@@ -2,6 +2,7 @@ import icons { Icon }
 import widgets/tooltips
 import ./views/draft { Draft }
 import ./views/form { Form }
+import ./views/worked_example { WorkedExample }
 import ./views/year { Year }
 
 view Page() {
@@ -13,7 +14,10 @@ view Page() {
     <main class="desk">
       <Year/>
       <Form/>
-      <Draft/>
+      <div class="papers">
+        <Draft/>
+        <section class="panel" aria-label="The calls"><WorkedExample/></section>
+      </div>
     </main>
     <tooltips.Tooltips/>
   </div>

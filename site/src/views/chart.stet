@@ -5,11 +5,10 @@ import ../rules/money { thousand }
 import ../rules/terms { Firm }
 import ../words/figures { month_name, short, short_date }
 import ../words/firms { name_of }
-import ./plot { Scale }
+import ./day_picker { DayCursor }
+import ./plot { Scale, percent_across }
 
 live scale = Scale([editing.preview])
-
-fn percent_across(day: Int) -> F64 { 100.0 * F64(day) / F64(last_day) }
 
 pub view Chart() {
   <div class="chart">
@@ -23,6 +22,7 @@ pub view Chart() {
     <div class="downgrade" style.left="{percent_across(editing.market.downgrade_day)}%">
       <span>"Downgraded {short_date(editing.market.downgrade_day)}"</span>
     </div>
+    <DayCursor/>
   </div>
 }
 

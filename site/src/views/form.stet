@@ -101,7 +101,7 @@ view Transfers() {
 view Assets() {
   <Group
     title="What can be given"
-    hint="A discount, or haircut, leaves a cushion in case an asset's price falls."
+    hint="Each asset has a discount, or haircut, as a cushion in case its price falls."
   >
     for asset in Asset.all {
       <SwitchedFigure

@@ -1,5 +1,6 @@
 // The chart's shapes. Across is the day, and down is thousands of dollars. The counterparty's side
 // is above the axis, and your firm's is mirrored below it.
+import ../rules/calendar { last_day }
 import ../rules/money { Cents, million, thousand }
 import ../rules/preview { Preview }
 import ../rules/replay { Entry }
@@ -44,6 +45,8 @@ pub fn Scale.ticks(self) -> List<Int> {
 pub fn Scale.percent_down(self, level: Int) -> F64 {
   100.0 * F64(@above - level) / F64(@above + @below)
 }
+
+pub fn percent_across(day: Int) -> F64 { 100.0 * F64(day) / F64(last_day) }
 
 fn point(day: Int, cents: Int, firm: Firm) -> Text {
   "{day},{(if firm == :theirs { -cents } else { cents }) / thousand}"

@@ -2,6 +2,7 @@
 import ../editing
 import ../rules/market { Story }
 import ./chart { Chart, Legend }
+import ./day_picker { DayButtons }
 import ./scores { Scores }
 
 pub view Year() {
@@ -21,6 +22,6 @@ pub view Year() {
     </header>
     <Scores/>
     <Chart/>
-    <Legend/>
+    <footer><Legend/><DayButtons/></footer>
   </section>
 }

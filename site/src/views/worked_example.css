@@ -1,0 +1,14 @@
+.example { padding: 1rem 0.25rem 0.25rem }
+.example h2 { font-size: 1.6rem }
+.outcome { margin-top: 1rem; padding: 0.625rem 0.75rem; border-radius: 0.5rem; background: var(--desk); font: 1.125rem/1.35 var(--font-serif) }
+.aside { margin: 0.75rem 0.75rem 0; color: var(--muted-foreground); font-size: 0.8125rem }
+
+ol { margin: 0.5rem 0 0; padding: 0; font-variant-numeric: tabular-nums }
+li { display: grid; grid-template-columns: minmax(0, 1fr) auto; gap: 0 1rem; margin: 0; padding: 0.45rem 0.75rem }
+li + li { border-top: 1px solid var(--grid) }
+small { grid-column: 1 / -1; color: var(--muted-foreground) }
+
+li:not([data-role="working"]) { margin-top: 0.25rem; border: 0; border-radius: 0.5rem }
+li:not([data-role="working"]) div { font-weight: 650 }
+[data-role="transfer"] { background: color-mix(in srgb, var(--cover) 10%, transparent) }
+[data-role="uncovered"] { background: color-mix(in srgb, var(--uncovered) 10%, transparent) }

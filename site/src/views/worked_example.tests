@@ -1,0 +1,88 @@
+import test_tabs { BrowserTab, css, open_tab, wait }
+
+with test_tabs
+
+fn date_shown(tab: BrowserTab) -> Text { tab.texts(css(".example h2")).join("") }
+
+// The figures in these two tests were worked out apart from this code, in exact fractions.
+test "the page opens on the working for the downgrade" {
+  tab = open_tab("/")
+  expect date_shown(tab) == "Friday 30 July 2027"
+  expect tab.texts(css(".outcome")) == ["Birch Trading delivers $3,200,000."]
+  expect tab.texts(css(".example li div")).chunks(2).map(pair => pair.join(" ")) == [
+    "Birch Trading owes $7,497,997.31",
+    "Less its threshold that day $500,000.00",
+    "Collateral needed $6,997,997.31",
+    "Less what its collateral counts for $3,815,762.16",
+    "Short by $3,182,235.15",
+    "Reaches the minimum of $250,000.00",
+    "Rounded up to a multiple of $50,000 $3,200,000.00",
+    "Delivered $3,200,000.00",
+    "Left uncovered $232,390.15",
+  ]
+
+  expect tab.texts(css(".example small")) == [
+    "Cash: $1,282,815.97",
+    "Government bonds: $1,302,314.23 less 2% is $1,276,267.94",
+    "Corporate bonds: $1,365,954.63 less 8% is $1,256,678.25",
+    "Cash: $1,066,666.66",
+    "Government bonds: $1,088,435.38, counting for $1,066,666.67",
+    "Corporate bonds: $1,159,420.29, counting for $1,066,666.67",
+    "The collateral held would sell for $7,265,607.16.",
+  ]
+}
+
+test "a return is worked through, and follows a change of terms" {
+  tab = open_tab("/")
+  tab.type("Day", "42")
+  steps = tab.texts(css(".example li"))
+  expect steps[4] == "Over by $768,263.88"
+  expect steps[6] == "Rounded down to a multiple of $50,000 $750,000.00"
+  expect steps[7].starts_with("Returned $750,000.00 Cash: $249,913.48")
+  tab.type("Valued", "every Friday")
+  expect tab.texts(css(".outcome"))
+    == ["Nothing moves for Birch Trading, since valuations are every Friday."]
+}
+
+test "the buttons step through both firms' calls, and stop at the ends" {
+  tab = open_tab("/")
+  tab.type("Day", "0")
+  tab.click("Next call")
+  expect date_shown(tab) == "Wednesday 27 January 2027" and tab.is_disabled("Previous call")
+  tab.type("Day", "127")
+  tab.click("Previous call")
+  expect tab.texts(css(".outcome"))[0] == "Alder Capital gets back $950,000."
+  tab.type("Day", "259")
+  expect tab.is_disabled("Next call")
+}
+
+test "a replay runs to the year's end, unless it's stopped or a day is picked" {
+  tab = open_tab("/")
+  tab.click("Replay")
+  wait(630ms)
+  tab.click("Stop")
+  wait(1s)
+  expect date_shown(tab) == "Monday 18 January 2027"
+
+  tab.click("Replay")
+  tab.type("Day", "5")
+  wait(1s)
+  expect date_shown(tab) == "Monday 11 January 2027"
+
+  tab.click("Replay")
+  wait(20s)
+  expect date_shown(tab) == "Friday 31 December 2027" and tab.is_visible("Replay")
+}
+
+test "dragging on the chart picks a day, even past its edge, until the button is let go" {
+  tab = open_tab("/")
+  surface = css(".surface")
+  width = tab.bounding_box(surface).width
+  tab.point_at(surface, width * 42.0 / 259.0, 50.0)
+  tab.pointer_down()
+  expect date_shown(tab) == "Wednesday 3 March 2027"
+  tab.point_at(surface, -30.0, 50.0)
+  tab.pointer_up()
+  tab.point_at(surface, width / 2.0, 50.0)
+  expect date_shown(tab) == "Monday 4 January 2027"
+}

@@ -1,8 +1,8 @@
 import icons { Icon }
 import widgets/tooltips
+import ./views/call_list { CallsPanel }
 import ./views/draft { Draft }
 import ./views/form { Form }
-import ./views/worked_example { WorkedExample }
 import ./views/year { Year }
 
 view Page() {
@@ -16,7 +16,7 @@ view Page() {
       <Form/>
       <div class="papers">
         <Draft/>
-        <section class="panel" aria-label="The calls"><WorkedExample/></section>
+        <CallsPanel/>
       </div>
     </main>
     <tooltips.Tooltips/>

@@ -1,4 +1,4 @@
-.example { padding: 1rem 0.25rem 0.25rem }
+.example { padding: 0.25rem }
 .example h2 { font-size: 1.6rem }
 .outcome { margin-top: 1rem; padding: 0.625rem 0.75rem; border-radius: 0.5rem; background: var(--desk); font: 1.125rem/1.35 var(--font-serif) }
 .aside { margin: 0.75rem 0.75rem 0; color: var(--muted-foreground); font-size: 0.8125rem }

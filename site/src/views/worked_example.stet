@@ -4,7 +4,7 @@ import ../words/figures { exact }
 import ./prose { Prose }
 
 pub view WorkedExample() {
-  <article class="example">
+  <article class="example" id="example" tabindex="-1">
     <h2>{chosen_day.worked.date}</h2>
     <p class="muted screen-only">"Click or drag on the chart to work through another day."</p>
     for working in chosen_day.worked.workings {

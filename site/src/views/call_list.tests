@@ -1,0 +1,35 @@
+import test_tabs { css, open_tab }
+
+with test_tabs
+
+test "both firms' calls are listed by date, and one opens its working" {
+  tab = open_tab("/")
+  tab.click("All calls")
+  expect tab.texts(css("tbody tr"))[7..13] == [
+    "24 Mar Birch Trading Gets back $1,100,000.00",
+    "28 Apr Alder Capital Delivers $1,600,000.00",
+    "5 May Alder Capital Delivers $850,000.00",
+    "12 May Alder Capital Gets back $1,500,000.00",
+    "19 May Alder Capital Gets back $950,000.00",
+    "30 Jun Birch Trading Delivers $750,000.00",
+  ]
+
+  tab.click("28 Apr")
+  expect tab.texts(css(".outcome")) == ["Alder Capital delivers $1,600,000."]
+}
+
+test "the spreadsheet has every call, to the cent" {
+  tab = open_tab("/")
+  for label in ["All calls", "Download CSV"] { tab.click(label) }
+  text = tab.downloads()[0].text()
+  expect text.lines().size == 1 + 81
+  expect text.lines()[6]
+    == "2027-03-03,Birch Trading,Gets back,750000.00,5031684.04,2031684.04,2799947.92"
+}
+
+test "terms that make no calls say so" {
+  tab = open_tab("/")
+  tab.type("Minimum amount", "1000m")
+  tab.click("All calls")
+  expect tab.is_visible("These terms make no calls this year.") and tab.is_disabled("Download CSV")
+}

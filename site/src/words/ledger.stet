@@ -1,0 +1,53 @@
+// The year's calls, as rows for a table or a spreadsheet.
+import csv
+import fields
+import ../rules/assets { value_of }
+import ../rules/calendar { Day, date_of }
+import ../rules/choices { Names }
+import ../rules/preview { Preview }
+import ../rules/terms { Firm }
+import ./firms { name_of }
+
+type Usd = Decimal(2)
+
+// `firm` is the one whose collateral moves. The sums are in cents.
+pub data Row { day: Day, firm: Text, way: Text, amount: Int, owed: Int, needed: Int, held: Int }
+pub Row is fields.Fields
+
+pub fn rows_of(preview: Preview, names: Names) -> List<Row> {
+  var rows = List<Row>()
+  for firm in Firm.all {
+    name = name_of(firm, names)
+    for day, entry in preview.entries(firm) {
+      call = entry.call else continue
+      if call.transfer == 0 { continue }
+      rows.push(Row {
+        day,
+        firm: name,
+        way: if call.transfer > 0 { "Delivers" } else { "Gets back" },
+        amount: call.transfer.abs(),
+        owed: entry.owed,
+        needed: call.needed,
+        held: entry.before.sum(value_of),
+      })
+    }
+  }
+
+  rows.sorted_by(row => row.day)
+}
+
+pub fn to_csv(rows: [Row]) -> Text {
+  var writer = csv.Writer.for_people(',')
+  writer.write_row(["Date", "Firm", "Call", "Amount", "Owed", "Needed", "Held before"])
+  for row in rows {
+    for cell in ["{date_of(row.day)}", row.firm, row.way] { writer.write_cell(cell) }
+    for cents in [row.amount, row.owed, row.needed, row.held] {
+      writer.write_cell(Usd.units(cents).text())
+    }
+
+    writer.end_row()
+  }
+
+  // Without this mark, Excel garbles a name that has accents.
+  "\u{feff}{writer.take_text()}"
+}

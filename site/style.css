@@ -39,6 +39,7 @@ h1, h2, h3, p { margin: 0 }
 .panel h2 { font-family: var(--font-serif); font-size: 1.3rem }
 .panel > :is(header, footer) { display: flex; flex-wrap: wrap; align-items: center; justify-content: space-between; gap: 0.5rem 1rem }
 
+.tools { display: flex; align-items: center; gap: 0.125rem }
 .year { display: grid; grid-template-columns: minmax(0, 1fr); gap: 0.75rem }
 .papers { display: grid; grid-template-columns: repeat(auto-fit, minmax(min(26rem, 100%), 1fr)); gap: 1rem; align-items: start }
 
@@ -47,4 +48,12 @@ h1, h2, h3, p { margin: 0 }
 
   /* The form scrolls by itself, so that the chart stays in view while any term is changed. */
   .form { grid-area: 1 / 1 / span 2; position: sticky; top: 1rem; max-height: calc(100dvh - 4.5rem); overflow-y: auto; scrollbar-width: thin }
+}
+
+@media print {
+  html, body { background: none; print-color-adjust: exact }
+  .page :is(.masthead, .form, .tools, .day-buttons, .segmented, .screen-only, [role="tablist"], [type="range"]) { display: none !important }
+  .desk, .papers { display: block }
+  .panel { padding: 0 0 1.5rem; border: 0 }
+  .example, .paper li { break-inside: avoid }
 }

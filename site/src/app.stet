@@ -1,4 +1,5 @@
 import icons { Icon }
+import widgets/toasts
 import widgets/tooltips
 import ./views/call_list { CallsPanel }
 import ./views/draft { Draft }
@@ -19,6 +20,7 @@ view Page() {
         <CallsPanel/>
       </div>
     </main>
+    <toasts.ToastList/>
     <tooltips.Tooltips/>
   </div>
 }

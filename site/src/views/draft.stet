@@ -1,12 +1,55 @@
 // The term sheet.
+import browser
+import icons { Icon }
+import widgets/toasts
+import ../chosen_day
 import ../editing
 import ../words/sheet { caution, title }
 import ./prose { Prose }
 
 pub view Draft() {
   <section class="panel" aria-label="The term sheet">
+    <header><TakeAway/></header>
     <Paper/>
   </section>
+}
+
+fn whole_text() -> Text {
+  "{editing.sheet.plain_text()}\n{chosen_day.worked.plain_text()}"
+}
+
+pub action copy_text(text: Text, success: Text) {
+  restart if running
+
+  if await Clipboard.write(text) {
+    toasts.show(success, kind: :success)
+  } else {
+    toasts.show("This browser wouldn't copy it.", kind: :error)
+  }
+}
+
+view TakeAway() {
+  <div class="tools">
+    <button
+      class="ghost icon"
+      aria-label="Copy the text"
+      data-tip="Copy the text"
+      on.click={copy_text(whole_text(), "Copied the term sheet and the worked example.")}
+    >
+      <Icon name={icons.clipboard_copy}/>
+    </button>
+    <button
+      class="ghost icon"
+      aria-label="Download the text"
+      data-tip="Download the text"
+      on.click={Files.download(File([whole_text()], "collateral-term-sheet.txt"))}
+    >
+      <Icon name={icons.download}/>
+    </button>
+    <button class="ghost icon" aria-label="Print" data-tip="Print" on.click={Window.print()}>
+      <Icon name={icons.printer}/>
+    </button>
+  </div>
 }
 
 view Paper() {

@@ -26,3 +26,24 @@ test "the first visit has the whole sheet for the balanced terms" {
     "What it owes and its collateral are valued every business day.",
   ]
 }
+
+test "a copy and a download have the sheet that's showing, and the chosen day's example" {
+  tab = open_tab("/")
+  tab.type("Day", "17")
+  tab.type("Minimum amount", "300k")
+  for label in ["Download the text", "Copy the text"] { tab.click(label) }
+
+  text = tab.downloads()[0].text()
+  expect tab.copied() == text
+  expect text.contains("2.3 The minimum transfer is $300,000.")
+  for clause in tab.texts(css(".paper li p")) { expect text.contains(clause) }
+  expect text.contains("Wednesday 27 January 2027\n\nBirch Trading delivers $600,000.\n")
+  expect text.contains("- Left uncovered: $2,935,408.94\n")
+}
+
+test "a printout has the chart, the sheet and the example, without the form" {
+  tab = open_tab("/")
+  tab.set_printing(true)
+  for part in [".levels", ".paper", ".example"] { expect tab.is_visible(css(part)) }
+  expect not tab.is_visible(css(".form"))
+}

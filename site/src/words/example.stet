@@ -39,6 +39,20 @@ pub fn Example.new(preview: Preview, day: Day, names: Names) -> Example {
   example
 }
 
+pub fn Example.plain_text(self) -> Text {
+  var text = "Worked example, from a made-up year: {@date}\n"
+  for working in @workings {
+    text.add("\n{working.outcome}\n")
+    for step in working.steps {
+      text.add("- {step.label}: {exact(step.cents)}\n")
+      for note in step.notes { text.add("    {note}\n") }
+    }
+  }
+
+  for aside in @asides { text.add("\n{aside}\n") }
+  text
+}
+
 fn outcome_of(entry: Entry, name: Str) -> Text {
   call = entry.call
     else return "Nothing moves for {name}, since valuations are {when(entry.duties.schedule)}."

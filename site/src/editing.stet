@@ -8,9 +8,13 @@ import ./words/sheet { Sheet }
 pub var choices = Preset.balanced.choices()
 pub var story = Story.storm
 
+// The choices that the present ones are being compared with.
+pub var pinned: Choices? = none
+
 pub live market = @story.market()
 pub live preview = Preview(@choices, @market)
 pub live sheet = Sheet(@preview.clauses, @choices.names)
+pub live pinned_preview = @pinned.map(earlier => Preview(earlier, @market))
 
 pub fn change(make_change: fn(edit Choices)) {
   var changed = @choices
@@ -22,3 +26,6 @@ pub fn change(make_change: fn(edit Choices)) {
 pub fn adopt(other: Choices) { change(it => it = Choices { ..other, names: it.names }) }
 
 pub fn choose_story(chosen: Story) { @story = chosen }
+
+pub fn pin() { @pinned = @choices }
+pub fn unpin() { @pinned = none }

@@ -17,6 +17,7 @@ path { fill: none; vector-effect: non-scaling-stroke; stroke-linejoin: round }
 .cover-edge { stroke: var(--cover); stroke-width: 1.25 }
 .uncovered { fill: var(--uncovered-fill) }
 .threshold { stroke: var(--foreground); stroke-dasharray: 5 4; opacity: 0.55 }
+.pinned { stroke: var(--pinned); stroke-width: 1.75; stroke-dasharray: 2 2 }
 .deliveries, .returns { stroke-width: clamp(1.5px, 0.2vw, 3px); stroke-linecap: round }
 .deliveries { stroke: var(--cover) }
 .returns { stroke: var(--returned) }
@@ -52,6 +53,7 @@ path { fill: none; vector-effect: non-scaling-stroke; stroke-linejoin: round }
 .key-debt { border-top: 2px solid var(--foreground) }
 .key-cover { height: 0.7rem; background: var(--cover-fill); border-top: 2px solid var(--cover) }
 .key-uncovered { height: 0.7rem; background: var(--uncovered-fill) }
+.key-pinned { border-top: 2px dotted var(--pinned) }
 .key-threshold { border-top: 1px dashed var(--foreground) }
 
 @media (max-width: 40rem) {

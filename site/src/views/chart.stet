@@ -8,7 +8,11 @@ import ../words/firms { name_of }
 import ./day_picker { DayCursor }
 import ./plot { Scale, percent_across }
 
-live scale = Scale([editing.preview])
+live scale = if editing.pinned_preview is some(pinned) {
+  Scale([editing.preview, pinned])
+} else {
+  Scale([editing.preview])
+}
 
 pub view Chart() {
   <div class="chart">
@@ -34,6 +38,7 @@ pub view Legend() {
     if editing.preview.terms.their_threshold is not none {
       <li><i class="key-threshold"></i>"Threshold"</li>
     }
+    if editing.pinned is not none { <li><i class="key-pinned"></i>"Pinned collateral"</li> }
   </ul>
 }
 
@@ -68,6 +73,9 @@ view Side(firm: Firm) {
     <path class="cover-edge" d={plot.cover_line(entries, firm)}/>
     if editing.preview.terms.threshold_of(firm) is not none {
       <path class="threshold" d={plot.threshold_line(entries, firm)}/>
+    }
+    if editing.pinned_preview is some(pinned) {
+      <path class="pinned" d={plot.cover_line(pinned.entries(firm), firm)}/>
     }
   </g>
 }

@@ -1,4 +1,7 @@
-.paper { padding: 1rem 0.25rem 0.25rem; font-family: var(--font-serif); font-size: 1rem; line-height: 1.4 }
+.panel { position: relative }
+.tools { position: absolute; top: 0.75rem; right: 1rem; z-index: 1 }
+
+.paper { padding: 0.25rem; font-family: var(--font-serif); font-size: 1rem; line-height: 1.4 }
 .paper h2 { font-size: 1.6rem }
 .parties { font-style: italic; color: var(--muted-foreground) }
 

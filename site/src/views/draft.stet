@@ -1,16 +1,39 @@
 // The term sheet.
 import browser
 import icons { Icon }
+import widgets/tabs
 import widgets/toasts
 import ../chosen_day
 import ../editing
 import ../words/sheet { caution, title }
+import ./comparing { Redline }
 import ./prose { Prose }
 
+table Tab | label: Str {
+  sheet   | "Term sheet"
+  changes | "Changes"
+}
+
 pub view Draft() {
+  var shown = Tab.sheet
+
   <section class="panel" aria-label="The term sheet">
-    <header><TakeAway/></header>
-    <Paper/>
+    <TakeAway/>
+    <tabs.Tabs
+      id="draft"
+      aria-label="Wording"
+      items={Tab.all}
+      selected={@shown}
+      on.select={@shown = value}
+    >
+      view label(tab) { {tab.label} }
+    </tabs.Tabs>
+    <tabs.Panel id="draft">
+      match @shown {
+        :sheet => <Paper/>
+        :changes => <Redline/>
+      }
+    </tabs.Panel>
   </section>
 }
 

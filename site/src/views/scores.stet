@@ -36,8 +36,15 @@ fn Score.detail(self, summary: Summary) -> Text {
   }
 }
 
+fn Score.compare(self, summary: Summary, pinned: Summary) -> Text {
+  change = @of(summary) - @of(pinned)
+  if change == 0 { return "same as pinned" }
+  "{@write(change.abs())} {if change > 0 { "above" } else { "below" }} pinned"
+}
+
 pub view Scores() {
   live summary = Summary(editing.preview)
+  live pinned = editing.pinned_preview.map(preview => Summary(preview))
 
   <dl class="scores">
     for score in Score.all {
@@ -45,6 +52,7 @@ pub view Scores() {
         <dt>{score.label}</dt>
         <dd class="score">{score.write(score.of(@summary))}</dd>
         <dd class="detail">{score.detail(@summary)}</dd>
+        if @pinned is some(pinned) { <dd class="change">{score.compare(@summary, pinned)}</dd> }
       </div>
     }
   </dl>

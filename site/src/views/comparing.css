@@ -1,0 +1,1 @@
+.redline { font-family: var(--font-serif); font-size: 1rem }

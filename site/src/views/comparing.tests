@@ -1,0 +1,31 @@
+import test_tabs { css, open_tab }
+import ../helpers { corners }
+
+with test_tabs
+
+test "pinned terms stay put in the chart and the scores while the others change" {
+  tab = open_tab("/")
+  cover = corners(tab, "[data-firm=theirs] .cover")
+  for label in ["Pin to compare", "Tighten its terms"] { tab.click(label) }
+  expect corners(tab, "[data-firm=theirs] .pinned") == cover
+  expect tab.texts(css(".change"))
+    == ["$357k above pinned", "$1.07m above pinned", "$1.08m below pinned", "47 below pinned"]
+
+  tab.click("Stop comparing")
+  expect tab.count(css(".pinned, .change")) == 0
+}
+
+test "pinned terms are replayed in whichever year is showing" {
+  tab = open_tab("/")
+  for label in ["Pin to compare", "Seesaw"] { tab.click(label) }
+  expect tab.texts(css(".change")) == List.filled(4, "same as pinned")
+}
+
+test "the changes to the wording are marked up" {
+  tab = open_tab("/")
+  for label in ["Changes", "Pin these terms"] { tab.click(label) }
+  expect tab.has_text(css(".empty"), "These are the pinned terms.")
+  tab.type("Valued", "every Friday")
+  expect tab.has_text(css(".redline del"), "Wednesday")
+    and tab.has_text(css(".redline ins"), "Friday")
+}

@@ -1,19 +1,26 @@
-import icons { Icon }
+import widgets/shortcuts
 import widgets/toasts
 import widgets/tooltips
+import ./editing { Move }
 import ./views/call_list { CallsPanel }
-import ./views/comparing { PinButton }
 import ./views/draft { Draft }
 import ./views/form { Form }
+import ./views/masthead { Masthead }
 import ./views/year { Year }
 
+const commands = [
+  shortcuts.Command { id: Move.undo, label: "Undo", keys: "mod+z" },
+  shortcuts.Command { id: Move.redo, label: "Redo", keys: "mod+shift+z" },
+]
+
 view Page() {
-  <div class="page">
-    <header class="masthead">
-      <h1><Icon name={icons.scale}/>"Collateral Terms Preview"</h1>
-      <p>"Choose the terms, see what they leave uncovered, and take away the wording."</p>
-      <div class="tools"><PinButton/></div>
-    </header>
+  var listener = shortcuts.Listener()
+
+  <div
+    class="page"
+    on.keydown={if @listener.press(event, commands) is some(move) { editing.travel(move) }}
+  >
+    <Masthead/>
     <main class="desk">
       <Year/>
       <Form/>

@@ -1,29 +1,65 @@
-// The person's choices, and all that follows from them.
+// The person's choices, which are saved in the browser, and all that follows from them.
+import storage
+import extra/undo { History }
 import ./rules/choices { Choices }
 import ./rules/market { Story }
 import ./rules/presets { Preset }
 import ./rules/preview { Preview }
 import ./words/sheet { Sheet }
 
-pub var choices = Preset.balanced.choices()
+var history = History<Choices>.new()
+
+// True from a slider's first move until it's let go, so that one Undo takes back the whole drag.
+var is_sliding = false
+
+// Once another tab has changed the terms, Undo would erase its work.
+live saved = storage.slot("choices", Preset.balanced.choices(), on.outside_change: forget_history())
+
 pub var story = Story.storm
 
 // The choices that the present ones are being compared with.
 pub var pinned: Choices? = none
 
+pub live choices = @saved.value
 pub live market = @story.market()
 pub live preview = Preview(@choices, @market)
 pub live sheet = Sheet(@preview.clauses, @choices.names)
 pub live pinned_preview = @pinned.map(earlier => Preview(earlier, @market))
+pub live can_undo = @history.can_undo()
+pub live can_redo = @history.can_redo()
 
-pub fn change(make_change: fn(edit Choices)) {
-  var changed = @choices
+pub fn change(make_change: fn(edit Choices), is_slide: Bool = false) {
+  var changed = copy @choices
   make_change(edit changed)
-  @choices = changed
+  if changed == @choices { return }
+
+  if not (is_slide and @is_sliding) { @history.record(@choices) }
+  @is_sliding = is_slide
+  @saved.set(changed)
 }
+
+pub fn end_slide() { @is_sliding = false }
 
 // Takes on other terms, for the same two firms.
 pub fn adopt(other: Choices) { change(it => it = Choices { ..other, names: it.names }) }
+
+pub type Move = undo | redo
+
+pub fn travel(move: Move) {
+  var restored = copy @choices
+  has_moved = match move {
+    :undo => @history.undo(edit restored)
+    :redo => @history.redo(edit restored)
+  }
+
+  if has_moved { @saved.set(restored) }
+  end_slide()
+}
+
+fn forget_history() {
+  @history.clear()
+  end_slide()
+}
 
 pub fn choose_story(chosen: Story) { @story = chosen }
 

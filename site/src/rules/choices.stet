@@ -1,5 +1,6 @@
 // What the person has chosen, and the terms that follow from it. An option that's switched off
 // keeps its figures here, so that they come back when it's switched on again.
+import json { Json }
 import ./assets { Accepted, Asset, Discount }
 import ./calendar { Schedule }
 import ./calls { Rounding }
@@ -31,6 +32,8 @@ pub data Choices {
   schedule: Schedule,
   discounts: [Discount; 4],
 } where Asset.all.any(asset => switched_on.has(:accept(asset)))
+
+pub Choices is Json
 
 pub fn Choices.is_on(self, switch: Switch) -> Bool { @switched_on.has(switch) }
 

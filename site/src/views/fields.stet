@@ -28,9 +28,9 @@ pub view FigureField(dial: Dial, label: Str, is_shown: Bool = true, children: vi
     @refused = none
   }
 
-  fn set(chosen: Int) {
+  fn set(chosen: Int, is_slide: Bool = false) {
     @refused = none
-    editing.change(choices => dial.set(edit choices, chosen))
+    editing.change(choices => dial.set(edit choices, chosen), is_slide)
   }
 
   <div class="figure-field">
@@ -49,7 +49,8 @@ pub view FigureField(dial: Dial, label: Str, is_shown: Bool = true, children: vi
         aria-valuetext={dial.write(@figure)}
         max={dial.stops().size - 1}
         value={dial.nearest_stop(@figure)}
-        on.input={set(dial.stops()[value])}
+        on.input={set(dial.stops()[value], is_slide: true)}
+        on.change={editing.end_slide()}
       />
     }
     if @refused is some(typed) {

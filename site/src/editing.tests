@@ -1,0 +1,59 @@
+import test_tabs { BrowserTab, css, open_tab }
+import ./helpers { corners }
+
+with test_tabs
+
+fn enter_minimum(tab: BrowserTab, typed: Str) {
+  tab.type("Minimum amount", typed)
+  tab.press("enter")
+}
+
+test "the choices outlast a reload" {
+  tab = open_tab("/")
+  tab.click("Relaxed")
+  tab.type("Your firm", "Élan & Co")
+  enter_minimum(tab, "123,456.78")
+  (wording, cover) = (tab.texts(css(".paper")), corners(tab, "[data-firm=theirs] .cover"))
+  tab.reload()
+  expect tab.value("Minimum amount") == "$123,456.78"
+  expect tab.texts(css(".paper")) == wording and corners(tab, "[data-firm=theirs] .cover") == cover
+}
+
+test "changes can be undone and redone, and one that changes nothing isn't a step" {
+  tab = open_tab("/")
+  enter_minimum(tab, "250k")
+  expect tab.is_disabled("Undo")
+  enter_minimum(tab, "300k")
+  for label in ["Strict", "Strict", "Undo"] { tab.click(label) }
+  expect tab.value("Minimum amount") == "$300,000"
+  tab.press("ctrl+z")
+  expect tab.value("Minimum amount") == "$250,000" and tab.is_disabled("Undo")
+  tab.click("Redo")
+  expect tab.value("Minimum amount") == "$300,000"
+}
+
+test "each drag of a slider is one step" {
+  tab = open_tab("/")
+  slider = "Threshold for Birch Trading, slider"
+  for start in [20.0, 150.0] {
+    tab.point_at(slider, start, 10.0)
+    tab.pointer_down()
+    for moved in [20.0, 40.0] { tab.point_at(slider, start + moved, 10.0) }
+    tab.pointer_up()
+  }
+
+  for _ in 0..2 { tab.click("Undo") }
+  expect tab.value("Threshold for Birch Trading") == "$3,000,000" and tab.is_disabled("Undo")
+}
+
+test "two tabs build on each other's changes, and can't undo them" {
+  (first, second) = (open_tab("/"), open_tab("/"))
+  second.type("Minimum amount", "300k")
+  first.click("Listed shares")
+  second.press("enter")
+  for tab in [first, second] {
+    expect tab.is_checked("Listed shares") and tab.value("Minimum amount") == "$300,000"
+  }
+
+  expect first.is_disabled("Undo")
+}

@@ -1,0 +1,31 @@
+import icons { Icon }
+import ../editing
+import ./comparing { PinButton }
+
+pub view Masthead() {
+  <header class="masthead">
+    <h1><Icon name={icons.scale}/>"Collateral Terms Preview"</h1>
+    <p>"Choose the terms, see what they leave uncovered, and take away the wording."</p>
+    <div class="tools">
+      <button
+        class="ghost icon"
+        aria-label="Undo"
+        data-tip="Undo"
+        disabled={not editing.can_undo}
+        on.click={editing.travel(:undo)}
+      >
+        <Icon name={icons.undo_2}/>
+      </button>
+      <button
+        class="ghost icon"
+        aria-label="Redo"
+        data-tip="Redo"
+        disabled={not editing.can_redo}
+        on.click={editing.travel(:redo)}
+      >
+        <Icon name={icons.redo_2}/>
+      </button>
+      <PinButton/>
+    </div>
+  </header>
+}

@@ -2,9 +2,9 @@
 import browser
 import icons { Icon }
 import widgets/tabs
-import widgets/toasts
 import ../chosen_day
 import ../editing
+import ../sharing
 import ../words/sheet { caution, title }
 import ./comparing { Redline }
 import ./prose { Prose }
@@ -41,23 +41,13 @@ fn whole_text() -> Text {
   "{editing.sheet.plain_text()}\n{chosen_day.worked.plain_text()}"
 }
 
-pub action copy_text(text: Text, success: Text) {
-  restart if running
-
-  if await Clipboard.write(text) {
-    toasts.show(success, kind: :success)
-  } else {
-    toasts.show("This browser wouldn't copy it.", kind: :error)
-  }
-}
-
 view TakeAway() {
   <div class="tools">
     <button
       class="ghost icon"
       aria-label="Copy the text"
       data-tip="Copy the text"
-      on.click={copy_text(whole_text(), "Copied the term sheet and the worked example.")}
+      on.click={sharing.copy_text(whole_text(), "Copied the term sheet and the worked example.")}
     >
       <Icon name={icons.clipboard_copy}/>
     </button>

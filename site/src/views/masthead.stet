@@ -1,5 +1,6 @@
 import icons { Icon }
 import ../editing
+import ../sharing
 import ./comparing { PinButton }
 
 pub view Masthead() {
@@ -26,6 +27,9 @@ pub view Masthead() {
         <Icon name={icons.redo_2}/>
       </button>
       <PinButton/>
+      <button class="primary" on.click={sharing.copy_link()}>
+        <Icon name={icons.link}/>"Copy link"
+      </button>
     </div>
   </header>
 }

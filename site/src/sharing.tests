@@ -1,0 +1,28 @@
+import test_tabs { css, open_tab }
+import ./rules/presets { Preset }
+
+with test_tabs
+
+test "a link opens the same terms in another browser, once, as a step that can be undone" {
+  sender = open_tab("/")
+  sender.type("Counterparty", "Søren & #1")
+  for label in ["Relaxed", "Copy link"] { sender.click(label) }
+  link = sender.copied() else panic("the link was copied")
+
+  reader = open_tab("/#{link.cut('#').1 else ""}", browser: "other")
+  expect reader.texts(css(".paper")) == sender.texts(css(".paper"))
+  reader.click("Undo")
+  reader.reload()
+  expect reader.value("Threshold for Birch Trading") == "$3,000,000"
+}
+
+test "a link that's cut short, or that breaks a rule, changes nothing" {
+  strict = json.encode(Preset.strict.choices())
+  no_step = strict.replace(`"step":1000000`, `"step":0`)
+  no_assets = strict.replace(`{"accept":"cash"},{"accept":"government_bonds"},`, "")
+  for text in [strict.first_bytes(90), no_step[..], no_assets[..]] {
+    tab = open_tab("/#terms={codec.base64_url(text)}")
+    expect tab.is_visible("That link is damaged, so your own terms are showing.")
+    expect tab.value("Minimum amount") == "$250,000"
+  }
+}

@@ -25,6 +25,7 @@ h1, h2, h3, p { margin: 0 }
 .masthead { display: flex; flex-wrap: wrap; align-items: center; gap: 0.25rem 1.25rem; padding: 0.75rem 0.25rem }
 .masthead h1 { display: flex; align-items: center; gap: 0.5rem; font-size: 1.5rem }
 .masthead h1 svg { color: var(--cover) }
+.masthead .tools { flex-wrap: wrap; gap: 0.375rem }
 .masthead p { flex: 1 1 18rem; color: var(--muted-foreground) }
 
 .desk { display: grid; gap: 1rem; align-items: start }
@@ -39,10 +40,18 @@ h1, h2, h3, p { margin: 0 }
 }
 .panel h2 { font-family: var(--font-serif); font-size: 1.3rem }
 .panel > :is(header, footer) { display: flex; flex-wrap: wrap; align-items: center; justify-content: space-between; gap: 0.5rem 1rem }
+.panel [role="tabpanel"] { padding-top: 0.875rem }
 
 .tools { display: flex; align-items: center; gap: 0.125rem }
 .year { display: grid; grid-template-columns: minmax(0, 1fr); gap: 0.75rem }
 .papers { display: grid; grid-template-columns: repeat(auto-fit, minmax(min(26rem, 100%), 1fr)); gap: 1rem; align-items: start }
+
+@media screen and (width < 56rem) {
+  /* A field that gets the focus mustn't be left under the form's small chart. */
+  html { scroll-padding-top: 7rem }
+  .page { padding-inline: 0.5rem }
+  .panel { padding-inline: 0.875rem }
+}
 
 @media screen and (min-width: 56rem) {
   .desk { grid-template-columns: 21rem minmax(0, 1fr) }

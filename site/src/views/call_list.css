@@ -1,1 +1,1 @@
-.call-list { display: grid; grid-template-columns: minmax(0, 1fr); gap: 0.75rem }
+.call-list { display: grid; grid-template-columns: minmax(0, 1fr); gap: 0.75rem; --background: var(--paper) }

@@ -7,7 +7,7 @@
 }
 
 .levels { position: relative; height: clamp(12rem, 29vh, 22rem) }
-.calls { position: relative; height: 3.75rem; margin-top: 1.25rem }
+.calls { position: relative; height: 3.75rem; margin-top: 1.5rem }
 svg { position: absolute; inset: 0; width: 100%; height: 100% }
 .calls svg { overflow: visible }
 
@@ -56,6 +56,13 @@ path { fill: none; vector-effect: non-scaling-stroke; stroke-linejoin: round }
 .key-pinned { border-top: 2px dotted var(--pinned) }
 .key-threshold { border-top: 1px dashed var(--foreground) }
 
+.thumbnail { position: sticky; top: 0; z-index: 1; height: 6rem; border-bottom: 1px solid var(--border); background: var(--paper) }
+
+@media (min-width: 56rem) {
+  .thumbnail { display: none }
+}
+
 @media (max-width: 40rem) {
+  .owes[data-firm="ours"] { left: auto; right: 0 }
   .months span:nth-of-type(even) { display: none }
 }

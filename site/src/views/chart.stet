@@ -14,6 +14,9 @@ live scale = if editing.pinned_preview is some(pinned) {
   Scale([editing.preview])
 }
 
+live top = -@scale.above / thousand
+live height = (@scale.above + @scale.below) / thousand
+
 pub view Chart() {
   <div class="chart">
     <Levels/>
@@ -42,6 +45,18 @@ pub view Legend() {
   </ul>
 }
 
+// On a narrow screen, this stays above the form while the chart itself is out of sight.
+pub view Thumbnail() {
+  <div class="thumbnail" aria-hidden="true">
+    <svg viewBox="0 {@top} {last_day} {@height}" preserveAspectRatio="none">
+      for firm in Firm.all {
+        <path class="cover" d={plot.cover_area(editing.preview.entries(firm), firm)}/>
+        <path class="uncovered" d={plot.uncovered_area(editing.preview.entries(firm), firm)}/>
+      }
+    </svg>
+  </div>
+}
+
 view Levels() {
   <div class="levels">
     for level in @scale.ticks() {
@@ -50,7 +65,7 @@ view Levels() {
       </div>
     }
     <svg
-      viewBox="0 {-@scale.above / thousand} {last_day} {(@scale.above + @scale.below) / thousand}"
+      viewBox="0 {@top} {last_day} {@height}"
       preserveAspectRatio="none"
       role="img"
       aria-label="What is owed through the year, and how much of it is covered"

@@ -9,4 +9,5 @@ input { position: relative; display: block; width: calc(100% + 16px); max-width:
 
 .day-buttons { display: flex; flex-wrap: wrap; align-items: center; gap: 0.125rem }
 .day-buttons strong { width: 3.25rem; text-align: center }
-.play { min-width: 5.5rem }
+.day-buttons .ghost { padding-inline: 0.25rem }
+.play { min-width: 5.25rem; margin-left: 0.25rem }

@@ -1,5 +1,5 @@
 .panel { position: relative }
-.tools { position: absolute; top: 0.75rem; right: 1rem; z-index: 1 }
+.tools { position: absolute; top: 1.125rem; right: 1rem; z-index: 1 }
 
 .paper { padding: 0.25rem; font-family: var(--font-serif); font-size: 1rem; line-height: 1.4 }
 .paper h2 { font-size: 1.6rem }

@@ -8,6 +8,7 @@ import ../rules/presets { Preset }
 import ../rules/terms { Firm }
 import ../words/firms { name_of, sample_name }
 import ../words/wording { when }
+import ./chart { Thumbnail }
 import ./fields { FigureField, SwitchedFigure, Toggle }
 
 const schedules =
@@ -16,6 +17,7 @@ const schedules =
 pub view Form() {
   <section class="panel form" aria-label="The terms">
     <h2>"Choose the terms"</h2>
+    <Thumbnail/>
     <Presets/>
     <Thresholds/>
     <Transfers/>
@@ -69,7 +71,11 @@ view Transfers() {
     <label class="inline">
       "Valued"
       <select value={@schedule_at} on.change={editing.change(it => it.schedule = schedules[value])}>
-        for at, schedule in schedules key at { <option value="{at}">{when(schedule)}</option> }
+        for at, schedule in schedules key at {
+          <option value="{at}">
+            if schedule == :monthly { "at each month's end" } else { {when(schedule)} }
+          </option>
+        }
       </select>
     </label>
     <SwitchedFigure

@@ -6,7 +6,7 @@ import ./comparing { PinButton }
 pub view Masthead() {
   <header class="masthead">
     <h1><Icon name={icons.scale}/>"Collateral Terms Preview"</h1>
-    <p>"Choose the terms, see what they leave uncovered, and take away the wording."</p>
+    <p>"A firm that owes too much hands over collateral. See what your terms leave uncovered."</p>
     <div class="tools">
       <button
         class="ghost icon"

@@ -56,7 +56,7 @@ fn Rounding.size_of(self, gap: Int, held: Cents) -> Cents {
   if goes_up { below + @step } else { below }
 }
 
-// What it means for a call to follow its limits. Only one call fits any given facts.
+// What it means for a call to follow its limits.
 pub spec fn follows(call: Call, limits: Limits, owed: Int, held: Int) -> Bool {
   minimum = limits.minimum else 0
   moves = call.gap.abs() >= minimum and call.rounded >= minimum
@@ -87,4 +87,16 @@ spec fn is_rounded(size: Int, rounding: Rounding, gap: Int, held: Int) -> Bool {
   }
 
   size % step == 0 and goes_the_right_way
+}
+
+// The limits leave no slack, so `follows` can't be met by a call that's a cent out.
+pub proof fn only_one_call_follows(
+  first: Call,
+  second: Call,
+  limits: Limits,
+  owed: Cents,
+  held: Cents,
+) {
+  require follows(first, limits, owed, held) and follows(second, limits, owed, held)
+  claim first == second
 }

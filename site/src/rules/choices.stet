@@ -109,6 +109,23 @@ pub proof fn duties_are_as_chosen(choices: Choices, firm: Firm, is_after_downgra
   claim duties.schedule == choices.schedule and not duties.is_cash_only
 }
 
+// After the downgrade, each measure that was taken replaces its own term, and no other.
+pub proof fn measures_are_as_chosen(choices: Choices) {
+  spec usual = choices.terms().duties(:theirs, false)
+  spec later = choices.terms().duties(:theirs, true)
+
+  claim later.limits.threshold
+    == if choices.takes(:lower_threshold) {
+      some(choices.lower_threshold)
+    } else {
+      usual.limits.threshold
+    }
+
+  claim later.limits.minimum == if choices.takes(:no_minimum) { none } else { usual.limits.minimum }
+  claim later.schedule == if choices.takes(:daily_valuation) { :daily } else { usual.schedule }
+  claim later.is_cash_only == choices.takes(:cash_only)
+}
+
 // Whatever is chosen, a firm never gets easier terms by being downgraded.
 pub proof fn a_downgrade_never_loosens(choices: Choices, firm: Firm) {
   spec usual = choices.terms().duties(firm, false)

@@ -1,7 +1,8 @@
-import ./assets { Accepted, percent }
+import ./assets { Accepted, max_discount, percent }
 import ./calls { Rounding }
 import ./choices { Choices }
 import ./market { Price, Quote, Story }
+import ./money { max_amount }
 import ./terms { Tightening }
 
 fn plain_terms() -> Terms {
@@ -81,4 +82,15 @@ test "any choices can be replayed, and only acceptable assets move" (
       }
     }
   }
+}
+
+test "the largest step at the deepest discount doesn't overflow" (story: Story, firm: Firm) {
+  terms = Terms {
+    ..plain_terms(),
+    rounding: Rounding { step: max_amount, direction: :protective },
+    accepted: [Accepted { asset: :shares, discount: max_discount }],
+  }
+
+  moved = replay(terms, story.market(), firm).map(entry => entry.transfer())
+  expect moved.has(max_amount) and moved.all(cents => cents == 0 or cents.abs() == max_amount)
 }

@@ -32,3 +32,10 @@ test "the labels line up with the drawing" {
   expect tab.texts(css(".owes[data-firm=theirs]")) == ["Birch Trading owes"]
   expect tab.count(css(".months span")) == 12 and tab.is_visible("Downgraded 30 Jul")
 }
+
+test "the cursor stands on the chosen day" {
+  tab = open_tab("/")
+  expect tab.attribute(css(".cursor"), "style") == tab.attribute(css(".downgrade"), "style")
+  tab.type("Day", "259")
+  expect tab.attribute(css(".cursor"), "style") == "left: 100%;"
+}

@@ -39,3 +39,11 @@ test "the cursor stands on the chosen day" {
   tab.type("Day", "259")
   expect tab.attribute(css(".cursor"), "style") == "left: 100%;"
 }
+
+test "deliveries point up and returns down, on the scale that's labeled" {
+  tab = open_tab("/")
+  expect corners(tab, "[data-firm=ours] .deliveries") == [(82, 1600), (87, 850)]
+  expect corners(tab, "[data-firm=ours] .returns") == [(92, -1500), (97, -950)]
+  expect tab.texts(css(".calls .tick")) == ["$4m", "Calls", "$4m"]
+  expect tab.attribute(css(".calls svg"), "viewBox") == "0 -4000 259 8000"
+}

@@ -113,3 +113,12 @@ test "a preset replaces the terms, and keeps the firms' names" {
   tab.click("Round transfers")
   expect tab.count(css(".form [aria-pressed=true]")) == 0
 }
+
+test "rounding to the nearest is worded and drawn with the same step" {
+  tab = open_tab("/")
+  tab.type("Way of rounding", "To the nearest")
+  expect says(tab, "rounded to the nearest multiple of $50,000, and a half goes up.")
+
+  // On that day, the counterparty is short by $556,881.89.
+  expect corners(tab, "[data-firm=theirs] .deliveries")[0] == (17, 550)
+}

@@ -86,3 +86,20 @@ test "dragging on the chart picks a day, even past its edge, until the button is
   tab.point_at(surface, width / 2.0, 50.0)
   expect date_shown(tab) == "Monday 4 January 2027"
 }
+
+test "one cent on the minimum decides whether a call is made" {
+  tab = open_tab("/")
+  tab.type("Day", "17")
+  tab.type("Minimum amount", "556,881.89")
+  tab.click("Round transfers")
+  expect tab.texts(css(".outcome")) == ["Birch Trading delivers $556,881.89."]
+
+  tab.type("Minimum amount", "556,881.90")
+  tab.press("enter")
+  expect tab.texts(css(".example li"))[4..] == [
+    "Short by $556,881.89",
+    "Under the minimum of $556,881.90",
+    "Transferred $0.00",
+    "Left uncovered $3,556,881.89 No collateral is held.",
+  ]
+}

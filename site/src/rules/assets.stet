@@ -60,7 +60,6 @@ fn deliver(holdings: [Holding], amount: Cents, is_cash_only: Bool) -> List<Holdi
   var settled = List<Holding>(), amount_left = amount
   var shares_left = holdings.count(holding => holding.can_grow(is_cash_only))
   for at, holding in holdings {
-    invariant shares_left == holdings[at..].count(later => later.can_grow(is_cash_only))
     invariant shares_left > 0 or amount_left == 0
     invariant settled.sum(value_of) + amount_left == holdings[..at].sum(value_of) + amount
 

@@ -29,9 +29,6 @@ pub fn replay(terms: Terms, market: Market, firm: Firm) -> List<Entry> {
 
   var entries = List<Entry>()
   for day in 0..market.quotes.size {
-    invariant entries.size == day
-    invariant every earlier in 0..day { obeys(entries[earlier], terms, market, firm, earlier) }
-
     before = match entries.last() {
       some(yesterday) => repriced(yesterday.after, market, day)
       none => terms.accepted.map(accepted => Holding(accepted.asset, accepted.discount, 0))

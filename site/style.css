@@ -60,6 +60,10 @@ h1, h2, h3, p { margin: 0 }
   .form { grid-area: 1 / 1 / span 2; position: sticky; top: 1rem; max-height: calc(100dvh - 4.5rem); overflow-y: auto; scrollbar-width: thin }
 }
 
+@media screen {
+  .print-only { display: none }
+}
+
 @media print {
   html, body { background: none; print-color-adjust: exact }
   .page :is(.masthead, .form, .tools, .day-buttons, .segmented, .screen-only, [role="tablist"], [type="range"]) { display: none !important }

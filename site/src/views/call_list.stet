@@ -35,9 +35,10 @@ pub view CallsPanel() {
       view label(tab) { {tab.label} }
     </tabs.Tabs>
     <tabs.Panel id="calls">
-      match @shown {
-        :example => <WorkedExample/>
-        :list => <CallList on.open={open(value)}/>
+      // The example is printed whichever tab is showing.
+      <div class.print-only={@shown != :example}><WorkedExample/></div>
+      if @shown == :list {
+        <div class="screen-only"><CallList on.open={open(value)}/></div>
       }
     </tabs.Panel>
   </section>

@@ -29,10 +29,9 @@ pub view Draft() {
       view label(tab) { {tab.label} }
     </tabs.Tabs>
     <tabs.Panel id="draft">
-      match @shown {
-        :sheet => <Paper/>
-        :changes => <Redline/>
-      }
+      // The sheet is printed whichever tab is showing.
+      <div class.print-only={@shown != :sheet}><Paper/></div>
+      if @shown == :changes { <div class="screen-only"><Redline/></div> }
     </tabs.Panel>
   </section>
 }

@@ -47,3 +47,25 @@ test "a printout has the chart, the sheet and the example, without the form" {
   for part in [".levels", ".paper", ".example"] { expect tab.is_visible(css(part)) }
   expect not tab.is_visible(css(".form"))
 }
+
+test "a printout has the present sheet and its example, whichever tabs are showing" {
+  tab = open_tab("/")
+  tab.click("Pin to compare")
+  for label in ["Changes", "All calls", "Minimum transfer"] { tab.click(label) }
+  tab.type("Day", "17")
+  expect tab.has_text(css(".redline del"), "minimum") and tab.is_visible(css(".call-list"))
+
+  for wording in ["Changes", "Term sheet"] {
+    for calls in ["All calls", "Worked example"] {
+      for label in [wording, calls] { tab.click(label) }
+      tab.set_printing(true)
+      expect tab.texts(css(".paper li p")).size == 16
+      expect tab.texts(css(".outcome")) == ["Birch Trading delivers $600,000."]
+      expect not tab.has_text(css(".page"), "minimum") and not tab.is_visible(css(".call-list"))
+
+      tab.set_printing(false)
+      expect tab.is_visible(css(".paper")) == (wording == "Term sheet")
+      expect tab.is_visible(css(".example")) == (calls == "Worked example")
+    }
+  }
+}

@@ -1,4 +1,39 @@
+import codec
+import json
+import random
 import test_tabs { BrowserTab, css }
+import ./rules/assets { Asset, percent }
+import ./rules/calendar { Schedule, Weekday }
+import ./rules/calls { Direction, Rounding }
+import ./rules/choices { Choices }
+import ./rules/money { million, thousand }
+import ./rules/presets { all_switches }
+
+// Choices of the size that people make, though to the odd cent. Stet's own generated ones lean to
+// tiny and huge sums, with which a limit is either never felt or stops every call.
+pub fn likely_choices(seed: Int) -> Choices {
+  var rng = random.new(seed)
+  schedules: List<Schedule> = [:daily, :weekly(Weekday.all[rng.below(5)]), :monthly]
+  var choices = Choices {
+    switched_on: Set.of(all_switches()),
+    our_threshold: rng.below(3 * million),
+    their_threshold: rng.below(6 * million),
+    lower_threshold: rng.below(3 * million),
+    minimum: rng.below(600 * thousand),
+    rounding: Rounding { step: 1 + rng.below(300 * thousand), direction: Direction.all[rng.below(3)] },
+    schedule: schedules[rng.below(3)],
+    discounts: [0; 4],
+  }
+
+  for switch in all_switches() { choices.set(switch, rng.below(4) > 0) }
+  for asset in Asset.all {
+    if rng.below(4) > 0 { choices.discounts[Int(asset)] = rng.below(50 * percent) }
+  }
+
+  choices
+}
+
+pub fn link_to(choices: Choices) -> Text { "/#terms={codec.base64_url(json.encode(choices))}" }
 
 // The day and the level of each corner of a shape in the chart, in thousands of dollars upward.
 pub fn corners(tab: BrowserTab, selector: Str) -> List<(Int, Int)> {

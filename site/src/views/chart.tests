@@ -1,6 +1,10 @@
-import test_tabs { css, open_tab }
-import ../helpers { corners }
+import test_tabs { BrowserTab, css, open_tab }
+import ../helpers { corners, likely_choices, link_to }
+import ../rules/choices { Choices }
 import ../rules/market { Story }
+import ../rules/presets { Preset }
+import ../rules/preview { Preview }
+import ../rules/replay { Entry }
 
 with test_tabs
 
@@ -46,4 +50,86 @@ test "deliveries point up and returns down, on the scale that's labeled" {
   expect corners(tab, "[data-firm=ours] .returns") == [(92, -1500), (97, -950)]
   expect tab.texts(css(".calls .tick")) == ["$4m", "Calls", "$4m"]
   expect tab.attribute(css(".calls svg"), "viewBox") == "0 -4000 259 8000"
+}
+
+// Where a line through one sum for each day has its corners, on a firm's side of the axis.
+fn line(preview: Preview, firm: Firm, cents: fn(Entry) -> Int) -> List<(Int, Int)> {
+  sign = if firm == :theirs { 1 } else { -1 }
+  List.filled_by(260, day => (Int(day), sign * cents(preview.entries(firm)[day]) / 100_000))
+}
+
+// A shape has to have these corners, and none of them may be cut off by its chart's frame.
+fn expect_shape(tab: BrowserTab, chart: Str, shape: Str, expected: [(Int, Int)]) {
+  frame = tab.attribute(css("{chart} svg"), "viewBox") else panic("the chart has a frame")
+  edges = frame.split(' ').list().filter_map(word => word.to_int())
+  [0, upper_edge, 259, depth] = edges else panic("the frame spans the year")
+  expect corners(tab, "{chart} {shape}") == expected
+  expect expected.all(corner => upper_edge <= -corner.1 <= upper_edge + depth)
+}
+
+fn expect_levels(tab: BrowserTab, firm: Firm, preview: Preview, pinned: Preview) {
+  side = "[data-firm={firm.name}]"
+  cover = line(preview, firm, entry => entry.cover())
+  shade = line(preview, firm, entry => entry.owed)
+    + line(preview, firm, entry => min(entry.owed, entry.cover())).reversed()
+
+  expect_shape(tab, ".levels", "{side} .cover", cover)
+  expect_shape(tab, ".levels", "{side} .cover-edge", cover)
+  expect_shape(tab, ".levels", "{side} .uncovered", shade)
+  expect_shape(tab, ".levels", "{side} .pinned", line(pinned, firm, entry => entry.cover()))
+
+  // The small chart has just two shapes for each firm, in turn.
+  expect_shape(tab, ".thumbnail", ".cover:nth-child({2 * Int(firm) + 1})", cover)
+  expect_shape(tab, ".thumbnail", ".uncovered:nth-child({2 * Int(firm) + 2})", shade)
+
+  // A threshold that the debt never nears may be outside the frame.
+  if preview.terms.threshold_of(firm) is none {
+    expect tab.count(css("{side} .threshold")) == 0
+  } else {
+    expect corners(tab, "{side} .threshold")
+      == line(preview, firm, entry => entry.duties.limits.threshold else 0)
+  }
+}
+
+fn expect_calls(tab: BrowserTab, firm: Firm, preview: Preview) {
+  var deliveries = List<(Int, Int)>(), returns = List<(Int, Int)>()
+  for day, entry in preview.entries(firm) {
+    if entry.transfer() > 0 { deliveries.push((day, entry.transfer() / 100_000)) }
+    if entry.transfer() < 0 { returns.push((day, entry.transfer() / 100_000)) }
+  }
+
+  expect_shape(tab, ".calls", "[data-firm={firm.name}] .deliveries", deliveries)
+  expect_shape(tab, ".calls", "[data-firm={firm.name}] .returns", returns)
+}
+
+fn expect_drawn(tab: BrowserTab, story: Story, choices: Choices, pinned: Choices) {
+  (preview, pinned_preview) = (Preview(choices, story.market()), Preview(pinned, story.market()))
+  for firm in Firm.all {
+    expect_levels(tab, firm, preview, pinned_preview)
+    expect_calls(tab, firm, preview)
+  }
+
+  // The collateral is filled in as far as the axis, and no other shape is.
+  expect tab.count(css(".cover[d$=' V0 H0 Z']")) == 4 and tab.count(css("[d$=' V0 H0 Z']")) == 4
+}
+
+test "each shape of both charts draws its own sum for its own firm, under a spread of terms" {
+  set_time_limit(120s)
+  story = each(Story.storm, Story.shock, Story.seesaw)
+  tab = open_tab("/")
+  tab.resize(360, 740)
+  for label in ["Pin to compare", story.label] { tab.click(label) }
+  for seed in 0..4 {
+    choices = likely_choices(4 * Int(story) + seed)
+    tab.visit(link_to(choices))
+    expect_drawn(tab, story, choices, Preset.balanced.choices())
+  }
+}
+
+test "the frame makes room for pinned collateral that's far above the present terms'" {
+  deep = Choices { ..Preset.balanced.choices(), discounts: [9000; 4] }
+  tab = open_tab(link_to(deep))
+  tab.resize(360, 740)
+  for label in ["Pin to compare", "Strict"] { tab.click(label) }
+  expect_drawn(tab, :storm, Preset.strict.choices(), deep)
 }

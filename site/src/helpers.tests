@@ -20,7 +20,10 @@ pub fn likely_choices(seed: Int) -> Choices {
     their_threshold: rng.below(6 * million),
     lower_threshold: rng.below(3 * million),
     minimum: rng.below(600 * thousand),
-    rounding: Rounding { step: 1 + rng.below(300 * thousand), direction: Direction.all[rng.below(3)] },
+    rounding: Rounding {
+      step: 1 + rng.below(300 * thousand),
+      direction: Direction.all[rng.below(3)],
+    },
     schedule: schedules[rng.below(3)],
     discounts: [0; 4],
   }

@@ -33,6 +33,8 @@ pub fn Holding.new(asset: Asset, discount: Discount, worth: Cents) -> Holding {
 
 // Adds or removes just enough of the asset to change what it counts for by `change`.
 fn Holding.changed_by(self, change: Int) -> Holding {
+  claim result.value == @value + change and is_resized(self, result)
+
   if change == 0 { return self }
   value = @value + change
   Holding { ..self, value, worth: (value * whole).ceil_div(whole - @discount) }
@@ -46,6 +48,7 @@ pub fn worth_of(holding: Holding) -> Cents { holding.worth }
 pub fn settle(holdings: [Holding], transfer: Int, is_cash_only: Bool) -> List<Holding> {
   // No cent is lost or made, however the transfer divides and whatever the discounts are.
   claim result.sum(value_of) == holdings.sum(value_of) + transfer
+  claim is_shared_out(transfer, holdings, result, is_cash_only)
 
   if transfer < 0 { return give_back(holdings, -transfer) }
   deliver(holdings, transfer, is_cash_only)
@@ -56,15 +59,32 @@ fn Holding.can_grow(self, is_cash_only: Bool) -> Bool { @asset == :cash or not i
 fn deliver(holdings: [Holding], amount: Cents, is_cash_only: Bool) -> List<Holding> {
   require holdings.count(holding => holding.can_grow(is_cash_only)) > 0
   claim result.sum(value_of) == holdings.sum(value_of) + amount
+  claim is_delivered(amount, holdings, result, is_cash_only)
 
   var settled = List<Holding>(), amount_left = amount
   var shares_left = holdings.count(holding => holding.can_grow(is_cash_only))
+  spec takers = shares_left
+  spec least = amount / takers
+  spec most = (amount + takers - 1) / takers
+  prove is_equal_share(least, amount, takers) and is_equal_share(most, amount, takers)
+  prove least <= most <= least + 1
   for at, holding in holdings {
     invariant shares_left > 0 or amount_left == 0
     invariant settled.sum(value_of) + amount_left == holdings[..at].sum(value_of) + amount
+    invariant least * shares_left <= amount_left <= most * shares_left
+    invariant every done in 0..at {
+      taken = settled[done].value - holdings[done].value
+      is_resized(holdings[done], settled[done])
+        and if holdings[done].can_grow(is_cash_only) {
+          taken == least or taken == most
+        } else {
+          taken == 0
+        }
+    }
 
     var share = 0
     if holding.can_grow(is_cash_only) {
+      proof equal_shares_stay_equal(amount_left, shares_left, least, most)
       share = amount_left / shares_left
       shares_left -= 1
     }
@@ -79,13 +99,22 @@ fn deliver(holdings: [Holding], amount: Cents, is_cash_only: Bool) -> List<Holdi
 fn give_back(holdings: [Holding], amount: Cents) -> List<Holding> {
   require amount <= holdings.sum(value_of)
   claim result.sum(value_of) == holdings.sum(value_of) - amount
+  claim is_returned(amount, holdings, result)
 
   var settled = List<Holding>(), amount_left = amount, value_left = holdings.sum(value_of)
+  spec total = value_left
   for at, holding in holdings {
     invariant 0 <= amount_left <= value_left and value_left == holdings[at..].sum(value_of)
     invariant settled.sum(value_of) - amount_left == holdings[..at].sum(value_of) - amount
+    invariant 0 <= amount_left * total - amount * value_left <= at * total
+    invariant every done in 0..at {
+      given = holdings[done].value - settled[done].value
+      is_resized(holdings[done], settled[done])
+        and is_proportion(given, amount, holdings[done].value, total, done)
+    }
 
     share = portion(amount_left, holding.value, value_left)
+    proof fractions_stay_small(amount, total, amount_left, value_left, holding.value, share, at)
     amount_left -= share
     value_left -= holding.value
     settled.push(holding.changed_by(-share))
@@ -98,6 +127,100 @@ fn give_back(holdings: [Holding], amount: Cents) -> List<Holding> {
 fn portion(amount: Cents, part: Cents, total: Cents) -> Cents {
   require amount <= total and part <= total
   claim result <= min(amount, part) and amount - result <= total - part
+  claim total == 0 or result * total <= amount * part < (result + 1) * total
 
   if total == 0 { 0 } else { Int(i128(amount) * part / total) }
+}
+
+// What it means for a transfer to be shared among the assets as the sheet says.
+pub spec fn is_shared_out(
+  transfer: Int,
+  before: [Holding],
+  after: [Holding],
+  is_cash_only: Bool,
+) -> Bool {
+  if transfer < 0 {
+    is_returned(-transfer, before, after)
+  } else {
+    is_delivered(transfer, before, after, is_cash_only)
+  }
+}
+
+// Each asset that may be delivered takes an equal share, rounded either way, and no other moves.
+spec fn is_delivered(amount: Int, before: [Holding], after: [Holding], is_cash_only: Bool) -> Bool {
+  takers = before.count(holding => holding.can_grow(is_cash_only))
+  after.size == before.size and every at in 0..before.size {
+    share = after[at].value - before[at].value
+    is_barred = is_cash_only and before[at].asset != :cash
+    is_resized(before[at], after[at])
+      and if is_barred { share == 0 } else { is_equal_share(share, amount, takers) }
+  }
+}
+
+spec fn is_equal_share(share: Int, amount: Int, takers: Int) -> Bool {
+  share >= 0 and (share * takers - amount).abs() < takers
+}
+
+// Each asset gives up its proportion. Fractions of a cent are passed along, so it may give up a
+// cent less, or a cent more for each asset ahead of it.
+spec fn is_returned(amount: Int, before: [Holding], after: [Holding]) -> Bool {
+  after.size == before.size and every at in 0..before.size {
+    share = before[at].value - after[at].value
+    is_resized(before[at], after[at])
+      and is_proportion(share, amount, before[at].value, before.sum(value_of), at)
+  }
+}
+
+spec fn is_proportion(share: Int, amount: Int, part: Int, total: Int, cents_over: Int) -> Bool {
+  share >= 0 and -total <= share * total - amount * part <= cents_over * total
+}
+
+// It's the same asset at the same discount. It's untouched, or else worth no more than it has to be
+// to count for its new value.
+spec fn is_resized(before: Holding, after: Holding) -> Bool {
+  after.asset == before.asset
+    and after.discount == before.discount
+    and if after.value == before.value {
+      after.worth == before.worth
+    } else {
+      (after.worth - 1) * (whole - after.discount) < after.value * whole
+    }
+}
+
+proof fn equal_shares_stay_equal(amount: Int, shares: Int, least: Int, most: Int) {
+  require shares > 0 and 0 <= least <= most <= least + 1
+  require least * shares <= amount <= most * shares
+
+  spec share = amount / shares
+  claim least <= share <= most
+  claim least * (shares - 1) <= amount - share <= most * (shares - 1)
+}
+
+// Each share that's rounded down leaves less than a cent more for the assets that follow.
+proof fn fractions_stay_small(
+  amount: Int,
+  total: Int,
+  amount_left: Int,
+  value_left: Int,
+  part: Int,
+  share: Int,
+  done: Int,
+) {
+  require 0 <= share <= part <= value_left <= total and done >= 0
+  require value_left == 0 or share * value_left <= amount_left * part < (share + 1) * value_left
+  require 0 <= amount_left * total - amount * value_left <= done * total
+
+  spec carried = amount_left * total - amount * value_left
+  spec passed_on = (amount_left - share) * total - amount * (value_left - part)
+  claim 0 <= passed_on <= (done + 1) * total
+  claim is_proportion(share, amount, part, total, done)
+
+  if value_left > 0 {
+    spec dropped = amount_left * part - share * value_left
+    prove passed_on * value_left == carried * (value_left - part) + dropped * total
+    prove 0 <= dropped * total <= value_left * total
+    prove 0 <= carried * (value_left - part) <= carried * value_left
+    prove 0 <= passed_on * value_left <= (carried + total) * value_left
+    prove 0 <= passed_on <= carried + total
+  }
 }

@@ -41,6 +41,8 @@ pub fn Choices.discount(self, asset: Asset) -> Discount { @discounts[Int(asset)]
 
 // The last acceptable asset has to stay, or a call couldn't be met.
 pub fn Choices.is_locked(self, switch: Switch) -> Bool {
+  claim result == every other: Asset { @is_on(:accept(other)) == (switch == :accept(other)) }
+
   switch is :accept(asset) and not @accepts_other_than(asset)
 }
 
@@ -49,6 +51,10 @@ fn Choices.accepts_other_than(self, asset: Asset) -> Bool {
 }
 
 pub fn Choices.set(edit self, switch: Switch, is_on: Bool) {
+  claim @is_on(switch) == (is_on or (old @is_on(switch) and old @is_locked(switch)))
+  claim every other: Switch { other == switch or @is_on(other) == old @is_on(other) }
+  claim identical(self, Choices { ..old self, switched_on: @switched_on })
+
   // allow(slow-guard): there are only four assets to look through.
   if is_on {
     @switched_on.add(switch)
@@ -135,4 +141,47 @@ pub proof fn a_downgrade_never_loosens(choices: Choices, firm: Firm) {
   claim (later.limits.minimum else 0) <= (usual.limits.minimum else 0)
   claim later.limits.rounding == usual.limits.rounding
   claim later.schedule == usual.schedule or later.schedule == :daily
+}
+
+// A measure that's switched on takes effect, and one that's off doesn't. This is said without
+// `takes` or `allows`, so that a slip in those can't hide.
+pub proof fn measures_follow_their_switches(choices: Choices, measure: Measure) {
+  spec usual = choices.terms().duties(:theirs, false)
+  spec later = choices.terms().duties(:theirs, true)
+  spec on = choices.switched_on
+  spec is_wanted = on.has(:downgrade) and on.has(:tighten(measure))
+  spec has_others = any asset: Asset { asset != :cash and on.has(:accept(asset)) }
+
+  claim match measure {
+    :lower_threshold if is_wanted and on.has(:thresholds) =>
+      later.limits.threshold == min(choices.lower_threshold, choices.their_threshold)
+    :lower_threshold => later.limits.threshold == usual.limits.threshold
+    :no_minimum => later.limits.minimum == if is_wanted { none } else { usual.limits.minimum }
+    :daily_valuation => later.schedule == if is_wanted { :daily } else { usual.schedule }
+    :cash_only => later.is_cash_only == (is_wanted and on.has(:accept(:cash)) and has_others)
+  }
+}
+
+// The terms have no measure that would change nothing.
+pub proof fn every_measure_tightens(choices: Choices) {
+  spec terms = choices.terms()
+
+  claim if terms.on_downgrade.threshold is some(lower) { lower < (terms.their_threshold else 0) }
+  claim if terms.on_downgrade.drops_minimum { terms.minimum is not none }
+  claim if terms.on_downgrade.is_daily { terms.schedule != :daily }
+}
+
+// Each asset that's switched on is acceptable once, at its own discount, and no other is.
+pub proof fn assets_are_as_chosen(choices: Choices, asset: Asset) {
+  spec accepted = choices.terms().accepted
+
+  claim accepted.count(item => item.asset == asset)
+    == if choices.switched_on.has(:accept(asset)) { 1 } else { 0 }
+  claim every item in accepted { item.discount == choices.discounts[Int(item.asset)] }
+}
+
+// The counterparty always gives collateral, and your firm does just when both firms do.
+pub proof fn givers_are_as_chosen(choices: Choices) {
+  claim choices.terms().binds(:theirs)
+  claim choices.terms().binds(:ours) == choices.switched_on.has(:two_way)
 }

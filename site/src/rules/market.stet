@@ -24,6 +24,12 @@ pub fn Quote.owed_by(self, firm: Firm) -> Cents {
   max(0, if firm == :theirs { @exposure } else { -@exposure })
 }
 
+// Only one firm owes at a time, and it owes the whole of the net sum.
+pub proof fn one_firm_owes_the_net_sum(quote: Quote) {
+  claim quote.owed_by(:theirs) == 0 or quote.owed_by(:ours) == 0
+  claim quote.owed_by(:theirs) - quote.owed_by(:ours) == quote.exposure
+}
+
 pub fn Quote.price(self, asset: Asset) -> Price { @prices[Int(asset)] }
 
 // Each waypoint has a day and a level. The first is on day 0, and the last is after the year's end.

@@ -1,4 +1,7 @@
 import test_tabs { css, open_tab }
+import ../helpers { link_to }
+import ../rules/choices { Choices, Names }
+import ../rules/presets { Preset }
 
 with test_tabs
 
@@ -39,6 +42,31 @@ test "a copy and a download have the sheet that's showing, and the chosen day's 
   for clause in tab.texts(css(".paper li p")) { expect text.contains(clause) }
   expect text.contains("Wednesday 27 January 2027\n\nBirch Trading delivers $600,000.\n")
   expect text.contains("- Left uncovered: $2,935,408.94\n")
+}
+
+// The page and the copy space their words differently, and only the copy has dashes and colons.
+fn bare(text: Str) -> Text {
+  text.replace(" ", "").replace("\n", "").replace("-", "").replace(":", "")
+}
+
+test "the page and the copy have the same words, and none of them are the pinned terms'" {
+  tab = open_tab("/")
+  tab.click("Pin to compare")
+  names = Names { ours: "Elm", theirs: "Oak" }
+  left_over = Choices { ..Preset.balanced.choices(), names }
+  both_called = Choices { ..Preset.strict.choices(), names, schedule: :monthly }
+  for (choices, day, workings, asides) in [(left_over, 82, 1, 1), (both_called, 84, 2, 0)] {
+    tab.visit(link_to(choices))
+    tab.type("Day", "{day}")
+    tab.click("Copy the text")
+    expect tab.count(css(".outcome")) == workings and tab.count(css(".aside")) == asides
+
+    copied = tab.copied() else panic("the text was copied")
+    sheet = tab.texts(css(".paper > :not(.stamp)")).join("")
+    example = tab.texts(css(".example > :not(.screen-only)")).join("")
+    expect bare(copied) == bare("{sheet} Worked example, from a made-up year {example}")
+    expect not copied.contains("Alder") and not copied.contains("Birch")
+  }
 }
 
 test "a printout has the chart, the sheet and the example, without the form" {

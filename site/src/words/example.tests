@@ -1,3 +1,4 @@
+import ../helpers { likely_choices }
 import ../rules/calls { Rounding, work_out }
 import ../rules/choices { Choices }
 import ../rules/market { Story }
@@ -46,4 +47,58 @@ test "an example never speaks of an option that's off" (choices: Choices, day: D
     expect choices.is_on(:rounding) or not text.lower_ascii().contains("round")
     expect choices.is_on(:accept(:cash)) or not text.contains("Cash")
   }
+}
+
+fn Working.figure(self, label: Str) -> Int? {
+  @steps.first_where(step => step.label.starts_with(label))?.cents
+}
+
+// Checks a call's working as a reader would, each figure against those above it.
+fn expect_adds_up(working: Working, entry: Entry) {
+  limits = entry.duties.limits
+  needed = max(0, entry.owed - (limits.threshold else 0))
+  held = entry.before.sum(value_of)
+  gap = (needed - held).abs()
+  expect working.figure("Less its threshold") == limits.threshold.map(cents => Int(cents))
+  expect working.figure("Collateral needed") == needed
+  expect working.figure("Less what its collateral counts for") == held
+  expect working.figure(if held > needed { "Over by" } else { "Short by" }) == gap
+  if limits.minimum is some(minimum) and gap > 0 {
+    expect working.figure(if gap < minimum { "Under the" } else { "Reaches the" }) == Int(minimum)
+  }
+
+  moved = entry.transfer().abs()
+  if moved == 0 {
+    expect working.figure("Transferred") == 0
+    return
+  }
+
+  expect working.figure(if held > needed { "Returned" } else { "Delivered" }) == moved
+  if moved != gap {
+    expect working.figure(if moved > gap { "Rounded up" } else { "Rounded down" }) == moved
+  }
+}
+
+test "any day's working adds up, and has the replay's figures" (seed: Int, story: Story, day: Day) {
+  preview = Preview(likely_choices(seed), story.market())
+
+  // Most days have no call, so this goes on through a month.
+  for later in day..min(day + 23, 260) {
+    workings = Example(preview, later, Names {}).workings
+    for firm in Firm.all {
+      entry = preview.entries(firm)[later]
+      found = workings.first_where(it => it.firm == firm)
+      expect (found is none) == (entry.owed == 0 and entry.transfer() == 0)
+      working = found else continue
+      expect working.figure("{name_of(firm, Names {})} owes") == Int(entry.owed)
+      expect working.figure("Left uncovered") == Int(entry.uncovered())
+      if entry.call is not none { expect_adds_up(working, entry) }
+    }
+  }
+}
+
+test "a difference that needs no rounding isn't said to be rounded" {
+  limits = Limits { rounding: Rounding { step: 100, direction: :protective } }
+  expect steps_from_gap(work_out(limits, 300, 0), limits)
+    == [Step { label: "Already a multiple of $1", cents: 300 }]
 }

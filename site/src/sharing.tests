@@ -20,7 +20,9 @@ test "a link that's cut short, or that breaks a rule, changes nothing" {
   strict = json.encode(Preset.strict.choices())
   no_step = strict.replace(`"step":1000000`, `"step":0`)
   no_assets = strict.replace(`{"accept":"cash"},{"accept":"government_bonds"},`, "")
-  for text in [strict.first_bytes(90), no_step[..], no_assets[..]] {
+  worthless = strict.replace(`"discounts":[0,`, `"discounts":[10000,`)
+  negative = strict.replace(`"their_threshold":`, `"their_threshold":-`)
+  for text in [strict.first_bytes(90), no_step[..], no_assets[..], worthless[..], negative[..]] {
     tab = open_tab("/#terms={codec.base64_url(text)}")
     expect tab.is_visible("That link is damaged, so your own terms are showing.")
     expect tab.value("Minimum amount") == "$250,000"

@@ -122,3 +122,76 @@ test "rounding to the nearest is worded and drawn with the same step" {
   // On that day, the counterparty is short by $556,881.89.
   expect corners(tab, "[data-firm=theirs] .deliveries")[0] == (17, 550)
 }
+
+test "each field shows its own figure, and puts it in its own clause" {
+  tab = open_tab("/")
+  tab.click("Listed shares")
+  entered = [
+    ("Threshold for Birch Trading", "$7,000,000.01", "The threshold for Birch Trading is"),
+    ("Threshold for Alder Capital", "$6,000,000.02", "The threshold for Alder Capital is"),
+    ("Threshold after a downgrade", "$5,000,000.03", "Its threshold falls to"),
+    ("Minimum amount", "$400,000.04", "The minimum transfer is"),
+    ("Rounding step", "$0.01", "to a multiple of"),
+    ("Discount on cash", "0.01%", "Cash may be given at a discount of"),
+    ("Discount on government bonds", "3.5%", "Government bonds may be given at a discount of"),
+    ("Discount on corporate bonds", "12.34%", "Corporate bonds may be given at a discount of"),
+    ("Discount on listed shares", "99%", "Listed shares may be given at a discount of"),
+  ]
+
+  for (label, figure, _) in entered {
+    tab.type(label, figure)
+    tab.press("enter")
+  }
+
+  for (label, figure, words) in entered {
+    expect tab.value(label) == figure and says(tab, "{words} {figure}")
+  }
+}
+
+test "each switch takes away its own clause, and brings it back" {
+  tab = open_tab("/")
+  for label in ["Listed shares", "No minimum transfer", "Deliver only cash"] { tab.click(label) }
+  whole_sheet = tab.texts(css(".paper"))
+  switches = [
+    ("Both firms give collateral", "Each firm gives"),
+    ("Allow a threshold", "The threshold for"),
+    ("Minimum transfer", "The minimum transfer is"),
+    ("Round transfers", "a multiple of"),
+    ("Cash", "Cash may be given"),
+    ("Government bonds", "Government bonds may be given"),
+    ("Corporate bonds", "Corporate bonds may be given"),
+    ("Listed shares", "Listed shares may be given"),
+    ("Tighten its terms", "below investment grade"),
+    ("Lower threshold", "Its threshold falls"),
+    ("No minimum transfer", "no longer applies"),
+    ("Value every day", "every business day"),
+    ("Deliver only cash", "have to be in cash"),
+  ]
+
+  expect tab.count(role(:switch)) == switches.size
+  for (label, words) in switches {
+    expect tab.is_checked(label) and says(tab, words)
+    tab.click(label)
+    expect not tab.is_checked(label) and not says(tab, words)
+    tab.click(label)
+    expect tab.texts(css(".paper")) == whole_sheet
+  }
+}
+
+test "each schedule and each way of rounding is worded as it's labeled" {
+  tab = open_tab("/")
+  for days in ["business day", "Monday", "Tuesday", "Wednesday", "Thursday", "Friday"] {
+    tab.type("Valued", "every {days}")
+    expect says(tab, "The trades and the collateral are valued every {days}.")
+  }
+
+  for (label, option, words) in [
+    ("Valued", "at each month's end", "on the last business day of each month"),
+    ("Way of rounding", "Always down", "both rounded down"),
+    ("Way of rounding", "To the nearest", "rounded to the nearest"),
+    ("Way of rounding", "Deliveries up, returns down", "Deliveries are rounded up"),
+  ] {
+    tab.type(label, option)
+    expect says(tab, words)
+  }
+}

@@ -23,6 +23,7 @@ test "the spreadsheet has every call, to the cent" {
   for label in ["All calls", "Download CSV"] { tab.click(label) }
   text = tab.downloads()[0].text()
   expect text.lines().size == 1 + 81
+  expect text.starts_with("\u{feff}Date,Firm,Call,Amount,Owed,Needed,Held before\r\n")
   expect text.lines()[6]
     == "2027-03-03,Birch Trading,Gets back,750000.00,5031684.04,2031684.04,2799947.92"
 }

@@ -37,6 +37,19 @@ test "the labels line up with the drawing" {
   expect tab.count(css(".months span")) == 12 and tab.is_visible("Downgraded 30 Jul")
 }
 
+test "each month and each key of the legend has its own name" {
+  tab = open_tab("/")
+  tab.click("Pin to compare")
+  expect tab.texts(css(".months span")).join(" ")
+    == "Jan Feb Mar Apr May Jun Jul Aug Sep Oct Nov Dec"
+  expect tab.texts(css(".way.up")) == ["Delivered"] and tab.texts(css(".way.down")) == ["Returned"]
+  expect tab.texts(css(".legend li"))
+    == ["Owed", "Collateral at market value", "Uncovered", "Threshold", "Pinned collateral"]
+  for at, shape in ["debt", "cover", "uncovered", "threshold", "pinned"] {
+    expect tab.count(css(".legend li:nth-child({at + 1}) .key-{shape}")) == 1
+  }
+}
+
 test "the cursor stands on the chosen day" {
   tab = open_tab("/")
   expect tab.attribute(css(".cursor"), "style") == tab.attribute(css(".downgrade"), "style")

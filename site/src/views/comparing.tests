@@ -29,3 +29,33 @@ test "the changes to the wording are marked up" {
   expect tab.has_text(css(".redline del"), "Wednesday")
     and tab.has_text(css(".redline ins"), "Friday")
 }
+
+test "a pin changes nothing that's shown or saved for the present terms" {
+  (plain, pinning) = (open_tab("/"), open_tab("/", browser: "other"))
+  pinning.click("Pin to compare")
+  for tab in [plain, pinning] {
+    tab.type("Counterparty", "Oak")
+    tab.click("Relaxed")
+  }
+
+  shown = css(".paper, .example, .score, .detail, .owes")
+  expect pinning.texts(shown) == plain.texts(shown)
+  for tab in [plain, pinning] {
+    for label in ["All calls", "Download CSV", "Copy link"] { tab.click(label) }
+  }
+
+  expect pinning.texts(css("tbody tr")) == plain.texts(css("tbody tr"))
+  expect pinning.downloads() == plain.downloads()
+
+  // Each test browser has its own host, so only the terms in the two links can match.
+  links = [plain, pinning].map(tab => tab.copied() else panic("the link was copied"))
+  expect links[0].cut('#').1 is some(terms) and links[1].ends_with("/#{terms}")
+}
+
+test "a change of name is marked up too" {
+  tab = open_tab("/")
+  tab.click("Pin to compare")
+  tab.type("Counterparty", "Oak")
+  tab.click("Changes")
+  expect tab.has_text(css(".redline del"), "Birch") and tab.has_text(css(".redline ins"), "Oak")
+}

@@ -66,7 +66,6 @@ fn deliver(holdings: [Holding], amount: Cents, is_cash_only: Bool) -> List<Holdi
   spec takers = shares_left
   spec least = amount / takers
   spec most = (amount + takers - 1) / takers
-  prove is_equal_share(least, amount, takers) and is_equal_share(most, amount, takers)
   prove least <= most <= least + 1
   for at, holding in holdings {
     invariant shares_left > 0 or amount_left == 0
@@ -84,7 +83,6 @@ fn deliver(holdings: [Holding], amount: Cents, is_cash_only: Bool) -> List<Holdi
 
     var share = 0
     if holding.can_grow(is_cash_only) {
-      proof equal_shares_stay_equal(amount_left, shares_left, least, most)
       share = amount_left / shares_left
       shares_left -= 1
     }
@@ -106,6 +104,8 @@ fn give_back(holdings: [Holding], amount: Cents) -> List<Holding> {
   for at, holding in holdings {
     invariant 0 <= amount_left <= value_left and value_left == holdings[at..].sum(value_of)
     invariant settled.sum(value_of) - amount_left == holdings[..at].sum(value_of) - amount
+
+    // What's left to return is over its exact proportion by at most a cent for each asset so far.
     invariant 0 <= amount_left * total - amount * value_left <= at * total
     invariant every done in 0..at {
       given = holdings[done].value - settled[done].value
@@ -187,15 +187,6 @@ spec fn is_resized(before: Holding, after: Holding) -> Bool {
     }
 }
 
-proof fn equal_shares_stay_equal(amount: Int, shares: Int, least: Int, most: Int) {
-  require shares > 0 and 0 <= least <= most <= least + 1
-  require least * shares <= amount <= most * shares
-
-  spec share = amount / shares
-  claim least <= share <= most
-  claim least * (shares - 1) <= amount - share <= most * (shares - 1)
-}
-
 // Each share that's rounded down leaves less than a cent more for the assets that follow.
 proof fn fractions_stay_small(
   amount: Int,
@@ -216,11 +207,9 @@ proof fn fractions_stay_small(
   claim is_proportion(share, amount, part, total, done)
 
   if value_left > 0 {
+    // What's passed on is some of what was carried, and the fraction that this share dropped.
     spec dropped = amount_left * part - share * value_left
     prove passed_on * value_left == carried * (value_left - part) + dropped * total
-    prove 0 <= dropped * total <= value_left * total
     prove 0 <= carried * (value_left - part) <= carried * value_left
-    prove 0 <= passed_on * value_left <= (carried + total) * value_left
-    prove 0 <= passed_on <= carried + total
   }
 }

@@ -28,6 +28,7 @@ pub fn Summary.new(preview: Preview) -> Summary {
   days = preview.market.quotes.size
   var summary = Summary {}, total_uncovered = 0, total_cover = 0
   for day in 0..days {
+    // Each claim holds of the days so far.
     invariant summary.deliveries
       == ours[..day].count(is_delivery) + theirs[..day].count(is_delivery)
     invariant summary.returns == ours[..day].count(is_return) + theirs[..day].count(is_return)

@@ -15,7 +15,7 @@ It runs in the browser, with no server. It's written in Stet, whose pages are ex
 - **Try three years,** in each of which the counterparty is downgraded.
 - **Click a day on the chart** for its worked example, or step from call to call, or press Replay. All calls lists them, and offers a CSV file.
 - **Pin to compare,** and then change something. The chart and the scores show the difference, and Changes marks up the wording.
-- **Copy, download or print** the sheet with its example, or send someone a link to the terms.
+- **Copy, download or print** the sheet with its example, whichever tabs are showing, or send someone a link to the terms.
 
 The terms are kept in the browser, and can be undone. The year, the day, the pin and the undo history last until a reload.
 
@@ -26,33 +26,37 @@ The brief leaves these open, so they're decided here.
 - **Is the minimum tested before rounding, or after?** Both, so that no transfer is ever smaller than the minimum, and the sheet says so. Many real agreements test it only before. The two differ only if the minimum isn't a multiple of the rounding step.
 - **Does the last of the collateral come back when nothing is owed?** Only if the minimum and the rounding allow, since every call follows them. The worked example points out what's left over.
 - **Is "uncovered" measured before the discounts, or after?** Before. It's what is owed, less what the collateral would sell for. Calls go by the discounted value, so a deeper discount leaves less uncovered.
-- **Which assets are handed over?** Equal shares of those that are acceptable, and returns are in proportion.
+- **Which assets are handed over?** Equal shares of those that are acceptable, and returns are in proportion. Odd cents fall to the assets that are listed later, which the sheet doesn't say.
 
 Transfers settle the same day. There are no holidays, interest or disputes. Sums go up to $1 billion, and discounts to 99%.
 
 ## The rules
 
-The proofs hold for all choices, wherever the code returns. That it doesn't overflow or panic is only tested, with generated choices and the largest figures.
+The proofs hold for all choices and any market, wherever the code returns. That it doesn't overflow or panic is only tested, with generated choices and the largest figures. The ranges of figures that are typed, saved or sent in a link are checked at run time.
+
+The proofs stop at a `Preview`, which holds the clauses and the replayed year for one set of terms, and at the scores that are added up from it. No proof covers English or drawing.
 
 **Every call follows the chosen threshold, minimum and rounding exactly, in whole cents.**
 
-- *Proved:* each call of the year is the one amount that fits that day's limits, debt and collateral. Those limits are the chosen ones, and a downgrade never loosens them. No transfer is under the minimum, no return is more than is held, and a firm within its threshold is never asked for more. A transfer changes what the collateral counts for by exactly its amount.
-- *Only tested:* which dates a schedule falls on, which firm owes and has to give collateral, which downgrade measures have something to tighten, how a transfer is shared among the assets, and how collateral is carried to the next day's prices.
+- *Proved of the calls:* each is the one amount that fits that day's limits, debt and collateral. Those limits are the chosen ones, and a downgrade brings in just the chosen measures, and never loosens them. One firm owes at a time, and yours is called only if both firms give collateral. No transfer is under the minimum, no return is more than is held, and a firm within its threshold is never asked for more.
+- *Proved of the collateral:* the year starts with none. Each day opens with what the day before closed with, moved only by each asset's price, less any fraction of a cent. A transfer changes what it counts for by exactly its amount. A delivery is shared equally, to within a cent, or is all cash if it has to be. A return is in proportion, to within three cents.
+- *Only tested:* which dates a schedule falls on, for every schedule and day of the year, and which asset gets an odd cent.
 
 **The wording and the chart always reflect the same choices.**
 
-- *Proved:* a `Preview` holds the clauses and the year's calls for one set of terms. It has every clause that's true of those terms, with its figures, and no other.
-- *Only tested:* that the form sets the right choice, that each asset gets its chosen discount, and that the sentences, the chart, the scores, the example and the list of calls show the `Preview` faithfully. The chart is drawn in whole thousands of dollars, and the scores are rounded.
+- *Proved:* a `Preview` has every clause that's true of its terms, with its figures, and no other. Its year keeps to those clauses' thresholds, minimum, rounding, schedule and downgrade measures. The assets and discounts in the year are just those in the clauses, which are the chosen ones. The four scores add up both firms' years.
+- *Only tested, for the sentences:* a separate model reads nothing of the terms but the sheet's English, works out the year, and has to match the replay to the cent under generated choices. It refuses a sentence that it doesn't know, so whoever rewords one has to judge that the model still does what it says.
+- *Only tested, for the page:* that each control sets its own choice, that each shape of the chart and of the phone's small chart draws the right sum for the right firm, that a worked example adds up, and that the scores and the list of calls are shown faithfully. The chart is drawn in whole thousands of dollars, and the scores are rounded.
 
 **A clause that refers to a switched-off option never reaches the term sheet.**
 
 - *Proved:* no such clause is in a `Preview`, going by a table of the options that each clause refers to.
-- *Only tested:* that the English agrees with that table. A test searches the sheet's words under all 8,192 mixes of switches. Changes is a comparison and not the sheet, so it does show a removed clause, struck out.
+- *Only tested:* that the English agrees with that table. A test searches the sheet's words under all 8,192 mixes of switches. Changes is a comparison and not the sheet, so it does show a removed clause, struck out, but it's never copied, downloaded or printed.
 
-Saving, undo, links, downloads and the layout are only tested.
+Saving, undo, pinning, links, downloads, printing and the layout are only tested.
 
 ## The code
 
-In site/src, rules/ has the rules and their claims, words/ turns their answers into English, and views/ draws them. The files at the top hold the page's state.
+In site/src, rules/ has the rules and their claims, words/ turns their answers into English, and views/ draws them. The files at the top hold the page's state. rules/promises.stet claims what the sheet promises of the year, and words/wording.tests has the model that reads the sheet.
 
 The page uses Stet's look, icons, tabs, toasts, tooltips, shortcuts, data table, diff view and undo. It leaves widgets/menus, since its selects have plain options, and the data table's toolbar, since four sortable columns need no search. The worked example is a list of steps in a fixed order, so it isn't a data table. Stet has no part for charts, so the chart is SVG.

@@ -162,8 +162,8 @@ pub proof fn measures_follow_their_switches(choices: Choices, measure: Measure) 
   }
 }
 
-// The terms have no measure that would change nothing.
-pub proof fn every_measure_tightens(choices: Choices) {
+// A measure is in the terms only if there's a term for it to replace.
+pub proof fn each_measure_replaces_a_term(choices: Choices) {
   spec terms = choices.terms()
 
   claim if terms.on_downgrade.threshold is some(lower) { lower < (terms.their_threshold else 0) }

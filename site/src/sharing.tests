@@ -1,4 +1,5 @@
-import test_tabs { css, open_tab }
+import test_tabs { BrowserTab, css, open_tab }
+import ./helpers { link_to }
 import ./rules/presets { Preset }
 
 with test_tabs
@@ -27,4 +28,27 @@ test "a link that's cut short, or that breaks a rule, changes nothing" {
     expect tab.is_visible("That link is damaged, so your own terms are showing.")
     expect tab.value("Minimum amount") == "$250,000"
   }
+}
+
+fn sheet(tab: BrowserTab) -> Text { tab.texts(css(".paper")).join("") }
+
+// Each sheet that a new visit can get to, with no undo history to help it.
+fn sheets_within_reach() -> List<Text> {
+  tab = open_tab("/")
+  var sheets: List<Text> = [sheet(tab)]
+  for row in 1..=tab.count(css(".set-aside li")) {
+    tab.click(css(".set-aside li:nth-child({row}) .bring-back"))
+    sheets.push(sheet(tab))
+  }
+
+  sheets
+}
+
+test "your own terms can be brought back after two links have been opened in other tabs" {
+  tab = open_tab("/")
+  tab.type("Minimum amount", "123,456.78")
+  tab.press("enter")
+  own = sheet(tab)
+  for preset in [Preset.strict, Preset.relaxed] { open_tab(link_to(preset.choices())).close() }
+  expect sheets_within_reach().has(own)
 }

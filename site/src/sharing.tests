@@ -1,5 +1,5 @@
 import test_tabs { BrowserTab, css, open_tab }
-import ./helpers { link_to }
+import ./helpers { likely_choices, link_to }
 import ./rules/presets { Preset }
 
 with test_tabs
@@ -51,4 +51,31 @@ test "your own terms can be brought back after two links have been opened in oth
   own = sheet(tab)
   for preset in [Preset.strict, Preset.relaxed] { open_tab(link_to(preset.choices())).close() }
   expect sheets_within_reach().has(own)
+}
+
+// There are only a few links, so that the same one is often opened again.
+type Seed = Int where 0 <= it < 3
+type Deed = rename(u8) | open_here(Seed) | open_elsewhere(Seed) | undo | reload
+
+test "no terms that a link replaced are lost, whatever is done next" (deeds: [Deed; 5]) {
+  set_time_limit(120s)
+  tab = open_tab("/")
+  untouched = sheet(tab)
+  var replaced = List<Text>()
+  for deed in deeds {
+    if deed is :open_here(_) | :open_elsewhere(_) { replaced.push(sheet(tab)) }
+    match deed {
+      :rename(number) => {
+        tab.type("Your firm", "Fund {number}")
+        tab.press("enter")
+      }
+      :open_here(seed) => tab.visit(link_to(likely_choices(seed)))
+      :open_elsewhere(seed) => open_tab(link_to(likely_choices(seed))).close()
+      :undo => if tab.is_enabled("Undo") { tab.click("Undo") }
+      :reload => tab.reload()
+    }
+  }
+
+  reachable = sheets_within_reach()
+  expect replaced.all(earlier => earlier == untouched or reachable.has(earlier))
 }

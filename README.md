@@ -17,7 +17,7 @@ It runs in the browser, with no server. It's written in Stet, whose pages are ex
 - **Pin to compare,** and then change something. The chart and the scores show the difference, and Changes marks up the wording.
 - **Copy, download or print** the sheet with its example, whichever tabs are showing, or send someone a link to the terms.
 
-The terms are kept in the browser, and can be undone. The year, the day, the pin and the undo history last until a reload.
+The terms are kept in the browser, are the same in all its tabs, and can be undone. Opening a link sets aside the terms that it replaces, and so does bringing those back. They're listed at the top of the form until you discard them. The year, the day, the pin and the undo history last until a reload.
 
 ## Open questions
 
@@ -53,10 +53,10 @@ The proofs stop at a `Preview`, which holds the clauses and the replayed year fo
 - *Proved:* no such clause is in a `Preview`, going by a table of the options that each clause refers to.
 - *Only tested:* that the English agrees with that table. A test searches the sheet's words under all 8,192 mixes of switches. Changes is a comparison and not the sheet, so it does show a removed clause, struck out, but it's never copied, downloaded or printed.
 
-Saving, undo, pinning, links, downloads, printing and the layout are only tested.
+Saving, undo, pinning, links, setting terms aside, downloads, printing and the layout are only tested.
 
 ## The code
 
 In site/src, rules/ has the rules and their claims, words/ turns their answers into English, and views/ draws them. The files at the top hold the page's state. rules/promises.stet claims what the sheet promises of the year, and words/wording.tests has the model that reads the sheet.
 
-The page uses Stet's look, icons, tabs, toasts, tooltips, shortcuts, data table, diff view and undo. It leaves widgets/menus, since its selects have plain options, and the data table's toolbar, since four sortable columns need no search. The worked example is a list of steps in a fixed order, so it isn't a data table. Stet has no part for charts, so the chart is SVG.
+The page uses Stet's look, icons, tabs, toasts, tooltips, shortcuts, data table, diff view, relative times and undo. It leaves widgets/menus, since its selects have plain options, and the data table's toolbar, since four sortable columns need no search. The worked example is a list of steps in a fixed order, and the terms that are set aside are a short list of buttons, so neither is a data table. Stet has no part for charts, so the chart is SVG.

@@ -13,7 +13,7 @@ var history = History<Choices>.new()
 var is_sliding = false
 
 // Once another tab has changed the terms, Undo would erase its work.
-live saved = storage.slot("choices", Preset.balanced.choices(), on.outside_change: forget_history())
+live saved = storage.slot("choices", first_choices(), on.outside_change: forget_history())
 
 pub var story = Story.storm
 
@@ -27,6 +27,8 @@ pub live sheet = Sheet(@preview.clauses, @choices.names)
 pub live pinned_preview = @pinned.map(earlier => Preview(earlier, @market))
 pub live can_undo = @history.can_undo()
 pub live can_redo = @history.can_redo()
+
+pub fn first_choices() -> Choices { Preset.balanced.choices() }
 
 pub fn change(make_change: fn(edit Choices), is_slide: Bool = false) {
   var changed = copy @choices

@@ -6,6 +6,7 @@ import router
 import widgets/toasts
 import ./editing
 import ./rules/choices { Choices }
+import ./set_aside
 
 const marker = "terms="
 
@@ -25,8 +26,11 @@ task open_link {
   fragment = router.fragment()
   packed = fragment.strip_prefix(marker) else return
   if unpack(packed) is some(sent) {
-    editing.change(choices => choices = copy sent)
-    toasts.show("Opened the link's terms. Undo brings back your own.")
+    if set_aside.switch_to(sent) {
+      toasts.show("Opened the link's terms. Your own are set aside, at the top of the form.")
+    } else {
+      toasts.show("Opened the link's terms.")
+    }
   } else {
     toasts.show("That link is damaged, so your own terms are showing.", kind: :error)
   }

@@ -1,3 +1,4 @@
+import random
 import test_tabs { BrowserTab, css, open_tab }
 import ./helpers { likely_choices, link_to }
 import ./rules/presets { Preset }
@@ -53,29 +54,34 @@ test "your own terms can be brought back after two links have been opened in oth
   expect sheets_within_reach().has(own)
 }
 
-// There are only a few links, so that the same one is often opened again.
-type Seed = Int where 0 <= it < 3
-type Deed = rename(u8) | open_here(Seed) | open_elsewhere(Seed) | undo | reload
+type Deed = rename | open_here | open_elsewhere | undo | reload
 
-test "no terms that a link replaced are lost, whatever is done next" (deeds: [Deed; 5]) {
+test "no terms that a link replaced are lost, whatever is done next" {
   set_time_limit(120s)
+  var rng = random.new(each(0..5))
   tab = open_tab("/")
   untouched = sheet(tab)
   var replaced = List<Text>()
-  for deed in deeds {
-    if deed is :open_here(_) | :open_elsewhere(_) { replaced.push(sheet(tab)) }
+  for step in 0..16 {
+    // There are only a few links, so that the same one is often opened again.
+    (deed, link) = (Deed.all[rng.below(5)], link_to(likely_choices(rng.below(3))))
+    before = sheet(tab)
     match deed {
-      :rename(number) => {
-        tab.type("Your firm", "Fund {number}")
+      :rename => {
+        tab.type("Your firm", "Fund {step}")
         tab.press("enter")
       }
-      :open_here(seed) => tab.visit(link_to(likely_choices(seed)))
-      :open_elsewhere(seed) => open_tab(link_to(likely_choices(seed))).close()
+      :open_here => tab.visit(link)
+      :open_elsewhere => open_tab(link).close()
       :undo => if tab.is_enabled("Undo") { tab.click("Undo") }
       :reload => tab.reload()
     }
+
+    is_link = deed is :open_here | :open_elsewhere
+    if is_link and sheet(tab) != before { replaced.push(before) }
   }
 
   reachable = sheets_within_reach()
+  expect replaced.size > 1
   expect replaced.all(earlier => earlier == untouched or reachable.has(earlier))
 }

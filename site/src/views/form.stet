@@ -10,6 +10,7 @@ import ../words/firms { name_of, sample_name }
 import ../words/wording { when }
 import ./chart { Thumbnail }
 import ./fields { FigureField, SwitchedFigure, Toggle }
+import ./set_aside_list { SetAsideList }
 
 const schedules =
   [Schedule.daily] + Weekday.all.map(day => Schedule.weekly(day)) + [Schedule.monthly]
@@ -18,6 +19,7 @@ pub view Form() {
   <section class="panel form" aria-label="The terms">
     <h2>"Choose the terms"</h2>
     <Thumbnail/>
+    <SetAsideList/>
     <Presets/>
     <Thresholds/>
     <Transfers/>

@@ -28,6 +28,8 @@ The brief leaves these open, so they're decided here.
 - **Is "uncovered" measured before the discounts, or after?** Before. It's what is owed, less what the collateral would sell for. Calls go by the discounted value, so a deeper discount leaves less uncovered.
 - **Which assets are handed over?** Equal shares of those that are acceptable, and returns are in proportion. Odd cents fall to the assets that are listed later, which the sheet doesn't say.
 
+A firm's name is put on one line, with single spaces. If the two names match, apart from case and invisible characters, they're marked Party A and Party B.
+
 Transfers settle the same day. There are no holidays, interest or disputes. Sums go up to $1 billion, and discounts to 99%.
 
 ## The rules

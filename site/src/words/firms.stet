@@ -7,16 +7,34 @@ pub table sample_name(firm: Firm) -> Str {
   :theirs => "Birch Trading"
 }
 
-// A firm's name, as the page and the sheet give it. The two firms can always be told apart.
+// A firm's name, as the page and the sheet give it. Names that differ only in case, spacing or
+// what can't be seen get a label each.
 pub fn name_of(firm: Firm, names: Names) -> Text {
   name = given_name(firm, names)
-  if unicode.lower(name) != unicode.lower(given_name(firm.other(), names)) { return name }
+  if key_of(name) != key_of(given_name(firm.other(), names)) { return name }
   if firm == :ours { "{name} (Party A)" } else { "{name} (Party B)" }
 }
 
 fn given_name(firm: Firm, names: Names) -> Text {
-  typed = unicode.trim(if firm == :ours { names.ours } else { names.theirs })
-  if typed.is_empty() { sample_name(firm) } else { typed }
+  name = tidied(if firm == :ours { names.ours } else { names.theirs }, turns_text_round)
+  if key_of(name).is_empty() { sample_name(firm) } else { name }
+}
+
+// Some scripts need invisible joiners, so those are only left out for comparing.
+fn key_of(name: Str) -> Text { unicode.name_key(tidied(name, unicode.is_default_ignorable)) }
+
+// These would set the direction of the rest of a clause, and of its sums.
+fn turns_text_round(c: Char) -> Bool { c is '\u{202a}'..='\u{202e}' | '\u{2066}'..='\u{2069}' }
+
+// Puts text on one line, with single spaces between its words.
+fn tidied(text: Str, is_unwanted: fn(Char) -> Bool) -> Text {
+  var kept = ""
+  for c in text.chars {
+    if is_unwanted(c) { continue }
+    kept.push_char(if unicode.category(c) == :control { ' ' } else { c })
+  }
+
+  unicode.words(kept).join(" ")
 }
 
 expect name_of(:ours, Names { ours: "  " }) == "Alder Capital"

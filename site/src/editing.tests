@@ -57,3 +57,26 @@ test "two tabs build on each other's changes, and can't undo them" {
 
   expect first.is_disabled("Undo")
 }
+
+// Drags a slider through these stops, of which it has 41. Its thumb is 16 pixels wide.
+fn drag_through(tab: BrowserTab, slider: Str, stops: [Int]) {
+  travel = tab.bounding_box(slider).width - 16.0
+  for at, stop in stops {
+    tab.point_at(slider, 8.0 + travel * F64(stop) / 40.0, 10.0)
+    if at == 0 { tab.pointer_down() }
+  }
+
+  tab.pointer_up()
+}
+
+test "a drag that ends where it began isn't undone along with the next one" {
+  tab = open_tab("/")
+  tab.type("Threshold for Birch Trading", "3.1m")
+  tab.press("enter")
+  drag_through(tab, "Threshold for Birch Trading, slider", [12, 20, 12])
+  drag_through(tab, "Minimum amount, slider", [5, 20])
+  expect tab.value("Threshold for Birch Trading") == "$3,000,000"
+  tab.click("Undo")
+  expect tab.value("Minimum amount") == "$250,000"
+  expect tab.value("Threshold for Birch Trading") == "$3,000,000"
+}

@@ -80,3 +80,34 @@ test "a drag that ends where it began isn't undone along with the next one" {
   expect tab.value("Minimum amount") == "$250,000"
   expect tab.value("Threshold for Birch Trading") == "$3,000,000"
 }
+
+type Gesture = drag_on | drag_and_return | arrow_key | type_between_stops
+
+fn figures(tab: BrowserTab) -> Text { tab.texts(css(".paper .figure")).join(" ") }
+
+test "Undo goes back through just the gestures that changed something, in any order" {
+  set_time_limit(120s)
+  (tab, slider) = (open_tab("/"), "Minimum amount, slider")
+  first = Gesture.all[each(0..4)]
+  var gestures = List<Gesture>(), earlier = List<Text>()
+  for second in Gesture.all { gestures.extend([first, second]) }
+  for gesture in gestures {
+    before = figures(tab)
+    stop = tab.value(slider).to_int() else panic("a slider has a number")
+    match gesture {
+      :drag_on => drag_through(tab, slider, [stop, stop + 5, stop + 2])
+      :drag_and_return => drag_through(tab, slider, [stop, stop + 5, stop])
+      :arrow_key => tab.press_in(slider, "right")
+      :type_between_stops => enter_minimum(tab, "{50 * stop + 1}k")
+    }
+
+    if figures(tab) != before { earlier.push(before) }
+  }
+
+  for expected in reverse earlier {
+    tab.click("Undo")
+    expect figures(tab) == expected
+  }
+
+  expect tab.is_disabled("Undo")
+}

@@ -9,8 +9,8 @@ import ./words/sheet { Sheet }
 
 var history = History<Choices>.new()
 
-// True from a slider's first move until it's let go, so that one Undo takes back the whole drag.
-var is_sliding = false
+// The choices before a slider's first move, until it's let go. One Undo takes back the whole drag.
+var before_slide: Choices? = none
 
 // Once another tab has changed the terms, Undo would erase its work.
 live saved = storage.slot("choices", first_choices(), on.outside_change: forget_history())
@@ -35,12 +35,19 @@ pub fn change(make_change: fn(edit Choices), is_slide: Bool = false) {
   make_change(edit changed)
   if changed == @choices { return }
 
-  if not (is_slide and @is_sliding) { @history.record(@choices) }
-  @is_sliding = is_slide
+  if not is_slide {
+    end_slide()
+    @history.record(@choices)
+  } else if @before_slide is none {
+    @before_slide = @choices
+  }
+
   @saved.set(changed)
 }
 
-pub fn end_slide() { @is_sliding = false }
+pub fn end_slide() {
+  if @before_slide.take() is some(before) and before != @choices { @history.record(before) }
+}
 
 // Takes on other terms, for the same two firms.
 pub fn adopt(other: Choices) { change(it => it = Choices { ..other, names: it.names }) }
@@ -48,6 +55,7 @@ pub fn adopt(other: Choices) { change(it => it = Choices { ..other, names: it.na
 pub type Move = undo | redo
 
 pub fn travel(move: Move) {
+  end_slide()
   var restored = copy @choices
   has_moved = match move {
     :undo => @history.undo(edit restored)
@@ -55,12 +63,11 @@ pub fn travel(move: Move) {
   }
 
   if has_moved { @saved.set(restored) }
-  end_slide()
 }
 
 fn forget_history() {
   @history.clear()
-  end_slide()
+  @before_slide = none
 }
 
 pub fn choose_story(chosen: Story) { @story = chosen }

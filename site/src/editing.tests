@@ -111,3 +111,19 @@ test "Undo goes back through just the gestures that changed something, in any or
 
   expect tab.is_disabled("Undo")
 }
+
+test "a drag is one step when it's let go off the slider, or made with a finger" {
+  (tab, slider) = (open_tab("/"), "Minimum amount, slider")
+  tab.point_at(slider, 42.0, 10.0)
+  tab.pointer_down()
+  for (x, y) in [(150.0, 10.0), (42.0, 90.0)] { tab.point_at(slider, x, y) }
+  tab.pointer_up()
+  expect tab.value("Minimum amount") == "$250,000" and tab.is_disabled("Undo")
+
+  tab.finger_down(slider, 42.0, 10.0)
+  tab.finger_move(slider, 150.0, 10.0)
+  tab.finger_up()
+  expect tab.value("Minimum amount") == "$1,000,000"
+  tab.click("Undo")
+  expect tab.value("Minimum amount") == "$250,000" and tab.is_disabled("Undo")
+}

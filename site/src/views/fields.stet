@@ -43,6 +43,7 @@ pub view FigureField(dial: Dial, label: Str, is_shown: Bool = true, children: vi
         value={dial.write(@figure)}
         on.change={if dial.read(value) is some(chosen) { set(chosen) } else { @refused = value }}
       />
+      // There's no change event if a drag ends where it began.
       <input
         type="range"
         aria-label="{label}, slider"
@@ -51,6 +52,7 @@ pub view FigureField(dial: Dial, label: Str, is_shown: Bool = true, children: vi
         value={dial.nearest_stop(@figure)}
         on.input={set(dial.stops()[value], is_slide: true)}
         on.change={editing.end_slide()}
+        on.pointerup={editing.end_slide()}
       />
     }
     if @refused is some(typed) {

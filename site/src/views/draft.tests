@@ -1,4 +1,4 @@
-import test_tabs { css, open_tab }
+import test_tabs { css, open_tab, wait }
 import ../helpers { link_to }
 import ../rules/choices { Choices, Names }
 import ../rules/presets { Preset }
@@ -96,4 +96,13 @@ test "a printout has the present sheet and its example, whichever tabs are showi
       expect tab.is_visible(css(".example")) == (calls == "Worked example")
     }
   }
+}
+
+test "a printout has the whole year, even during a replay" {
+  tab = open_tab("/")
+  tab.click("Replay")
+  wait(1s)
+  expect tab.is_visible(css(".playing"))
+  tab.set_printing(true)
+  expect tab.is_visible(css(".cursor")) and not tab.is_visible(css(".playing"))
 }

@@ -2,7 +2,7 @@
 .cursor { position: absolute; inset: 0; margin-left: -3px; border-left: 7px solid color-mix(in srgb, var(--foreground) 16%, transparent) }
 
 /* During a replay, the days still to come are veiled. */
-.playing::after { content: ""; position: absolute; inset: 0 -2px 2.25rem 0; background: var(--paper); opacity: 0.88 }
+.playing { position: absolute; inset: 0 -2px 2.25rem 0; background: var(--paper); opacity: 0.88 }
 
 /* The slider overhangs by half a thumb at each end, so that the thumb sits under its day. */
 input { position: relative; display: block; width: calc(100% + 16px); max-width: none; height: 1.5rem; min-height: 0; margin: 0 -8px }

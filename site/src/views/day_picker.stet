@@ -30,11 +30,9 @@ pub view DayCursor() {
     }
     on.pointercancel={@is_dragging = false}
   >
-    <div
-      class="cursor"
-      class.playing={chosen_day.is_playing}
-      style.left="{percent_across(chosen_day.day)}%"
-    ></div>
+    <div class="cursor" style.left="{percent_across(chosen_day.day)}%">
+      if chosen_day.is_playing { <div class="playing screen-only"></div> }
+    </div>
   </div>
   <input
     type="range"

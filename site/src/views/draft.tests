@@ -106,3 +106,18 @@ test "a printout has the whole year, even during a replay" {
   tab.set_printing(true)
   expect tab.is_visible(css(".cursor")) and not tab.is_visible(css(".playing"))
 }
+
+test "nothing that's only passing on the screen is printed" {
+  (quiet, busy) = (open_tab("/"), open_tab("/", browser: "other"))
+  busy.type("Minimum amount", "plenty")
+  for label in ["Changes", "All calls", "Copy link", "Replay"] { busy.click(label) }
+  busy.hover("Print")
+  wait(1s)
+  for tab in [quiet, busy] { tab.set_printing(true) }
+
+  // The replay moves the cursor, and changes the example that's printed last.
+  parts = css(
+    "body :is(.year, .year *, .paper, .paper *, .toast, .floating-panel, [role=alert]):not(.cursor)"
+  )
+  expect busy.bounding_boxes(parts) == quiet.bounding_boxes(parts)
+}

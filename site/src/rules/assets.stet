@@ -25,7 +25,8 @@ pub type Holding {
   pub readonly worth: Cents,
   pub readonly value: Cents,
 }
-  claim @value * whole <= @worth * (whole - @discount) < (@value + 1) * whole
+  // This is said without `whole`, so that a slip in that can't hide.
+  claim @value * 10_000 <= @worth * (10_000 - @discount) < (@value + 1) * 10_000
 
 pub fn Holding.new(asset: Asset, discount: Discount, worth: Cents) -> Holding {
   Holding { asset, discount, worth, value: worth * (whole - discount) / whole }

@@ -23,10 +23,12 @@ The terms are kept in the browser, are the same in all its tabs, and can be undo
 
 The brief leaves these open, so they're decided here.
 
-- **Is the minimum tested before rounding, or after?** Both, so that no transfer is ever smaller than the minimum, and the sheet says so. Many real agreements test it only before. The two differ only if the minimum isn't a multiple of the rounding step.
-- **Does the last of the collateral come back when nothing is owed?** Only if the minimum and the rounding allow, since every call follows them. The worked example points out what's left over.
+- **Is the minimum tested before rounding, or after?** Both, so that no transfer is ever smaller than the minimum, and the sheet says so. Many real agreements test it only before. The two differ only if the minimum isn't a multiple of the rounding step. With a minimum of $555,000, rounding down to $50,000 stops a call for $556,881.89.
+- **Does the last of the collateral come back when nothing is owed?** Only if the minimum and the rounding allow, since every call follows them. The worked example points out what's left over, which under the Balanced terms can be over $230,000.
 - **Is "uncovered" measured before the discounts, or after?** Before. It's what is owed, less what the collateral would sell for. Calls go by the discounted value, so a deeper discount leaves less uncovered.
 - **Which assets are handed over?** Equal shares of those that are acceptable, and returns are in proportion. Odd cents fall to the assets that are listed later, which the sheet doesn't say.
+- **Is a discount taken from each transfer, or from all that's held of an asset?** From all that's held, which the sheet doesn't say either. So a transfer's line in the worked example often looks a cent out if it's checked alone: $238,095.23 of bonds at a 2% discount adds $233,333.33, and not $233,333.32. The call's amount is exact.
+- **Should each tab have its own terms?** Here they all share one set, so a link that's opened in one tab shows in the others too. To compare two sets, pin one, and then open the other in the same tab.
 
 A firm's name is put on one line, with single spaces. If the two names match, apart from case and invisible characters, they're marked Party A and Party B.
 
@@ -41,12 +43,12 @@ The proofs stop at a `Preview`, which holds the clauses and the replayed year fo
 **Every call follows the chosen threshold, minimum and rounding exactly, in whole cents.**
 
 - *Proved of the calls:* each is the one amount that fits that day's limits, debt and collateral. Those limits are the chosen ones, and a downgrade brings in just the chosen measures, and never loosens them. One firm owes at a time, and yours is called only if both firms give collateral. No transfer is under the minimum, no return is more than is held, and a firm within its threshold is never asked for more.
-- *Proved of the collateral:* the year starts with none. Each day opens with what the day before closed with, moved only by each asset's price, less any fraction of a cent. A transfer changes what it counts for by exactly its amount. A delivery is shared equally, to within a cent, or is all cash if it has to be. A return is in proportion, to within three cents.
+- *Proved of the collateral:* the year starts with none. Each day opens with what the day before closed with, moved only by each asset's price, less any fraction of a cent. Each asset counts for its worth less its discount, in whole cents. A transfer changes what the collateral counts for by exactly its amount. A delivery is shared equally, to within a cent, or is all cash if it has to be. A return is in proportion, to within three cents.
 - *Only tested:* which dates a schedule falls on, for every schedule and day of the year, and which asset gets an odd cent.
 
 **The wording and the chart always reflect the same choices.**
 
-- *Proved:* a `Preview` has every clause that's true of its terms, with its figures, and no other. Its year keeps to those clauses' thresholds, minimum, rounding, schedule and downgrade measures. The assets and discounts in the year are just those in the clauses, which are the chosen ones. The four scores add up both firms' years.
+- *Proved:* a `Preview` has every clause that's true of its terms, with its figures, and no other. Its year keeps to those clauses' thresholds, minimum, rounding, schedule and downgrade measures. The assets and discounts in the year are just those in the clauses, which are the chosen ones. The sums and counts behind the four scores cover both firms' years.
 - *Only tested, for the sentences:* a separate model reads nothing of the terms but the sheet's English, works out the year, and has to match the replay to the cent under generated choices. It refuses a sentence that it doesn't know, so whoever rewords one has to judge that the model still does what it says.
 - *Only tested, for the page:* that each control sets its own choice, that each shape of the chart and of the phone's small chart draws the right sum for the right firm, that a worked example adds up, and that the scores and the list of calls are shown faithfully. The chart is drawn in whole thousands of dollars, and the scores are rounded.
 
@@ -55,7 +57,7 @@ The proofs stop at a `Preview`, which holds the clauses and the replayed year fo
 - *Proved:* no such clause is in a `Preview`, going by a table of the options that each clause refers to.
 - *Only tested:* that the English agrees with that table. A test searches the sheet's words under all 8,192 mixes of switches. Changes is a comparison and not the sheet, so it does show a removed clause, struck out, but it's never copied, downloaded or printed.
 
-Saving, undo, pinning, links, setting terms aside, downloads, printing and the layout are only tested.
+Names, saving, undo, pinning, links, setting terms aside, downloads, printing and the layout are only tested.
 
 ## The code
 

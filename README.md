@@ -19,16 +19,14 @@ It runs in the browser, with no server. It's written in Stet, whose pages are ex
 
 The terms are kept in the browser, are the same in all its tabs, and can be undone. Opening a link sets aside the terms that it replaces, and so does bringing those back. They're listed at the top of the form until you discard them. The year, the day, the pin and the undo history last until a reload.
 
-## Open questions
+## How it's worked out
 
-The brief leaves these open, so they're decided here.
-
-- **Is the minimum tested before rounding, or after?** Both, so that no transfer is ever smaller than the minimum, and the sheet says so. Many real agreements test it only before. The two differ only if the minimum isn't a multiple of the rounding step. With a minimum of $555,000, rounding down to $50,000 stops a call for $556,881.89.
-- **Does the last of the collateral come back when nothing is owed?** Only if the minimum and the rounding allow, since every call follows them. The worked example points out what's left over, which under the Balanced terms can be over $230,000.
-- **Is "uncovered" measured before the discounts, or after?** Before. It's what is owed, less what the collateral would sell for. Calls go by the discounted value, so a deeper discount leaves less uncovered.
-- **Which assets are handed over?** Equal shares of those that are acceptable, and returns are in proportion. Odd cents fall to the assets that are listed later, which the sheet doesn't say.
-- **Is a discount taken from each transfer, or from all that's held of an asset?** From all that's held, which the sheet doesn't say either. So a transfer's line in the worked example often looks a cent out if it's checked alone: $238,095.23 of bonds at a 2% discount adds $233,333.33, and not $233,333.32. The call's amount is exact.
-- **Should each tab have its own terms?** Here they all share one set, so a link that's opened in one tab shows in the others too. To compare two sets, pin one, and then open the other in the same tab.
+- **The minimum is tested both before and after rounding,** so no transfer is ever smaller than the minimum, and the sheet says so. With a minimum of $555,000, rounding down to $50,000 stops a call for $556,881.89.
+- **Leftover collateral comes back only as the minimum and rounding allow,** even when nothing is owed. The worked example points out what's left over.
+- **"Uncovered" goes by market value.** It's what is owed, less what the collateral would sell for. Calls go by the discounted value, so a deeper discount leaves less uncovered.
+- **Deliveries are shared equally among the acceptable assets, and returns are in proportion,** by what each counts for. A delivery's odd cents go one each to the last assets on the sheet. A return is worked out in the sheet's order: each asset gives its proportion of what's still to be returned, among itself and those after it, less any fraction of a cent.
+- **A discount is taken from all that's held of an asset.** So an asset's part of a transfer is the change in what its holding counts for, and the holding becomes the least that counts for the new total.
+- **All tabs share one set of terms,** so a link that's opened in one tab shows in the others too. To compare two sets, pin one, and then open the other in the same tab.
 
 A firm's name is put on one line, with single spaces. If the two names match, apart from case and invisible characters, they're marked Party A and Party B.
 

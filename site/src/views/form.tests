@@ -195,3 +195,15 @@ test "each schedule and each way of rounding is worded as it's labeled" {
     expect says(tab, words)
   }
 }
+
+test "the sheet says what a discount is taken from, and where odd cents go, only if it has to" {
+  tab = open_tab("/")
+  expect says(tab, "taken from all that is held") and says(tab, "odd cents")
+  for asset in ["Government bonds", "Corporate bonds"] { tab.click(asset) }
+  sharing = ["odd cents", "shared", "proportion"]
+  expect not says(tab, "discount") and not sharing.any(words => says(tab, words))
+
+  tab.type("Discount on cash", "1")
+  tab.press("enter")
+  expect says(tab, "taken from all that is held") and not sharing.any(words => says(tab, words))
+}

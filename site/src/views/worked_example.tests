@@ -103,3 +103,36 @@ test "one cent on the minimum decides whether a call is made" {
     "Left uncovered $3,556,881.89 No collateral is held.",
   ]
 }
+
+// The page, the copy, the download and the printout each have to have these sums, in this order.
+fn expect_sums_everywhere(tab: BrowserTab, sums: [Str]) {
+  for label in ["Download the text", "Copy the text"] { tab.click(label) }
+  var texts = tab.texts(css(".example")) + [tab.downloads()[0].text(), tab.copied() else ""]
+  tab.set_printing(true)
+  texts += tab.texts(css(".example"))
+  expect texts.size == 4
+  for text in texts {
+    var rest = text[..]
+    for sum in sums {
+      expect rest.contains(sum)
+      rest = rest.cut_text(sum).1 else ""
+    }
+  }
+}
+
+test "a delivery shows what's then held, so that each part is a difference" {
+  expect_sums_everywhere(open_tab("/"), [
+    "$3,200,000.00", "$1,159,420.29", "$1,066,666.67", "$1,256,678.25", "$2,323,344.92",
+    "$2,349,482.63", "$2,390,749.61", "$2,342,934.61", "$2,525,374.92", "$2,323,344.92",
+  ])
+}
+
+test "a return shows what's then held, so that each part is a difference" {
+  tab = open_tab("/")
+  tab.type("Day", "37")
+  expect date_shown(tab) == "Wednesday 24 February 2027"
+  expect_sums_everywhere(tab, [
+    "$1,133,342.34", "$1,042,674.95", "$350,000.00", "$117,007.01", "$116,802.24", "$116,190.75",
+    "$1,007,048.05", "$926,484.20",
+  ])
+}

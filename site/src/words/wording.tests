@@ -1,12 +1,15 @@
 // A plain model of someone who is given only the sheet's English and the market, and works the year
-// out by hand. It shares none of the rules' code, and has to get the replay's figures to the cent.
-// If you reword a clause, make sure that what the model does for it is still what it says.
+// out by hand. It shares none of the rules' code, and has to get the replay's figures and the
+// worked example's to the cent. Wherever a cent turns on a rule, the sheet has to have given that
+// rule. If you reword a clause, make sure that what the model does for it is still what it says.
 import time
 import ../helpers { likely_choices }
-import ../rules/choices { Choices }
+import ../rules/choices { Choices, Names }
 import ../rules/market { Market, Story }
+import ../rules/presets { Preset }
 import ../rules/preview { Preview }
 import ../rules/terms { Firm }
+import ./example { Example, Working }
 import ./sheet { Sheet }
 
 // The order of the market's prices.
@@ -30,7 +33,10 @@ data Deal {
   ways: (Way, Way) = (:unsaid, :unsaid),  // For deliveries, and for returns.
   piles: List<Pile> = [],
   is_cash_only: Bool = false,
+  told: Set<Rule> = Set(),
 }
+
+type Rule = whole_holding | fractions | mix | odd_delivery | odd_return
 
 // Puts # in place of each asset, weekday, sum and percentage, and returns their numbers.
 fn blank_out(sentence: Str) -> (Text, List<Int>) {
@@ -91,13 +97,21 @@ fn Deal.read(edit self, sentence: Str, name: Str) {
       expect figures[1] + figures[2] == 10_000
       @piles.push(Pile { asset: figures[0], counts_for: figures[2] })
     }
+    "A discount is taken from all that is held of an asset, and not from each transfer. When an asset moves, its holding becomes the least, in whole cents, that counts for the new total." =>
+      @told.add(:whole_holding)
+    "Where a discount leaves a fraction of a cent, the fraction does not count." =>
+      @told.add(:fractions)
+    "A delivery is shared equally among these assets, by what they count for. A return is taken from them in proportion to what each counts for." =>
+      @told.add(:mix)
+    "If a delivery does not divide equally, the odd cents go one each to the assets named last." =>
+      @told.add(:odd_delivery)
+    "A return is worked out asset by asset, in the order above. Each gives its proportion, among itself and those after it, of what is still to be returned, less any fraction of a cent. The last gives the rest." =>
+      @told.add(:odd_return)
 
     // The model always does what these say.
     "What a firm owes is the net sum that it would pay if all their trades ended that day." => {}
     "The collateral needed from a firm is what it owes above its threshold." => {}
     "If a firm's collateral then counts for less than is needed, it delivers the difference that day. If it counts for more, the difference is returned that day." => {}
-    "Where a discount leaves a fraction of a cent, the fraction does not count." => {}
-    "A delivery is shared equally among these assets, by what they count for. A return is taken from them in proportion to what each counts for." => {}
     else => expect sentence == "a sentence that the model knows"
   }
 }
@@ -157,22 +171,43 @@ fn Deal.transfer(self, owed: Int, held: Int) -> Int {
   if gap > 0 { size } else { -size }
 }
 
-// The sheet doesn't say where an odd cent goes. Each asset in turn takes its share of what's left,
-// rounded down, and is left with the least that counts for that much.
-fn share_out(edit piles: List<Pile>, transfer: Int, is_cash_only: Bool) {
-  weights = piles.map(pile => {
-    if transfer < 0 { pile.value() } else if is_cash_only and pile.asset != 0 { 0 } else { 1 }
-  })
+fn Deal.delivery_parts(self, piles: [Pile], amount: Int) -> List<Int> {
+  if @is_cash_only {
+    return piles.map(pile => if pile.asset == 0 { amount } else { 0 })
+  }
 
-  var left = transfer
-  for at, weight in weights {
-    if weight == 0 { continue }
-    share = Int(i128(left) * weight / weights[at..].sum())
-    left -= share
+  odd_cents = amount % piles.size
+  if odd_cents > 0 { expect @told.has(:odd_delivery) }
+  var parts = List.filled(piles.size, amount / piles.size)
+  for from_end in 1..=odd_cents { parts[piles.size - from_end] += 1 }
+  parts
+}
+
+fn Deal.return_parts(self, piles: [Pile], amount: Int) -> List<Int> {
+  var parts = List<Int>()
+  for at in 0..piles.size - 1 {
+    product = i128(amount - parts.sum()) * piles[at].value()
+    among = piles[at..].sum(pile => pile.value())
+    if product > 0 and product % among > 0 { expect @told.has(:odd_return) }
+    parts.push(if product == 0 { 0 } else { Int(product / among) })
+  }
+
+  parts + [amount - parts.sum()]
+}
+
+fn Deal.share_out(self, edit piles: List<Pile>, transfer: Int) {
+  if piles.size > 1 { expect @told.has(:mix) }
+  parts = if transfer < 0 {
+    @return_parts(piles, -transfer).map(part => -part)
+  } else {
+    @delivery_parts(piles, transfer)
+  }
+
+  for at, part in parts {
+    if part == 0 { continue }
     edit pile = piles[at]
-    if share != 0 {
-      pile.worth = ((pile.value() + share) * 10_000).ceil_div(pile.counts_for)
-    }
+    if pile.counts_for < 10_000 { expect @told.has(:whole_holding) and @told.has(:fractions) }
+    pile.worth = ((pile.value() + part) * 10_000).ceil_div(pile.counts_for)
   }
 }
 
@@ -185,10 +220,12 @@ fn Valued.falls_on(self, dates: [time.Date], day: Int) -> Bool {
   }
 }
 
+const elm_and_oak = Names { ours: "Elm", theirs: "Oak" }
+
 fn expect_year_as_worded(choices: Choices, market: Market, firm: Firm) {
   preview = Preview(choices, market)
   (name, sign) = if firm == :theirs { ("Oak", 1) } else { ("Elm", -1) }
-  (usual, later) = read_sheet(Sheet(preview.clauses, Names { ours: "Elm", theirs: "Oak" }), name)
+  (usual, later) = read_sheet(Sheet(preview.clauses, elm_and_oak), name)
   first = time.Date { year: 2027, month: 1, day: 4 }
   dates =
     first.through(time.Date { year: 2027, month: 12, day: 31 }).filter(it => it.weekday() <= 5)
@@ -205,7 +242,7 @@ fn expect_year_as_worded(choices: Choices, market: Market, firm: Firm) {
     var transfer = 0
     if deal.gives and deal.valued.falls_on(dates, day) {
       transfer = deal.transfer(owed, piles.sum(pile => pile.value()))
-      share_out(edit piles, transfer, deal.is_cash_only)
+      deal.share_out(edit piles, transfer)
     }
 
     entry = preview.entries(firm)[day]
@@ -227,4 +264,80 @@ test "the year goes as the sheet's English says, under extreme terms" (
   story: Story,
 ) {
   for firm in Firm.all { expect_year_as_worded(choices, story.market(), firm) }
+}
+
+// A step's own sum, and then the numbers in each of its notes.
+fn Working.figures(self, label: Str) -> (Int, List<List<Int>>)? {
+  step = try @steps.first_where(it => it.label.starts_with(label))
+  (step.cents, step.notes.map(note => blank_out(note).1))
+}
+
+fn Pile.figures(self) -> List<Int> {
+  if @counts_for == 10_000 { return [@asset, @worth] }
+  [@asset, @worth, 10_000 - @counts_for, @value()]
+}
+
+fn valuation(piles: [Pile]) -> (Int, List<List<Int>>) {
+  (piles.sum(pile => pile.value()), piles.map(pile => pile.figures()))
+}
+
+// Takes what's owed and the market values held from the example, and works out all the rest.
+fn expect_transfer_as_worded(deal: Deal, working: Working) {
+  opening = working.figures("Less what its collateral") else panic("a call has its holdings")
+  before = deal.piles.map(pile => {
+    Pile { ..pile, worth: opening.1.first_where(it => it[0] == pile.asset).map(it => it[1]) else 0 }
+  })
+
+  expect opening == valuation(before.filter(pile => pile.worth > 0))
+  transfer = deal.transfer(working.steps[0].cents, opening.0)
+  var after = copy before, parts = List<List<Int>>()
+  deal.share_out(edit after, transfer)
+  for at, now in after {
+    was = before[at]
+    if now == was { continue }
+    var part: List<Int> = [now.asset, (now.worth - was.worth).abs()]
+    if now.counts_for < 10_000 {
+      part.extend([(now.value() - was.value()).abs(), was.value(), now.value()])
+    }
+
+    parts.push(part)
+  }
+
+  expect working.figures(if transfer > 0 { "Delivered" } else { "Returned" })
+    == some((transfer.abs(), parts))
+  expect working.figures("Its collateral then") == some(valuation(after))
+}
+
+fn expect_examples_as_worded(choices: Choices, market: Market) {
+  preview = Preview(choices, market)
+  for (firm, name) in [(Firm.theirs, "Oak"), (Firm.ours, "Elm")] {
+    (usual, later) = read_sheet(Sheet(preview.clauses, elm_and_oak), name)
+    for day, entry in preview.entries(firm) {
+      if entry.transfer() == 0 { continue }
+      working = Example(preview, day, elm_and_oak).workings.first_where(it => it.firm == firm)
+        else panic("a transfer has a working")
+      expect_transfer_as_worded(if day < market.downgrade_day { usual } else { later }, working)
+    }
+  }
+}
+
+test "a calculator gets every figure of each transfer, under the presets" (
+  preset: Preset,
+  story: Story,
+) {
+  expect_examples_as_worded(preset.choices(), story.market())
+}
+
+test "a calculator gets every figure of each transfer, under likely terms" (
+  seed: Int,
+  story: Story,
+) {
+  expect_examples_as_worded(likely_choices(seed), story.market())
+}
+
+test "a calculator gets every figure of each transfer, under extreme terms" (
+  choices: Choices,
+  story: Story,
+) {
+  expect_examples_as_worded(choices, story.market())
 }

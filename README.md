@@ -25,7 +25,8 @@ The terms are kept in the browser, are the same in all its tabs, and can be undo
 - **Leftover collateral comes back only as the minimum and rounding allow,** even when nothing is owed. The worked example points out what's left over.
 - **"Uncovered" goes by market value.** It's what is owed, less what the collateral would sell for. Calls go by the discounted value, so a deeper discount leaves less uncovered.
 - **Deliveries are shared equally among the acceptable assets, and returns are in proportion,** by what each counts for. A delivery's odd cents go one each to the last assets on the sheet. A return is worked out in the sheet's order: each asset gives its proportion of what's still to be returned, among itself and those after it, less any fraction of a cent.
-- **A discount is taken from all that's held of an asset.** So an asset's part of a transfer is the change in what its holding counts for, and the holding becomes the least that counts for the new total.
+- **A discount is taken from all that's held of an asset.** So an asset's part of a transfer is the change in what its holding counts for, and the holding becomes the least that counts for the new total. The worked example shows each holding before and after.
+- **The sheet gives those rules only where they can matter:** the one on discounts if there is a discount, and those on odd cents if there are several assets. It leaves out a delivery's odd cents if the rounding step divides equally among the assets, as under Strict.
 - **All tabs share one set of terms,** so a link that's opened in one tab shows in the others too. To compare two sets, pin one, and then open the other in the same tab.
 
 A firm's name is put on one line, with single spaces. If the two names match, apart from case and invisible characters, they're marked Party A and Party B.

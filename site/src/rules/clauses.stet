@@ -21,8 +21,11 @@ pub type Clause =
   | to_the_cent
   | minimum_after_rounding
   | accepts(Accepted)
+  | whole_holding
   | fractions
   | mix
+  | odd_delivery
+  | odd_return
   | downgrade
   | lower_threshold(Amount)
   | no_minimum
@@ -35,7 +38,7 @@ pub fn clauses_for(terms: Terms) -> List<Clause> {
 
   on_need(terms)
     + on_transfers(terms)
-    + on_assets(terms.accepted)
+    + on_assets(terms.accepted, terms.rounding?.step else 1)
     + on_downgrade(terms.on_downgrade)
 }
 
@@ -58,10 +61,17 @@ fn on_transfers(terms: Terms) -> List<Clause> {
   clauses
 }
 
-fn on_assets(accepted: [Accepted]) -> List<Clause> {
+// Each transfer is a multiple of `step`. If that divides among the assets, no delivery has odd
+// cents.
+fn on_assets(accepted: [Accepted], step: Int) -> List<Clause> {
   var clauses = accepted.map(item => Clause.accepts(item))
-  if accepted.any(item => item.discount > 0) { clauses.push(:fractions) }
-  if accepted.size > 1 { clauses.push(:mix) }
+  if accepted.any(item => item.discount > 0) { clauses.extend([:whole_holding, :fractions]) }
+  if accepted.size > 1 {
+    clauses.push(:mix)
+    if step % accepted.size != 0 { clauses.push(:odd_delivery) }
+    clauses.push(:odd_return)
+  }
+
   clauses
 }
 
@@ -89,8 +99,10 @@ pub spec fn is_true_of(clause: Clause, terms: Terms) -> Bool {
     :to_the_cent => terms.rounding is none
     :minimum_after_rounding => terms.minimum is not none and terms.rounding is not none
     :accepts(accepted) => terms.accepted.has(accepted)
-    :fractions => terms.accepted.any(item => item.discount > 0)
-    :mix => terms.accepted.size > 1
+    :whole_holding | :fractions => terms.accepted.any(item => item.discount > 0)
+    :mix | :odd_return => terms.accepted.size > 1
+    :odd_delivery =>
+      terms.accepted.size > 1 and (terms.rounding?.step else 1) % terms.accepted.size != 0
     :downgrade => terms.on_downgrade.changes_anything()
     :lower_threshold(amount) => terms.on_downgrade.threshold == amount
     :no_minimum => terms.on_downgrade.drops_minimum
@@ -115,7 +127,8 @@ pub spec fn refers_to(clause: Clause, switch: Switch) -> Bool {
     :daily_valuation => switch is :downgrade | :tighten(:daily_valuation)
     :cash_only => switch is :downgrade | :tighten(:cash_only) | :accept(:cash)
     :one_gives | :amount_owed | :need_in_full | :valuation(_) => false
-    :transfers | :to_the_cent | :fractions | :mix => false
+    :transfers | :to_the_cent | :whole_holding | :fractions => false
+    :mix | :odd_delivery | :odd_return => false
   }
 }
 

@@ -12,7 +12,9 @@ test "the clauses come once each, in reading order" {
     :minimum_after_rounding,
     :accepts(Accepted { asset: :cash, discount: 0 }),
     :accepts(Accepted { asset: :government_bonds, discount: 200 }),
+    :whole_holding,
     :fractions,
     :mix,
+    :odd_return,
   ]
 }

@@ -22,8 +22,11 @@ test "the first visit has the whole sheet for the balanced terms" {
     "Cash may be given, and will count in full.",
     "Government bonds may be given at a discount of 2%, and will count for 98% of market value.",
     "Corporate bonds may be given at a discount of 8%, and will count for 92% of market value.",
+    "A discount is taken from all that is held of an asset, and not from each transfer. When an asset moves, its holding becomes the least, in whole cents, that counts for the new total.",
     "Where a discount leaves a fraction of a cent, the fraction does not count.",
     "A delivery is shared equally among these assets, by what they count for. A return is taken from them in proportion to what each counts for.",
+    "If a delivery does not divide equally, the odd cents go one each to the assets named last.",
+    "A return is worked out asset by asset, in the order above. Each gives its proportion, among itself and those after it, of what is still to be returned, less any fraction of a cent. The last gives the rest.",
     "If Birch Trading is rated below investment grade, this section overrides the others from that day, for the collateral that Birch Trading gives.",
     "Its threshold falls to $500,000.",
     "What it owes and its collateral are valued every business day.",
@@ -87,7 +90,7 @@ test "a printout has the present sheet and its example, whichever tabs are showi
     for calls in ["All calls", "Worked example"] {
       for label in [wording, calls] { tab.click(label) }
       tab.set_printing(true)
-      expect tab.texts(css(".paper li p")).size == 16
+      expect tab.texts(css(".paper li p")).size == 19
       expect tab.texts(css(".outcome")) == ["Birch Trading delivers $600,000."]
       expect not tab.has_text(css(".page"), "minimum") and not tab.is_visible(css(".call-list"))
 

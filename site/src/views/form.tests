@@ -206,4 +206,10 @@ test "the sheet says what a discount is taken from, and where odd cents go, only
   tab.type("Discount on cash", "1")
   tab.press("enter")
   expect says(tab, "taken from all that is held") and not sharing.any(words => says(tab, words))
+
+  // Any multiple of $10,000 divides between two assets, but a return can still leave a fraction.
+  tab.click("Strict")
+  expect not says(tab, "odd cents") and says(tab, "A return is worked out asset by asset")
+  tab.click("Round transfers")
+  expect says(tab, "odd cents")
 }

@@ -18,6 +18,7 @@ test "the page opens on the working for the downgrade" {
     "Reaches the minimum of $250,000.00",
     "Rounded up to a multiple of $50,000 $3,200,000.00",
     "Delivered $3,200,000.00",
+    "Its collateral then counts for $7,015,762.16",
     "Left uncovered $232,390.15",
   ]
 
@@ -26,8 +27,11 @@ test "the page opens on the working for the downgrade" {
     "Government bonds: $1,302,314.23 less 2% is $1,276,267.94",
     "Corporate bonds: $1,365,954.63 less 8% is $1,256,678.25",
     "Cash: $1,066,666.66",
-    "Government bonds: $1,088,435.38, counting for $1,066,666.67",
-    "Corporate bonds: $1,159,420.29, counting for $1,066,666.67",
+    "Government bonds: $1,088,435.38, so the holding counts for $1,066,666.67 more: $1,276,267.94 before, $2,342,934.61 after",
+    "Corporate bonds: $1,159,420.29, so the holding counts for $1,066,666.67 more: $1,256,678.25 before, $2,323,344.92 after",
+    "Cash: $2,349,482.63",
+    "Government bonds: $2,390,749.61 less 2% is $2,342,934.61",
+    "Corporate bonds: $2,525,374.92 less 8% is $2,323,344.92",
     "The collateral held would sell for $7,265,607.16.",
   ]
 }
@@ -131,6 +135,7 @@ test "a return shows what's then held, so that each part is a difference" {
   tab = open_tab("/")
   tab.type("Day", "37")
   expect date_shown(tab) == "Wednesday 24 February 2027"
+  expect tab.has_text(css(".example"), "$116,190.75 less: $1,042,674.95 before, $926,484.20 after")
   expect_sums_everywhere(tab, [
     "$1,133,342.34", "$1,042,674.95", "$350,000.00", "$117,007.01", "$116,802.24", "$116,190.75",
     "$1,007,048.05", "$926,484.20",

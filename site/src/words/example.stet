@@ -73,6 +73,9 @@ fn steps_of(entry: Entry, name: Str) -> List<Step> {
   if entry.call is some(call) {
     steps += steps_to_gap(entry, call) + steps_from_gap(call, entry.duties.limits)
     steps.push(transfer_step(entry))
+    if call.transfer != 0 {
+      steps.push(valuation_step("Its collateral then counts for", entry.after))
+    }
   }
 
   cover = if entry.cover() == 0 {
@@ -99,18 +102,17 @@ fn steps_to_gap(entry: Entry, call: Call) -> List<Step> {
 
   held = entry.before.filter(holding => holding.worth > 0)
   steps.push(Step { label: "Collateral needed", cents: call.needed })
-  steps.push(Step {
-    label: "Less what its collateral counts for",
-    cents: held.sum(value_of),
-    notes: held.map(valuation_note),
-  })
-
+  steps.push(valuation_step("Less what its collateral counts for", held))
   steps.push(Step {
     label: if call.gap < 0 { "Over by" } else { "Short by" },
     cents: call.gap.abs(),
   })
 
   steps
+}
+
+fn valuation_step(label: Str, holdings: [Holding]) -> Step {
+  Step { label, cents: holdings.sum(value_of), notes: holdings.map(valuation_note) }
 }
 
 fn valuation_note(holding: Holding) -> Text {
@@ -150,13 +152,20 @@ fn steps_from_gap(call: Call, limits: Limits) -> List<Step> {
 fn transfer_step(entry: Entry) -> Step {
   var notes = List<Text>()
   for at, after in entry.after {
-    before = entry.before[at]
-    (worth, value) = ((after.worth - before.worth).abs(), (after.value - before.value).abs())
-    counting = if worth == value { "" } else { ", counting for {exact(value)}" }
-    if worth > 0 { notes.push("{after.asset.label}: {exact(worth)}{counting}") }
+    if after != entry.before[at] { notes.push(part_note(entry.before[at], after)) }
   }
 
   transfer = entry.transfer()
   label = if transfer > 0 { "Delivered" } else if transfer < 0 { "Returned" } else { "Transferred" }
   Step { label, cents: transfer.abs(), notes, role: :transfer }
+}
+
+// A discount is taken from the whole holding, so an asset's part is told as a difference.
+fn part_note(before: Holding, after: Holding) -> Text {
+  moved = "{after.asset.label}: {exact((after.worth - before.worth).abs())}"
+  if after.discount == 0 { return moved }
+
+  part = after.value - before.value
+  change = if part > 0 { "{exact(part)} more" } else { "{exact(-part)} less" }
+  "{moved}, so the holding counts for {change}: {exact(before.value)} before, {exact(after.value)} after"
 }

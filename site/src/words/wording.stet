@@ -21,7 +21,7 @@ pub fn part_of(clause: Clause) -> Part {
     :threshold(_, _) | :need_above_threshold | :need_in_full => :need
     :valuation(_) | :transfers | :minimum(_) => :transfers
     :rounding(_) | :to_the_cent | :minimum_after_rounding => :transfers
-    :accepts(_) | :fractions | :mix => :assets
+    :accepts(_) | :whole_holding | :fractions | :mix | :odd_delivery | :odd_return => :assets
     :downgrade | :lower_threshold(_) | :no_minimum | :daily_valuation | :cash_only => :downgrade
   }
 }
@@ -46,8 +46,12 @@ pub fn wording(clause: Clause, names: Names) -> Text {
     :minimum_after_rounding =>
       "A transfer has to reach the minimum both before and after it is rounded."
     :accepts(accepted) => asset_wording(accepted)
+    :whole_holding => "A discount is taken from all that is held of an asset, and not from each transfer. When an asset moves, its holding becomes the least, in whole cents, that counts for the new total."
     :fractions => "Where a discount leaves a fraction of a cent, the fraction does not count."
     :mix => "A delivery is shared equally among these assets, by what they count for. A return is taken from them in proportion to what each counts for."
+    :odd_delivery =>
+      "If a delivery does not divide equally, the odd cents go one each to the assets named last."
+    :odd_return => "A return is worked out asset by asset, in the order above. Each gives its proportion, among itself and those after it, of what is still to be returned, less any fraction of a cent. The last gives the rest."
     :downgrade => "If {them} is rated below investment grade, this section overrides the others from that day, for the collateral that {them} gives."
     :lower_threshold(amount) => "Its threshold falls to {dollars(amount)}."
     :no_minimum => "The minimum transfer no longer applies."

@@ -72,6 +72,12 @@ fn deliver(holdings: [Holding], amount: Cents, is_cash_only: Bool) -> List<Holdi
     invariant shares_left > 0 or amount_left == 0
     invariant settled.sum(value_of) + amount_left == holdings[..at].sum(value_of) + amount
     invariant least * shares_left <= amount_left <= most * shares_left
+    invariant amount_left == least * shares_left + min(amount % takers, shares_left)
+    invariant is_cash_only or (takers == holdings.size and shares_left == takers - at)
+    invariant is_cash_only or every done in 0..at {
+      settled[done].value - holdings[done].value == least + odd_cent(amount, takers, done)
+    }
+
     invariant every done in 0..at {
       taken = settled[done].value - holdings[done].value
       is_resized(holdings[done], settled[done])
@@ -114,6 +120,8 @@ fn give_back(holdings: [Holding], amount: Cents) -> List<Holding> {
         and is_proportion(given, amount, holdings[done].value, total, done)
     }
 
+    invariant every done in 0..at { gives_its_part_of_the_rest(amount, holdings, settled, done) }
+
     share = portion(amount_left, holding.value, value_left)
     proof fractions_stay_small(amount, total, amount_left, value_left, holding.value, share, at)
     amount_left -= share
@@ -155,7 +163,13 @@ spec fn is_delivered(amount: Int, before: [Holding], after: [Holding], is_cash_o
     is_barred = is_cash_only and before[at].asset != :cash
     is_resized(before[at], after[at])
       and if is_barred { share == 0 } else { is_equal_share(share, amount, takers) }
+      and (is_cash_only or share == amount / takers + odd_cent(amount, takers, at))
   }
+}
+
+// The odd cents go one each to the last assets.
+spec fn odd_cent(amount: Int, takers: Int, at: Int) -> Int {
+  if takers - at <= amount % takers { 1 } else { 0 }
 }
 
 spec fn is_equal_share(share: Int, amount: Int, takers: Int) -> Bool {
@@ -169,7 +183,21 @@ spec fn is_returned(amount: Int, before: [Holding], after: [Holding]) -> Bool {
     share = before[at].value - after[at].value
     is_resized(before[at], after[at])
       and is_proportion(share, amount, before[at].value, before.sum(value_of), at)
+      and gives_its_part_of_the_rest(amount, before, after, at)
   }
+}
+
+// To the cent, an asset gives its proportion, among itself and those after it, of what's still to
+// be returned.
+spec fn gives_its_part_of_the_rest(
+  amount: Int,
+  before: [Holding],
+  after: [Holding],
+  at: Int,
+) -> Bool {
+  rest = amount - (before[..at].sum(value_of) - after[..at].sum(value_of))
+  among = before[at..].sum(value_of)
+  before[at].value - after[at].value == if among == 0 { 0 } else { rest * before[at].value / among }
 }
 
 spec fn is_proportion(share: Int, amount: Int, part: Int, total: Int, cents_over: Int) -> Bool {

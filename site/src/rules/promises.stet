@@ -76,6 +76,20 @@ pub proof fn assets_are_the_sheets(preview: Preview, firm: Firm, day: Day, accep
     == entry.after.any(held => held.asset == accepted.asset and held.discount == accepted.discount)
 }
 
+// Where the sheet is silent on discounts or odd cents, the year has none.
+pub proof fn no_cent_turns_on_a_missing_clause(preview: Preview, firm: Firm, day: Day) {
+  require day < preview.market.quotes.size
+
+  spec entry = preview.entries(firm)[day]
+
+  claim preview.clauses.has(:whole_holding)
+    or every held in entry.before + entry.after { held.value == held.worth }
+  claim preview.clauses.has(:odd_return) or entry.after.size <= 1
+  claim preview.clauses.has(:odd_delivery)
+    or entry.after.size <= 1
+    or entry.transfer().abs() % entry.after.size == 0
+}
+
 pub proof fn a_cash_only_delivery_is_all_cash(preview: Preview, day: Day) {
   require preview.market.downgrade_day <= day < preview.market.quotes.size
   require preview.clauses.has(:cash_only) and preview.entries(:theirs)[day].transfer() >= 0

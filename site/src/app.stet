@@ -1,6 +1,7 @@
 import widgets/shortcuts
 import widgets/toasts
 import widgets/tooltips
+import ./clicking
 import ./editing { Move }
 import ./views/call_list { CallsPanel }
 import ./views/draft { Draft }
@@ -18,6 +19,7 @@ view Page() {
 
   <div
     class="page"
+    on.mousedown={clicking.begin(event)}
     on.keydown={if @listener.press(event, commands) is some(move) { editing.travel(move) }}
   >
     <Masthead/>

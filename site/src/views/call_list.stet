@@ -50,7 +50,7 @@ view CallList(on.open: Day) {
     column("day", "Date"), column("firm", "Firm"), column("way", "Call"),
     column("amount", "Amount"),
   ]
-  live table = data_table.table(@rows, row => "{row.day} {row.firm}", @columns, default_sort: "day")
+  live table = data_table.table(@rows, row => row.id, @columns, default_sort: "day")
 
   <div class="call-list">
     <div class="row">

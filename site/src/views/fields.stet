@@ -1,4 +1,5 @@
 // The controls that the form is made of.
+import ../clicking
 import ../editing
 import ../rules/choices { Switch }
 import ./dials { Dial }
@@ -16,10 +17,29 @@ pub view Toggle(switch: Switch, label: Str) {
   </label>
 }
 
+// Hands over its text on Enter, or when it's left. A click leaves it as the button goes down, and
+// if the page moved then, the button would come up on something else. So that waits for the button.
+pub view TextField(text: Str, on.enter: Text, ...input) {
+  var waiting: Text? = none
+
+  task hand_over {
+    run while not clicking.is_pressed
+
+    if @waiting.take() is some(typed) { on.enter(typed) }
+  }
+
+  <input
+    ...
+    value={@waiting else text}
+    on.change={if clicking.is_pressed { @waiting = value } else { on.enter(value) }}
+  />
+}
+
 // A figure takes effect once it has been entered, so a half-typed one never reaches the sheet.
 // `children` is drawn beside the field.
 pub view FigureField(dial: Dial, label: Str, is_shown: Bool = true, children: view()) {
   var refused: Text? = none
+  var slides = 0
   live figure = dial.get(editing.choices)
 
   task forget_refusal {
@@ -36,12 +56,14 @@ pub view FigureField(dial: Dial, label: Str, is_shown: Bool = true, children: vi
   <div class="figure-field">
     <div>children()</div>
     if is_shown {
-      <input
+      // The slider starts the field afresh, or what was half typed would be entered over it.
+      <TextField
+        key={@slides}
         class="typed"
         aria-label={label}
         autocomplete="off"
-        value={dial.write(@figure)}
-        on.change={if dial.read(value) is some(chosen) { set(chosen) } else { @refused = value }}
+        text={dial.write(@figure)}
+        on.enter={if dial.read(value) is some(chosen) { set(chosen) } else { @refused = value }}
       />
       // There's no change event if a drag ends where it began.
       <input
@@ -50,7 +72,10 @@ pub view FigureField(dial: Dial, label: Str, is_shown: Bool = true, children: vi
         aria-valuetext={dial.write(@figure)}
         max={dial.stops().size - 1}
         value={dial.nearest_stop(@figure)}
-        on.input={set(dial.stops()[value], is_slide: true)}
+        on.input={
+          @slides += 1
+          set(dial.stops()[value], is_slide: true)
+        }
         on.change={editing.end_slide()}
         on.pointerup={editing.end_slide()}
       />

@@ -6,7 +6,7 @@
 h3 { color: var(--cover); font-size: 0.75rem; letter-spacing: 0.07em; text-transform: uppercase }
 select { width: 100%; min-width: 0; min-height: 2rem; padding-block: 0; text-overflow: ellipsis }
 .inline { display: flex; align-items: center; gap: 0.75rem; margin-bottom: 0.375rem; white-space: nowrap }
-.inline input { flex: 0 1 11.5rem; min-width: 0; min-height: 2rem; margin-left: auto }
+.name { flex: 0 1 11.5rem; min-width: 0; min-height: 2rem; margin-left: auto }
 
 .segmented { width: 100% }
 .segmented button { flex: 1 }

@@ -9,7 +9,7 @@ import ../rules/terms { Firm }
 import ../words/firms { name_of, sample_name }
 import ../words/wording { when }
 import ./chart { Thumbnail }
-import ./fields { FigureField, SwitchedFigure, Toggle }
+import ./fields { FigureField, SwitchedFigure, TextField, Toggle }
 import ./set_aside_list { SetAsideList }
 
 const schedules =
@@ -172,18 +172,20 @@ view Firms() {
   <Group title="The firms" hint="The term sheet uses these names.">
     <label class="inline">
       "Your firm"
-      <input
+      <TextField
+        class="name"
         placeholder={sample_name(:ours)}
-        value={editing.choices.names.ours}
-        on.change={editing.change(it => it.names.ours = copy value)}
+        text={editing.choices.names.ours}
+        on.enter={editing.change(it => it.names.ours = copy value)}
       />
     </label>
     <label class="inline">
       "Counterparty"
-      <input
+      <TextField
+        class="name"
         placeholder={sample_name(:theirs)}
-        value={editing.choices.names.theirs}
-        on.change={editing.change(it => it.names.theirs = copy value)}
+        text={editing.choices.names.theirs}
+        on.enter={editing.change(it => it.names.theirs = copy value)}
       />
     </label>
   </Group>

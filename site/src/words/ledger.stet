@@ -10,8 +10,8 @@ import ./firms { name_of }
 
 type Usd = Decimal(2)
 
-// `firm` is the one whose collateral moves. The sums are in cents.
-pub data Row { day: Day, firm: Text, way: Text, amount: Int, owed: Int, needed: Int, held: Int }
+// `firm` names the one whose collateral moves. The sums are in cents.
+pub data Row { id: Text, day: Day, firm: Text, way: Text, amount: Int, owed: Int, needed: Int, held: Int }
 pub Row is fields.Fields
 
 pub fn rows_of(preview: Preview, names: Names) -> List<Row> {
@@ -22,6 +22,7 @@ pub fn rows_of(preview: Preview, names: Names) -> List<Row> {
       call = entry.call else continue
       if call.transfer == 0 { continue }
       rows.push(Row {
+        id: "{day} {firm.name}",
         day,
         firm: name,
         way: if call.transfer > 0 { "Delivers" } else { "Gets back" },

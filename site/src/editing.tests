@@ -1,4 +1,4 @@
-import test_tabs { BrowserTab, css, open_tab }
+import test_tabs { BrowserTab, css, open_tab, role, wait }
 import ./helpers { corners }
 
 with test_tabs
@@ -17,6 +17,30 @@ test "the choices outlast a reload" {
   tab.reload()
   expect tab.value("Minimum amount") == "$123,456.78"
   expect tab.texts(css(".paper")) == wording and corners(tab, "[data-firm=theirs] .cover") == cover
+}
+
+fn open_with_saved(text: Str) -> BrowserTab {
+  tab = open_tab("/")
+  tab.store(:local, "choices", text, is_heard: false)
+  tab.reload()
+  tab
+}
+
+fn has_notice(tab: BrowserTab) -> Bool {
+  tab.texts(role(:alert)).has("Your saved terms couldn't be read, so Balanced is showing.")
+}
+
+test "saved terms that can't be read get a notice, which stays until the terms are changed" {
+  expect not has_notice(open_tab("/", browser: "first visit"))
+  tab = open_with_saved("oops")
+  wait(1m)
+  expect has_notice(tab) and tab.texts(css(".form [aria-pressed=true]")) == ["Balanced"]
+  tab.set_printing(true)
+  expect not has_notice(tab)
+  tab.set_printing(false)
+  expect has_notice(tab)
+  tab.click("Strict")
+  expect not has_notice(tab)
 }
 
 test "changes can be undone and redone, and one that changes nothing isn't a step" {

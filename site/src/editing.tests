@@ -1,3 +1,4 @@
+import json
 import test_tabs { BrowserTab, css, open_tab, role, wait }
 import ./helpers { corners }
 
@@ -41,6 +42,32 @@ test "saved terms that can't be read get a notice, which stays until the terms a
   expect has_notice(tab)
   tab.click("Strict")
   expect not has_notice(tab)
+}
+
+test "whatever is saved, the page either shows those terms or says that it can't" {
+  strict = json.encode(Preset.strict.choices())
+  damaged = [
+    "",
+    "null",
+    "\{}",
+    strict[..90],
+    strict.replace("minimum", "least"),
+    strict.replace(`"step":1000000`, `"step":0`),
+    strict.replace(`"daily"`, `"hourly"`),
+    strict.replace(`{"accept":"cash"},{"accept":"government_bonds"},`, ""),
+  ]
+
+  // The text is found on a visit, or else written by another tab.
+  is_heard = each(false, true)
+  tab = open_tab("/")
+  for text in damaged {
+    for (saved, preset) in [(text[..], "Balanced"), (strict[..], "Strict")] {
+      tab.store(:local, "choices", saved, is_heard)
+      if not is_heard { tab.reload() }
+      expect tab.texts(css(".form [aria-pressed=true]")) == [preset]
+      expect has_notice(tab) == (saved != strict)
+    }
+  }
 }
 
 test "changes can be undone and redone, and one that changes nothing isn't a step" {

@@ -19,6 +19,8 @@ It runs in the browser, with no server. It's written in Stet, whose pages are ex
 
 The terms are kept in the browser, are the same in all its tabs, and can be undone. Opening a link sets aside the terms that it replaces, and so does bringing those back. They're listed at the top of the form until you discard them. The year, the day, the pin and the undo history last until a reload.
 
+If the saved terms can't be read, Balanced is shown with a notice, which isn't printed. It stays until you change the terms or dismiss it. The old text is then kept in the browser's storage as `choices.unread`, if there's room.
+
 ## How it's worked out
 
 - **The minimum is tested both before and after rounding,** so no transfer is ever smaller than the minimum, and the sheet says so. With a minimum of $555,000, rounding down to $50,000 stops a call for $556,881.89.

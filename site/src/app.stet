@@ -7,6 +7,7 @@ import ./views/call_list { CallsPanel }
 import ./views/draft { Draft }
 import ./views/form { Form }
 import ./views/masthead { Masthead }
+import ./views/notice { UnreadableNotice }
 import ./views/year { Year }
 
 const commands = [
@@ -24,7 +25,8 @@ view Page() {
   >
     <Masthead/>
     <main class="desk">
-      <Year/>
+      // Beside the form, the notice can go without moving it.
+      <div><UnreadableNotice/><Year/></div>
       <Form/>
       <div class="papers">
         <Draft/>

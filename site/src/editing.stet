@@ -7,13 +7,15 @@ import ./rules/presets { Preset }
 import ./rules/preview { Preview }
 import ./words/sheet { Sheet }
 
+const saved_key = "choices"
+
 var history = History<Choices>.new()
 
 // The choices before a slider's first move, until it's let go. One Undo takes back the whole drag.
 var before_slide: Choices? = none
 
 // Once another tab has changed the terms, Undo would erase its work.
-live saved = storage.slot("choices", first_choices(), on.outside_change: forget_history())
+live saved = storage.slot(saved_key, first_choices(), on.outside_change: forget_history())
 
 pub var story = Story.storm
 
@@ -28,7 +30,21 @@ pub live pinned_preview = @pinned.map(earlier => Preview(earlier, @market))
 pub live can_undo = @history.can_undo()
 pub live can_redo = @history.can_redo()
 
+// Whether Balanced is standing in for saved terms. A tab that has terms of its own keeps showing
+// them.
+pub live is_unreadable = @saved.is_unreadable and @saved.found is none
+
 pub fn first_choices() -> Choices { Preset.balanced.choices() }
+
+// Moves the text that can't be read to where a save would, since a save that changes nothing is
+// skipped.
+pub fn dismiss_unreadable() {
+  @saved.read_again()
+  if not @is_unreadable { return }
+
+  _ = Storage.set(:local, "{saved_key}.unread", Storage.get(:local, saved_key))
+  _ = Storage.set(:local, saved_key, none)
+}
 
 pub fn change(make_change: fn(edit Choices), is_slide: Bool = false) {
   var changed = copy @choices

@@ -27,6 +27,8 @@ fn open_with_saved(text: Str) -> BrowserTab {
   tab
 }
 
+fn preset_shown(tab: BrowserTab) -> List<Text> { tab.texts(css(".form [aria-pressed=true]")) }
+
 fn has_notice(tab: BrowserTab) -> Bool {
   tab.texts(role(:alert)).has("Your saved terms couldn't be read, so Balanced is showing.")
 }
@@ -35,12 +37,43 @@ test "saved terms that can't be read get a notice, which stays until the terms a
   expect not has_notice(open_tab("/", browser: "first visit"))
   tab = open_with_saved("oops")
   wait(1m)
-  expect has_notice(tab) and tab.texts(css(".form [aria-pressed=true]")) == ["Balanced"]
+  expect has_notice(tab) and preset_shown(tab) == ["Balanced"]
   tab.set_printing(true)
   expect not has_notice(tab)
   tab.set_printing(false)
   expect has_notice(tab)
   tab.click("Strict")
+  expect not has_notice(tab)
+}
+
+test "the notice outlasts all that leaves the terms alone, until it's dismissed for good" {
+  tab = open_with_saved("oops")
+  other = open_tab("/")
+  for label in ["Seesaw", "Pin to compare", "Balanced"] { tab.click(label) }
+  enter_minimum(tab, "plenty")
+  tab.reload()
+  tab.visit("/#terms=damaged")
+  expect has_notice(tab) and has_notice(other)
+  expect tab.is_visible("That link is damaged, so it wasn't opened.")
+
+  tab.click("Dismiss the notice")
+  expect not has_notice(tab) and not has_notice(other) and tab.is_disabled("Undo")
+  tab.reload()
+  expect not has_notice(tab) and tab.stored(:local, "choices.unread") == "oops"
+}
+
+test "dismissing the notice can't remove terms that another tab has just saved" {
+  tab = open_with_saved("oops")
+  tab.store(:local, "choices", json.encode(Preset.strict.choices()), is_heard: false)
+  tab.click("Dismiss the notice")
+  tab.reload()
+  expect preset_shown(tab) == ["Strict"]
+}
+
+test "the notice goes even if storage is full" {
+  tab = open_with_saved("oops")
+  tab.set_storage_full(true)
+  tab.click(each("Dismiss the notice", "Strict"))
   expect not has_notice(tab)
 }
 
@@ -57,16 +90,16 @@ test "whatever is saved, the page either shows those terms or says that it can't
     strict.replace(`{"accept":"cash"},{"accept":"government_bonds"},`, ""),
   ]
 
-  // The text is found on a visit, or else written by another tab.
-  is_heard = each(false, true)
   tab = open_tab("/")
   for text in damaged {
-    for (saved, preset) in [(text[..], "Balanced"), (strict[..], "Strict")] {
-      tab.store(:local, "choices", saved, is_heard)
-      if not is_heard { tab.reload() }
-      expect tab.texts(css(".form [aria-pressed=true]")) == [preset]
-      expect has_notice(tab) == (saved != strict)
-    }
+    tab.store(:local, "choices", strict)
+    expect preset_shown(tab) == ["Strict"] and not has_notice(tab)
+
+    // A tab that's open keeps the terms that it had, so it mustn't say that Balanced is showing.
+    tab.store(:local, "choices", text)
+    expect preset_shown(tab) == ["Strict"] and not has_notice(tab)
+    tab.reload()
+    expect preset_shown(tab) == ["Balanced"] and has_notice(tab)
   }
 }
 

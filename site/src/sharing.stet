@@ -31,6 +31,8 @@ task open_link {
     } else {
       toasts.show("Opened the link's terms.")
     }
+  } else if editing.is_unreadable {
+    toasts.show("That link is damaged, so it wasn't opened.", kind: :error)
   } else {
     toasts.show("That link is damaged, so your own terms are showing.", kind: :error)
   }

@@ -1,4 +1,4 @@
-import test_tabs { css, open_tab }
+import test_tabs { BrowserTab, css, open_tab }
 
 with test_tabs
 
@@ -33,4 +33,27 @@ test "terms that make no calls say so" {
   tab.type("Minimum amount", "1000m")
   tab.click("All calls")
   expect tab.is_visible("These terms make no calls this year.") and tab.is_disabled("Download CSV")
+}
+
+// Each cell is whole, and inside the list, which has nothing to scroll sideways to.
+fn expect_all_in_sight(tab: BrowserTab) {
+  list = tab.bounding_box(css(".call-list"))
+  cells = css(".call-list tbody :is(td, th)")
+  expect tab.count(cells) >= 4
+  for cell in tab.bounding_boxes(cells) {
+    expect list.x - 1.0 <= cell.x and cell.x + cell.width <= list.x + list.width + 1.0
+  }
+
+  expect not tab.overflows_horizontally(cells) and not tab.overflows_horizontally(css("html"))
+}
+
+test "a firm's full name leaves the amounts in sight" {
+  tab = open_tab("/")
+  tab.resize(each(1280, 390), 800)
+  tab.type("Counterparty", "Birch Trading International Limited")
+  for label in ["All calls", "Download CSV"] { tab.click(label) }
+  expect tab.texts(css("tbody tr"))[0]
+    == "27 Jan Birch Trading International Limited Delivers $600,000.00"
+  expect_all_in_sight(tab)
+  expect tab.downloads()[0].text().contains("2027-01-27,Birch Trading International Limited,")
 }

@@ -1,4 +1,8 @@
 import test_tabs { BrowserTab, css, open_tab }
+import ../helpers { link_to }
+import ../rules/choices { Choices, Names }
+import ../rules/money { max_amount }
+import ../rules/presets { Preset }
 
 with test_tabs
 
@@ -56,4 +60,23 @@ test "a firm's full name leaves the amounts in sight" {
     == "27 Jan Birch Trading International Limited Delivers $600,000.00"
   expect_all_in_sight(tab)
   expect tab.downloads()[0].text().contains("2027-01-27,Birch Trading International Limited,")
+}
+
+test "every call is whole and in sight at any width, whatever the names and the sums" {
+  set_time_limit(120s)
+  stem =
+    each("Oak", "Oak Trading and Clearing International Holdings", "Kapitalverwaltung".repeat(5))
+  names = Names { ours: "{stem} (UK)", theirs: "{stem} (US)" }
+  var choices = Choices { ..Preset.balanced.choices(), names }
+  tab = open_tab("/")
+  tab.click("All calls")
+  for step in [choices.rounding.step, max_amount] {
+    choices.rounding.step = step
+    tab.visit(link_to(choices))
+    for width in [320, 390, 700, 900, 1250, 1280, 1920] {
+      tab.resize(width, 800)
+      expect_all_in_sight(tab)
+      for name in [names.ours, names.theirs] { expect tab.has_text(css("tbody"), name) }
+    }
+  }
 }

@@ -44,6 +44,7 @@ h1, h2, h3, p { margin: 0 }
 
 .tools { display: flex; align-items: center; gap: 0.125rem }
 .year { display: grid; grid-template-columns: minmax(0, 1fr); gap: 0.75rem }
+.year .segmented { flex-wrap: wrap; max-width: 100% }
 .papers { display: grid; grid-template-columns: repeat(auto-fit, minmax(min(26rem, 100%), 1fr)); gap: 1rem; align-items: start }
 
 @media screen and (width < 56rem) {

@@ -47,8 +47,10 @@ pub view CallsPanel() {
 view CallList(on.open: Day) {
   live rows = ledger.rows_of(editing.preview, editing.choices.names)
   live columns = [
-    column("day", "Date"), column("firm", "Firm"), column("way", "Call"),
-    column("amount", "Amount"),
+    column("day", "Date"),
+    column("firm", "Firm", cell_class: "wrap"),
+    column("way", "Call"),
+    column("amount", "Amount", cell_class: "card-top"),
   ]
   live table = data_table.table(@rows, row => row.id, @columns, default_sort: "day")
 
@@ -73,7 +75,8 @@ view CallList(on.open: Day) {
           "day" => <button class="link row-link" on.click={on.open(row.day)}>
             {short_date(row.day)}
           </button>
-          "amount" => "{exact(row.amount)}"
+          "firm" => <span class="firm">{row.firm}</span>
+          "amount" => <span class="amount">{exact(row.amount)}</span>
           else => "{@table.cell_text(row, field)}"
         }
       }

@@ -73,7 +73,7 @@ test "every call is whole and in sight at any width, whatever the names and the 
   for step in [choices.rounding.step, max_amount] {
     choices.rounding.step = step
     tab.visit(link_to(choices))
-    for width in [320, 390, 700, 900, 1250, 1280, 1920] {
+    for width in [320, 390, 700, 900, 1232, 1280, 1920] {
       tab.resize(width, 800)
       expect_all_in_sight(tab)
       for name in [names.ours, names.theirs] { expect tab.has_text(css("tbody"), name) }

@@ -7,9 +7,23 @@
 }
 
 .levels { position: relative; height: clamp(12rem, 29vh, 22rem) }
-.calls { position: relative; height: 3.75rem; margin-top: 1.5rem }
 svg { position: absolute; inset: 0; width: 100%; height: 100% }
+
+/* The frame takes in the strip's own labels, and its days still line up with the chart's. */
+.calls { margin: 1.125rem -0.5rem 0 -2.75rem; border-radius: 0.5rem; background: var(--desk) }
+.calls > div { padding: 0.25rem 0.5rem 0.625rem 2.75rem }
+.calls > div + div { border-top: 2px solid var(--paper) }
+.calls b { display: block; margin: 0 0 0.375rem -2.25rem; color: var(--foreground); font-weight: 600; overflow-wrap: anywhere }
 .calls svg { overflow: visible }
+.bars { position: relative; height: 2.75rem }
+.bars::before { content: ""; position: absolute; inset: 50% 0 auto; border-top: 1px solid color-mix(in srgb, var(--foreground) 25%, transparent) }
+
+/* The strip's sums are at the far end of their lines, away from the chart's axis. */
+.way { position: absolute; inset-inline: -2.25rem 0; display: flex; align-items: center; gap: 0.375rem; font-size: 0.6875rem; translate: 0 -50% }
+.way::after { content: ""; flex: 1; border-top: 1px solid var(--border) }
+.way span { order: 1 }
+.up { top: 0 }
+.down { top: 100% }
 
 path { fill: none; vector-effect: non-scaling-stroke; stroke-linejoin: round }
 .debt { stroke: var(--foreground); stroke-width: 1.5 }
@@ -30,11 +44,9 @@ path { fill: none; vector-effect: non-scaling-stroke; stroke-linejoin: round }
 .tick.zero { border-color: var(--border) }
 .tick span { position: absolute; right: calc(100% + 0.5rem); translate: 0 -50% }
 
-.owes, .way { position: absolute; left: 0.375rem; max-width: 50%; overflow: hidden; white-space: nowrap; text-overflow: ellipsis }
-.owes { font-weight: 600 }
-.way { font-size: 0.6875rem }
-.owes[data-firm="theirs"], .up { top: 0.125rem }
-.owes[data-firm="ours"], .down { bottom: 0 }
+.owes { position: absolute; left: 0.375rem; max-width: 50%; overflow: hidden; white-space: nowrap; text-overflow: ellipsis; font-weight: 600 }
+.owes[data-firm="theirs"] { top: 0.125rem }
+.owes[data-firm="ours"] { bottom: 0 }
 
 .months { position: relative; height: 1.5rem }
 .months span { position: absolute; padding: 0.25rem 0 0 0.25rem; border-left: 1px solid var(--border) }

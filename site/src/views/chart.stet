@@ -95,28 +95,29 @@ view Side(firm: Firm) {
   </g>
 }
 
+// Each firm's calls have a row of their own, and both rows are on the same scale.
 view Calls() {
   live reach = plot.call_reach(editing.preview)
 
   <div class="calls">
-    <div class="tick" style.top="0%"><span>{short(@reach)}</span></div>
-    <div class="tick zero" style.top="50%"><span>"Calls"</span></div>
-    <div class="tick" style.top="100%"><span>{short(@reach)}</span></div>
-    <svg
-      viewBox="0 {-@reach / thousand} {last_day} {2 * @reach / thousand}"
-      preserveAspectRatio="none"
-      role="img"
-      aria-label="Each delivery and return"
-    >
-      for firm in Firm.all {
-        entries = editing.preview.entries(firm)
-        <g data-firm={firm}>
-          <path class="deliveries" d={plot.call_bars(entries, transfer => transfer > 0)}/>
-          <path class="returns" d={plot.call_bars(entries, transfer => transfer < 0)}/>
-        </g>
-      }
-    </svg>
-    <span class="way up">"Delivered"</span>
-    <span class="way down">"Returned"</span>
+    for firm in Firm.all {
+      (name, entries) = (name_of(firm, editing.choices.names), editing.preview.entries(firm))
+      <div data-firm={firm}>
+        <b>"Calls on {name}"</b>
+        <div class="bars">
+          <svg
+            viewBox="0 {-@reach / thousand} {last_day} {2 * @reach / thousand}"
+            preserveAspectRatio="none"
+            role="img"
+            aria-label="Each delivery by {name}, and each return to it"
+          >
+            <path class="deliveries" d={plot.call_bars(entries, transfer => transfer > 0)}/>
+            <path class="returns" d={plot.call_bars(entries, transfer => transfer < 0)}/>
+          </svg>
+          <div class="way up">"Delivered "<span>{short(@reach)}</span></div>
+          <div class="way down">"Returned "<span>{short(@reach)}</span></div>
+        </div>
+      </div>
+    }
   </div>
 }

@@ -42,7 +42,6 @@ test "each month and each key of the legend has its own name" {
   tab.click("Pin to compare")
   expect tab.texts(css(".months span")).join(" ")
     == "Jan Feb Mar Apr May Jun Jul Aug Sep Oct Nov Dec"
-  expect tab.texts(css(".way.up")) == ["Delivered"] and tab.texts(css(".way.down")) == ["Returned"]
   expect tab.texts(css(".legend li"))
     == ["Owed", "Collateral at market value", "Uncovered", "Threshold", "Pinned collateral"]
   for at, shape in ["debt", "cover", "uncovered", "threshold", "pinned"] {
@@ -61,8 +60,27 @@ test "deliveries point up and returns down, on the scale that's labeled" {
   tab = open_tab("/")
   expect corners(tab, "[data-firm=ours] .deliveries") == [(82, 1600), (87, 850)]
   expect corners(tab, "[data-firm=ours] .returns") == [(92, -1500), (97, -950)]
-  expect tab.texts(css(".calls .tick")) == ["$4m", "Calls", "$4m"]
-  expect tab.attribute(css(".calls svg"), "viewBox") == "0 -4000 259 8000"
+  expect tab.texts(css(".way.up")) == ["Delivered $4m", "Delivered $4m"]
+  expect tab.texts(css(".way.down")) == ["Returned $4m", "Returned $4m"]
+  expect tab.count(css(".calls svg[viewBox='0 -4000 259 8000']")) == 2
+}
+
+test "each firm's calls have a named row of their own, under the same days as the chart" {
+  tab = open_tab("/")
+  tab.resize(each(1280, 390), 800)
+  tab.type("Threshold for Birch Trading", "20m")
+  tab.click("Tighten its terms")
+  expect tab.texts(css(".calls [data-firm=theirs] b")) == ["Calls on Birch Trading"]
+  expect tab.texts(css(".calls [data-firm=ours] b")) == ["Calls on Alder Capital"]
+  for (firm, days) in [("theirs", List<Int>()), ("ours", [82, 87, 92, 97])] {
+    marks = ["deliveries", "returns"].flat_map(way => corners(tab, "[data-firm={firm}] .{way}"))
+    expect marks.map(mark => mark.0) == days
+  }
+
+  levels = tab.bounding_box(css(".levels svg"))
+  for row in tab.bounding_boxes(css(".calls svg")) {
+    expect (row.x, row.width) == (levels.x, levels.width)
+  }
 }
 
 // Where a line through one sum for each day has its corners, on a firm's side of the axis.
@@ -111,8 +129,8 @@ fn expect_calls(tab: BrowserTab, firm: Firm, preview: Preview) {
     if entry.transfer() < 0 { returns.push((day, entry.transfer() / 100_000)) }
   }
 
-  expect_shape(tab, ".calls", "[data-firm={firm.name}] .deliveries", deliveries)
-  expect_shape(tab, ".calls", "[data-firm={firm.name}] .returns", returns)
+  expect_shape(tab, ".calls [data-firm={firm.name}]", ".deliveries", deliveries)
+  expect_shape(tab, ".calls [data-firm={firm.name}]", ".returns", returns)
 }
 
 fn expect_drawn(tab: BrowserTab, story: Story, choices: Choices, pinned: Choices) {

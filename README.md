@@ -13,7 +13,7 @@ It runs in the browser, with no server. It's written in Stet, whose pages are ex
 
 - **Choose the terms,** or start from a preset. Drag a slider, or type a sum such as `250,000.50`, `250k` or `1.5m` and press Enter or leave the field. If you leave it by a click, the sum takes effect as the button comes up, just before the click does.
 - **Try three years,** in each of which the counterparty is downgraded.
-- **Read the chart.** Under it, each firm's calls have a row of their own, with deliveries up and returns down.
+- **Read the chart.** Its scale goes by the debt and the collateral, so a threshold that's beyond it is noted at that edge, followed by the lower one if a downgrade brings that in. Under it, each firm's calls have a row of their own, with deliveries up and returns down.
 - **Click a day on the chart** for its worked example, or step from call to call, or press Replay. All calls lists them, with long names wrapped so that the amounts stay in sight, and offers a CSV file.
 - **Pin to compare,** and then change something. The chart and the scores show the difference, and Changes marks up the wording.
 - **Copy, download or print** the sheet with its example, whichever tabs are showing, or send someone a link to the terms.

@@ -44,9 +44,11 @@ path { fill: none; vector-effect: non-scaling-stroke; stroke-linejoin: round }
 .tick.zero { border-color: var(--border) }
 .tick span { position: absolute; right: calc(100% + 0.5rem); translate: 0 -50% }
 
-.owes { position: absolute; left: 0.375rem; max-width: 50%; overflow: hidden; white-space: nowrap; text-overflow: ellipsis; font-weight: 600 }
-.owes[data-firm="theirs"] { top: 0.125rem }
-.owes[data-firm="ours"] { bottom: 0 }
+.edge { position: absolute; inset-inline: 0.375rem 0; display: flex; align-items: baseline; gap: 0 0.5rem }
+.edge[data-firm="theirs"] { top: 0.125rem }
+.edge[data-firm="ours"] { bottom: 0; justify-content: space-between }
+.owes { max-width: 50%; overflow: hidden; white-space: nowrap; text-overflow: ellipsis; font-weight: 600 }
+.off-scale { z-index: 1; padding-inline: 0.375rem; border: 1px dashed; border-radius: 0.25rem; background: color-mix(in srgb, var(--paper) 70%, transparent); color: var(--foreground); pointer-events: none }
 
 .months { position: relative; height: 1.5rem }
 .months span { position: absolute; padding: 0.25rem 0 0 0.25rem; border-left: 1px solid var(--border) }
@@ -75,6 +77,7 @@ path { fill: none; vector-effect: non-scaling-stroke; stroke-linejoin: round }
 }
 
 @media (max-width: 40rem) {
-  .owes[data-firm="ours"] { left: auto; right: 0 }
+  .edge[data-firm="theirs"] { flex-direction: column-reverse; align-items: start }
+  .edge[data-firm="ours"] { flex-direction: column; align-items: end }
   .months span:nth-of-type(even) { display: none }
 }

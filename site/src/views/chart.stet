@@ -74,7 +74,12 @@ view Levels() {
       <path class="debt" d={plot.debt_line(editing.preview)}/>
     </svg>
     for firm in Firm.all {
-      <span class="owes" data-firm={firm}>"{name_of(firm, editing.choices.names)} owes"</span>
+      <div class="edge" data-firm={firm}>
+        <span class="owes" data-firm={firm}>"{name_of(firm, editing.choices.names)} owes"</span>
+        if plot.off_scale_note(@scale, editing.preview.terms, firm) is some(note) {
+          <span class="off-scale">{note}</span>
+        }
+      </div>
     }
   </div>
 }

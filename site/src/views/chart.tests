@@ -83,6 +83,39 @@ test "each firm's calls have a named row of their own, under the same days as th
   }
 }
 
+test "a threshold beyond the axis is noted at that edge, and the scale stays" {
+  tab = open_tab("/")
+  expect tab.count(css(".off-scale")) == 0
+  tab.type("Threshold for Birch Trading", "20m")
+  tab.press("enter")
+  expect tab.texts(css(".off-scale")) == ["↑ Threshold $20m, then $500k"]
+  tab.type("Threshold for Alder Capital", "5,000,000.01")
+  tab.click("Tighten its terms")
+  expect tab.texts(css(".off-scale")) == ["↑ Threshold $20m", "↓ Threshold $5,000,000.01"]
+  expect tab.texts(css(".levels .tick")) == ["$15m", "$10m", "$5m", "$0", "$5m"]
+
+  levels = tab.bounding_box(css(".levels svg"))
+  [upper, lower] = tab.bounding_boxes(css(".off-scale")) else panic("there are two notes")
+  expect (upper.y - levels.y).abs() < 4.0
+  expect (lower.y + lower.height - levels.y - levels.height).abs() < 4.0
+
+  tab.click("Both firms give collateral")
+  expect tab.texts(css(".off-scale")) == ["↑ Threshold $20m"]
+  tab.click("Allow a threshold")
+  expect tab.count(css(".off-scale")) == 0
+}
+
+test "a threshold at the axis's end is drawn, and one that stays beyond it is noted all year" {
+  tab = open_tab("/")
+  tab.type("Threshold for Birch Trading", "15m")
+  tab.press("enter")
+  expect tab.count(css(".off-scale")) == 0
+  tab.type("Threshold for Birch Trading", "1000m")
+  tab.type("Threshold after a downgrade", "18.25m")
+  tab.press("enter")
+  expect tab.texts(css(".off-scale")) == ["↑ Threshold $1000m, then $18.25m"]
+}
+
 // Where a line through one sum for each day has its corners, on a firm's side of the axis.
 fn line(preview: Preview, firm: Firm, cents: fn(Entry) -> Int) -> List<(Int, Int)> {
   sign = if firm == :theirs { 1 } else { -1 }

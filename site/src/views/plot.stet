@@ -4,7 +4,8 @@ import ../rules/calendar { last_day }
 import ../rules/money { Cents, million, thousand }
 import ../rules/preview { Preview }
 import ../rules/replay { Entry }
-import ../rules/terms { Firm }
+import ../rules/terms { Firm, Terms }
+import ../words/figures { brief }
 
 const max_intervals = 5
 
@@ -78,6 +79,17 @@ pub fn uncovered_area(entries: [Entry], firm: Firm) -> Text {
 
 pub fn threshold_line(entries: [Entry], firm: Firm) -> Text {
   path(points(entries, firm, entry => entry.duties.limits.threshold else 0))
+}
+
+// A threshold that's beyond the axis can't be drawn, so this gives it in words.
+pub fn off_scale_note(scale: Scale, terms: Terms, firm: Firm) -> Text? {
+  (reach, arrow) = if firm == :theirs { (scale.above, "↑") } else { (scale.below, "↓") }
+  usual = try terms.threshold_of(firm)
+  if usual <= reach { return none }
+
+  note = "{arrow} Threshold {brief(usual)}"
+  later = try terms.duties(firm, true).limits.threshold
+  if later == usual { note } else { "{note}, then {brief(later)}" }
 }
 
 // A stroke up for each delivery, or down for each return, on the days that `wanted` picks.

@@ -26,6 +26,12 @@ pub fn short(cents: Int) -> Text {
   "${hundredths(divide_to_nearest(cents, million / 100))}m"
 }
 
+// Is as short as it can be without rounding, as in $20m or $15,000,001.
+pub fn brief(cents: Int) -> Text {
+  is_round = cents % (if cents < million { thousand } else { million / 100 }) == 0
+  if is_round { short(cents) } else { dollars(cents) }
+}
+
 fn divide_to_nearest(number: Int, unit: Int) -> Int { (number + unit / 2) / unit }
 
 fn hundredths(count: Int) -> Text { Hundredths.units(count).text().without_trailing_zeros() }

@@ -32,3 +32,10 @@ test "what's written reads back the same" (amount: Amount, discount: Discount) {
   expect read_amount(dollars(amount)) == amount
   expect read_discount(percentage(discount)) == discount
 }
+
+test "a brief sum is never rounded" (amount: Amount) {
+  for unit in [1, dollar, thousand, 10 * thousand] {
+    cents = amount / unit * unit
+    expect read_amount(brief(cents)).map(it => Int(it)) == cents
+  }
+}

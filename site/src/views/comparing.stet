@@ -1,7 +1,7 @@
 // Pinning a set of terms, and marking up how the wording has changed since.
 import icons { Icon }
 import extra/diff_view
-import extra/prose_diff { Paragraph, Span }
+import extra/prose_diff { Paragraph, Row, Span }
 import ../editing
 import ../words/sheet { Sheet }
 
@@ -23,11 +23,7 @@ pub view Redline() {
     if before == editing.sheet {
       <p class="empty">"These are the pinned terms. Change one to see the wording marked up."</p>
     } else {
-      <diff_view.Prose
-        class="redline"
-        before={paragraphs(before)}
-        after={paragraphs(editing.sheet)}
-      />
+      <diff_view.ProseRows class="redline" rows={compare(before, editing.sheet)}/>
     }
   } else {
     <div class="empty">
@@ -37,12 +33,25 @@ pub view Redline() {
   }
 }
 
+// The view would label a changed heading by its level, so that gets a kind with a plainer name. The
+// others stay headings, which it keeps in sight above a change.
+fn compare(before: Sheet, after: Sheet) -> List<Row> {
+  var rows = prose_diff.compare(paragraphs(before), paragraphs(after))
+  for edit row in rows {
+    if row.kind is :heading(_) and row.change != :unchanged { row.kind = :other("Section heading") }
+  }
+
+  rows
+}
+
 // The clauses' numbers are left out, or adding one would mark all those after it as changed.
 fn paragraphs(draft: Sheet) -> List<Paragraph> {
   var all: List<Paragraph> = [Paragraph { spans: [Span { text: draft.parties }] }]
   for section in draft.sections {
     all.push(Paragraph { kind: :heading(3), spans: [Span { text: section.part.title }] })
-    for line in section.lines { all.push(Paragraph { spans: [Span { text: line.text }] }) }
+    for line in section.lines {
+      all.push(Paragraph { kind: :other("Clause"), spans: [Span { text: line.text }] })
+    }
   }
 
   all

@@ -1,5 +1,5 @@
 import test_tabs { css, open_tab }
-import ../helpers { corners }
+import ../helpers { corners, likely_choices, link_to }
 
 with test_tabs
 
@@ -58,4 +58,28 @@ test "a change of name is marked up too" {
   tab.type("Counterparty", "Oak")
   tab.click("Changes")
   expect tab.has_text(css(".redline del"), "Birch") and tab.has_text(css(".redline ins"), "Oak")
+}
+
+test "a section that goes or comes is marked up in a contract's own words" {
+  tab = open_tab("/")
+  for label in ["Pin to compare", "Tighten its terms", "Changes"] { tab.click(label) }
+  expect tab.texts(css(".redline del"))[0] == "After a credit downgrade"
+  for words in ["Section heading removed", "Clause removed", "What can be given"] {
+    expect tab.has_text(css(".redline"), words)
+  }
+
+  expect not tab.has_text(css(".page"), "Level")
+  for label in ["Stop comparing", "Pin to compare", "Tighten its terms"] { tab.click(label) }
+  expect tab.has_text(css(".redline"), "Section heading added")
+}
+
+test "no change of terms is labeled by a heading's level" {
+  tab = open_tab("/")
+  tab.click("Changes")
+  for seed in 0..12 {
+    tab.click("Pin to compare")
+    tab.visit(link_to(likely_choices(seed)))
+    expect not tab.texts(css(".redline"))[0].lower_ascii().contains("level")
+    tab.click("Stop comparing")
+  }
 }

@@ -6,9 +6,10 @@
 ol { margin: 0.5rem 0 0; padding: 0; font-variant-numeric: tabular-nums }
 li { display: grid; grid-template-columns: minmax(0, 1fr) auto; gap: 0 1rem; margin: 0; padding: 0.45rem 0.75rem }
 li + li { border-top: 1px solid var(--grid) }
-small { grid-column: 1 / -1; color: var(--muted-foreground) }
+small { grid-column: 1 / -1; padding-left: 1em; text-indent: -1em; color: var(--muted-foreground) }
 
 li:not([data-role="working"]) { margin-top: 0.25rem; border: 0; border-radius: 0.5rem }
+[data-role="transfer"] + li { border: 0 }
 li:not([data-role="working"]) div { font-weight: 650 }
 [data-role="transfer"] { background: color-mix(in srgb, var(--cover) 10%, transparent) }
 [data-role="uncovered"] { background: color-mix(in srgb, var(--uncovered) 10%, transparent) }

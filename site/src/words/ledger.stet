@@ -11,7 +11,17 @@ import ./firms { name_of }
 type Usd = Decimal(2)
 
 // `firm` names the one whose collateral moves. The sums are in cents.
-pub data Row { id: Text, day: Day, firm: Text, way: Text, amount: Int, owed: Int, needed: Int, held: Int }
+pub data Row {
+  id: Text,
+  day: Day,
+  firm: Text,
+  way: Text,
+  amount: Int,
+  owed: Int,
+  needed: Int,
+  held: Int,
+}
+
 pub Row is fields.Fields
 
 pub fn rows_of(preview: Preview, names: Names) -> List<Row> {

@@ -46,20 +46,20 @@ The proofs stop at a `Preview`, which holds the clauses and the replayed year fo
 
 - *Proved of the calls:* each is the one amount that fits that day's limits, debt and collateral. Those limits are the chosen ones, and a downgrade brings in just the chosen measures, and never loosens them. One firm owes at a time, and yours is called only if both firms give collateral. No transfer is under the minimum, no return is more than is held, and a firm within its threshold is never asked for more.
 - *Proved of the collateral:* the year starts with none. Each day opens with what the day before closed with, moved only by each asset's price, less any fraction of a cent. Each asset counts for its worth less its discount, in whole cents. A transfer changes what the collateral counts for by exactly its amount. A delivery is all cash if it has to be, and is otherwise shared equally, with its odd cents going to the last assets. Each asset's part of a return is the one that's described above, to the cent, and is within three cents of its exact proportion. An asset that moves is left with the least that counts for its new total.
-- *Only tested:* which dates a schedule falls on, for every schedule and day of the year.
+- *Only tested:* which dates a schedule falls on, for every schedule and day of the year, and that the sheet lists the assets in the order that they take their turns.
 
 **The wording and the chart always reflect the same choices.**
 
 - *Proved:* a `Preview` has every clause that's true of its terms, with its figures, and no other. Its year keeps to those clauses' thresholds, minimum, rounding, schedule and downgrade measures. The assets and discounts in the year are just those in the clauses, which are the chosen ones. If there's no clause on what a discount is taken from, or on odd cents, the year has no need of it. The sums and counts behind the four scores cover both firms' years.
 - *Only tested, for the sentences:* a separate model reads nothing of the terms but the sheet's English, works out the year, and has to match the replay to the cent under generated choices. From what an example says is owed and held, it also has to get every other figure of each transfer. It refuses a sentence that it doesn't know, or a cent that turns on a rule that it wasn't given, so whoever rewords one has to judge that the model still does what it says.
-- *Only tested, for the page:* that each control sets its own choice, that each shape of the chart and of the phone's small chart draws the right sum for the right firm, that a worked example adds up, and that the scores and the list of calls are shown faithfully. The chart is drawn in whole thousands of dollars, and the scores are rounded.
+- *Only tested, for the page:* that each control sets its own choice, that each shape of the chart and of the phone's small chart draws the right sum for the right firm, that a threshold beyond the axis is noted, that a worked example adds up, and that the scores and the list of calls are shown faithfully. The chart is drawn in whole thousands of dollars, and the scores are rounded.
 
 **A clause that refers to a switched-off option never reaches the term sheet.**
 
 - *Proved:* no such clause is in a `Preview`, going by a table of the options that each clause refers to.
 - *Only tested:* that the English agrees with that table. A test searches the sheet's words under all 8,192 mixes of switches. Changes is a comparison and not the sheet, so it does show a removed clause, struck out, but it's never copied, downloaded or printed.
 
-Names, saving, undo, pinning, links, setting terms aside, downloads, printing and the layout are only tested.
+Names, typing and clicking, saving and its notice, undo, pinning, links, setting terms aside, downloads, printing and the layout are only tested.
 
 ## The code
 

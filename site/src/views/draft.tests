@@ -1,4 +1,4 @@
-import test_tabs { css, open_tab, wait }
+import test_tabs { BoundingBox, BrowserTab, css, open_tab, wait }
 import ../helpers { link_to }
 import ../rules/choices { Choices, Names }
 import ../rules/presets { Preset }
@@ -110,6 +110,12 @@ test "a printout has the whole year, even during a replay" {
   expect tab.is_visible(css(".cursor")) and not tab.is_visible(css(".playing"))
 }
 
+// Measures from the top of the page, since a click may have scrolled it.
+fn places(tab: BrowserTab, parts: Str) -> List<BoundingBox> {
+  page_top = tab.bounding_box(css("html")).y
+  tab.bounding_boxes(parts).map(box => BoundingBox { ..box, y: box.y - page_top })
+}
+
 test "nothing that's only passing on the screen is printed" {
   (quiet, busy) = (open_tab("/"), open_tab("/", browser: "other"))
   busy.type("Minimum amount", "plenty")
@@ -122,5 +128,5 @@ test "nothing that's only passing on the screen is printed" {
   parts = css(
     "body :is(.year, .year *, .paper, .paper *, .toast, .floating-panel, [role=alert]):not(.cursor)"
   )
-  expect busy.bounding_boxes(parts) == quiet.bounding_boxes(parts)
+  expect places(busy, parts) == places(quiet, parts)
 }

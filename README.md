@@ -34,7 +34,23 @@ If the saved terms can't be read, Balanced is shown with a notice, which isn't p
 
 A firm's name is put on one line, with single spaces. If the two names match, apart from case and invisible characters, they're marked Party A and Party B.
 
-Transfers settle the same day. There are no holidays, interest or disputes. Sums go up to $1 billion, and discounts to 99%.
+There are no holidays, interest or disputes. Sums go up to $1 billion, and discounts to 99%.
+
+### Time to settle
+
+Transfers settle the same day, unless "Allow time to settle" is on. Each acceptable asset then has a time of 0 to 5 whole business days, for both firms, and for deliveries and returns. The switch is off in the presets, and in terms that were saved or linked before it existed.
+
+1. A call is shared among the assets on its own day. Each part is a fixed sum that it must count for, and settles after its asset's time, valuation day or not, at that later day's price.
+2. Parts that are due settle before the day's valuation. A part with a time of 0 settles straight after its call.
+3. At a valuation, each asset counts as it would if its parts on their way all settled then, oldest first. Every step of the call goes by that.
+4. If a holding has fallen to count for less than a part to be returned, all of it goes back, even a last cent that counts for nothing. The rest of that part lapses.
+5. A downgrade changes calls from its day on. Earlier parts settle as they were called, even where only cash may now be delivered.
+6. Parts that are due after 31 December are still on their way at year's end.
+7. Only what's really held covers a debt. A call is counted and marked once, on its own day.
+
+- **The sheet gives each of rules 1 to 5 only where it can matter,** and none if every acceptable asset's time is 0. Rule 2 needs a part that can fall due on a valuation day: daily valuations, even if only after a downgrade, or weekly ones and a time of 5. Rule 3 needs daily valuations and a time of 2 or more. Rule 4 needs a time for something other than cash, whose price never falls. Rule 5 needs a downgrade clause.
+- **What's uncovered but on its way** is the deliveries that are on their way that evening, by what they must count for, up to the amount uncovered. Returns on their way aren't taken off it.
+- **A call's last part** is the last that has a sum. So a delivery that's all cash settles in cash's time.
 
 ## The rules
 

@@ -1,4 +1,5 @@
 import ../chosen_day
+import ../words/columns { Columns }
 import ../words/example { Step }
 import ../words/figures { exact }
 import ./prose { Prose }
@@ -21,6 +22,31 @@ view StepLine(step: Step) {
   <li data-role={step.role}>
     <div>{step.label}</div>
     <div>{exact(step.cents)}</div>
+    if step.columns is some(columns) { <AssetLines label={step.label} columns={columns}/> }
     for note in step.notes { <small>{note}</small> }
   </li>
+}
+
+const longest_usual_sum = "$99,999,999.99".size
+
+view AssetLines(label: Str, columns: Columns) {
+  <table aria-label={label} class.large={columns.longest_cell() > longest_usual_sum}>
+    <thead>
+      <tr>
+        <td></td>
+        for heading in columns.headings { <th scope="col">{heading}</th> }
+      </tr>
+    </thead>
+    <tbody>
+      for at, line in columns.lines key at {
+        <tr class.held={line.is_detail}>
+          <th scope="row">
+            {line.label}
+            if not line.note.is_empty() { " " <span>{line.note}</span> }
+          </th>
+          for column, cell in line.cells key column { <td>{cell}</td> }
+        </tr>
+      }
+    </tbody>
+  </table>
 }

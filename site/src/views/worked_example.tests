@@ -1,4 +1,8 @@
 import test_tabs { BrowserTab, css, open_tab, wait }
+import ../helpers { link_to }
+import ../rules/assets { max_discount }
+import ../rules/money { max_amount }
+import ../rules/presets { Preset }
 
 with test_tabs
 
@@ -22,16 +26,23 @@ test "the page opens on the working for the downgrade" {
     "Left uncovered $232,390.15",
   ]
 
-  expect tab.texts(css(".example small")) == [
-    "Cash: $1,282,815.97",
-    "Government bonds: $1,302,314.23 less 2% is $1,276,267.94",
-    "Corporate bonds: $1,365,954.63 less 8% is $1,256,678.25",
-    "Cash: $1,066,666.66",
-    "Government bonds: $1,088,435.38, so the holding counts for $1,066,666.67 more: $1,276,267.94 before, $2,342,934.61 after",
-    "Corporate bonds: $1,159,420.29, so the holding counts for $1,066,666.67 more: $1,256,678.25 before, $2,323,344.92 after",
-    "Cash: $2,349,482.63",
-    "Government bonds: $2,390,749.61 less 2% is $2,342,934.61",
-    "Corporate bonds: $2,525,374.92 less 8% is $2,323,344.92",
+  expect tab.texts(css(".example :is(tr, small)")) == [
+    "Market value Counts for",
+    "Cash $1,282,815.97 $1,282,815.97",
+    "Government bonds less 2% $1,302,314.23 $1,276,267.94",
+    "Corporate bonds less 8% $1,365,954.63 $1,256,678.25",
+    "Market value Counts for",
+    "Cash $1,066,666.66 $1,066,666.66",
+    "Government bonds $1,088,435.38 $1,066,666.67",
+    "held before $1,302,314.23 $1,276,267.94",
+    "held after $2,390,749.61 $2,342,934.61",
+    "Corporate bonds $1,159,420.29 $1,066,666.67",
+    "held before $1,365,954.63 $1,256,678.25",
+    "held after $2,525,374.92 $2,323,344.92",
+    "Market value Counts for",
+    "Cash $2,349,482.63 $2,349,482.63",
+    "Government bonds less 2% $2,390,749.61 $2,342,934.61",
+    "Corporate bonds less 8% $2,525,374.92 $2,323,344.92",
     "The collateral held would sell for $7,265,607.16.",
   ]
 }
@@ -42,7 +53,7 @@ test "a return is worked through, and follows a change of terms" {
   steps = tab.texts(css(".example li"))
   expect steps[4] == "Over by $768,263.88"
   expect steps[6] == "Rounded down to a multiple of $50,000 $750,000.00"
-  expect steps[7].starts_with("Returned $750,000.00 Cash: $249,913.48")
+  expect steps[7].starts_with("Returned $750,000.00 Market value Counts for Cash $249,913.48")
   tab.type("Valued", "every Friday")
   expect tab.texts(css(".outcome"))
     == ["Nothing moves for Birch Trading, since valuations are every Friday."]
@@ -135,9 +146,45 @@ test "a return shows what's then held, so that each part is a difference" {
   tab = open_tab("/")
   tab.type("Day", "37")
   expect date_shown(tab) == "Wednesday 24 February 2027"
-  expect tab.has_text(css(".example"), "$116,190.75 less: $1,042,674.95 before, $926,484.20 after")
+  expect tab.texts(css("[data-role=transfer] tr"))[5..] == [
+    "Corporate bonds $126,294.29 $116,190.75",
+    "held before $1,133,342.34 $1,042,674.95",
+    "held after $1,007,048.05 $926,484.20",
+  ]
+
   expect_sums_everywhere(tab, [
     "$1,133,342.34", "$1,042,674.95", "$350,000.00", "$117,007.01", "$116,802.24", "$116,190.75",
     "$1,007,048.05", "$926,484.20",
   ])
+}
+
+// No cell is cut off or runs into another, and each table's sums line up in two columns.
+fn expect_columns_fit(tab: BrowserTab) {
+  example = tab.bounding_box(css(".example"))
+  expect not tab.overflows_horizontally(css("html, .example :is(li, table, th, td)"))
+  for column in [2, 3] {
+    ends = tab.bounding_boxes(css(".example tr > :nth-child({column})")).map(it => it.x + it.width)
+    expect ends.size >= 4 and ends.all(end => end <= example.x + example.width)
+    if column == 3 { expect ends.all(end => (end - ends[0]).abs() < 1.0) }
+  }
+
+  firsts = tab.bounding_boxes(css(".example tr > :nth-child(2)"))
+  for at, second in tab.bounding_boxes(css(".example tr > :nth-child(3)")) {
+    expect firsts[at].y == second.y and firsts[at].x + firsts[at].width < second.x
+  }
+}
+
+test "the lines for assets stay in columns at any width, even with the largest sums" {
+  set_time_limit(120s)
+  var choices = Preset.balanced.choices()
+  if each(false, true) {
+    choices.rounding.step = max_amount
+    choices.discounts = [max_discount; 4]
+  }
+
+  tab = open_tab(link_to(choices))
+  for width in [320, 360, 390, 430, 900, 1232] {
+    tab.resize(width, 800)
+    expect_columns_fit(tab)
+  }
 }

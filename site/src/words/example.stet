@@ -6,13 +6,22 @@ import ../rules/choices { Names }
 import ../rules/preview { Preview }
 import ../rules/replay { Entry }
 import ../rules/terms { Firm }
-import ./figures { dollars, exact, long_date, percentage }
+import ./columns { Columns, Line, holding_line, movement_lines }
+import ./figures { dollars, exact, long_date }
 import ./firms { name_of }
 import ./wording { when }
 
 pub data Example { date: Text, workings: List<Working> = [], asides: List<Text> = [] }
 pub data Working { key firm: Firm, outcome: Text, steps: List<Step> }
-pub data Step { label: Text, cents: Int, notes: List<Text> = [], role: Role = :working }
+
+pub data Step {
+  label: Text,
+  cents: Int,
+  columns: Columns? = none,
+  notes: List<Text> = [],
+  role: Role = :working,
+}
+
 pub type Role = working | transfer | uncovered
 
 // There's a working for each firm that owes something or gets collateral back, and the debtor's is
@@ -45,7 +54,7 @@ pub fn Example.plain_text(self) -> Text {
     text.add("\n{working.outcome}\n")
     for step in working.steps {
       text.add("- {step.label}: {exact(step.cents)}\n")
-      for note in step.notes { text.add("    {note}\n") }
+      for line in (step.columns?.plain_lines() else []) + step.notes { text.add("    {line}\n") }
     }
   }
 
@@ -112,13 +121,7 @@ fn steps_to_gap(entry: Entry, call: Call) -> List<Step> {
 }
 
 fn valuation_step(label: Str, holdings: [Holding]) -> Step {
-  Step { label, cents: holdings.sum(value_of), notes: holdings.map(valuation_note) }
-}
-
-fn valuation_note(holding: Holding) -> Text {
-  worth = "{holding.asset.label}: {exact(holding.worth)}"
-  if holding.discount == 0 { return worth }
-  "{worth} less {percentage(holding.discount)} is {exact(holding.value)}"
+  Step { label, cents: holdings.sum(value_of), columns: columns.values(holdings.map(holding_line)) }
 }
 
 fn steps_from_gap(call: Call, limits: Limits) -> List<Step> {
@@ -150,22 +153,12 @@ fn steps_from_gap(call: Call, limits: Limits) -> List<Step> {
 }
 
 fn transfer_step(entry: Entry) -> Step {
-  var notes = List<Text>()
+  var lines = List<Line>()
   for at, after in entry.after {
-    if after != entry.before[at] { notes.push(part_note(entry.before[at], after)) }
+    if after != entry.before[at] { lines += movement_lines(entry.before[at], after) }
   }
 
   transfer = entry.transfer()
   label = if transfer > 0 { "Delivered" } else if transfer < 0 { "Returned" } else { "Transferred" }
-  Step { label, cents: transfer.abs(), notes, role: :transfer }
-}
-
-// A discount is taken from the whole holding, so an asset's part is told as a difference.
-fn part_note(before: Holding, after: Holding) -> Text {
-  moved = "{after.asset.label}: {exact((after.worth - before.worth).abs())}"
-  if after.discount == 0 { return moved }
-
-  part = after.value - before.value
-  change = if part > 0 { "{exact(part)} more" } else { "{exact(-part)} less" }
-  "{moved}, so the holding counts for {change}: {exact(before.value)} before, {exact(after.value)} after"
+  Step { label, cents: transfer.abs(), columns: columns.values(lines), role: :transfer }
 }

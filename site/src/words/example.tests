@@ -41,7 +41,7 @@ test "when nothing moves, the reason is the one that stopped it" {
 
 test "an example never speaks of an option that's off" (choices: Choices, day: Day) {
   for working in example_for(choices, day).workings {
-    text = working.outcome + working.steps.map(step => step.label + step.notes.join("")).join("")
+    text = Example { date: "", workings: [working] }.plain_text()
     expect choices.is_on(:thresholds) or not text.contains("threshold")
     expect choices.is_on(:minimum) or not text.contains("minimum")
     expect choices.is_on(:rounding) or not text.lower_ascii().contains("round")
@@ -101,4 +101,16 @@ test "a difference that needs no rounding isn't said to be rounded" {
   limits = Limits { rounding: Rounding { step: 100, direction: :protective } }
   expect steps_from_gap(work_out(limits, 300, 0), limits)
     == [Step { label: "Already a multiple of $1", cents: 300 }]
+}
+
+test "a copy has the lines for assets in columns too" {
+  lines = example_for(Preset.balanced.choices(), 149).plain_text().lines()
+  expect lines[14..20] == [
+    "- Delivered: $3,200,000.00",
+    "                       Market value     Counts for",
+    "    Cash              $1,066,666.66  $1,066,666.66",
+    "    Government bonds  $1,088,435.38  $1,066,666.67",
+    "      held before     $1,302,314.23  $1,276,267.94",
+    "      held after      $2,390,749.61  $2,342,934.61",
+  ]
 }

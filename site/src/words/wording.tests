@@ -266,15 +266,16 @@ test "the year goes as the sheet's English says, under extreme terms" (
   for firm in Firm.all { expect_year_as_worded(choices, story.market(), firm) }
 }
 
-// A step's own sum, and then the numbers in each of its notes.
+// A step's own sum, and then the numbers in each of its lines.
 fn Working.figures(self, label: Str) -> (Int, List<List<Int>>)? {
   step = try @steps.first_where(it => it.label.starts_with(label))
-  (step.cents, step.notes.map(note => blank_out(note).1))
+  lines = step.columns?.lines else []
+  (step.cents, lines.map(line => blank_out("{line.label} {line.note} {line.cells.join(" ")}").1))
 }
 
 fn Pile.figures(self) -> List<Int> {
-  if @counts_for == 10_000 { return [@asset, @worth] }
-  [@asset, @worth, 10_000 - @counts_for, @value()]
+  if @counts_for == 10_000 { return [@asset, @worth, @worth] }
+  [@asset, 10_000 - @counts_for, @worth, @value()]
 }
 
 fn valuation(piles: [Pile]) -> (Int, List<List<Int>>) {
@@ -285,7 +286,8 @@ fn valuation(piles: [Pile]) -> (Int, List<List<Int>>) {
 fn expect_transfer_as_worded(deal: Deal, working: Working) {
   opening = working.figures("Less what its collateral") else panic("a call has its holdings")
   before = deal.piles.map(pile => {
-    Pile { ..pile, worth: opening.1.first_where(it => it[0] == pile.asset).map(it => it[1]) else 0 }
+    line = opening.1.first_where(it => it[0] == pile.asset)
+    Pile { ..pile, worth: line.map(it => it[it.size - 2]) else 0 }
   })
 
   expect opening == valuation(before.filter(pile => pile.worth > 0))
@@ -295,12 +297,10 @@ fn expect_transfer_as_worded(deal: Deal, working: Working) {
   for at, now in after {
     was = before[at]
     if now == was { continue }
-    var part: List<Int> = [now.asset, (now.worth - was.worth).abs()]
+    parts.push([now.asset, (now.worth - was.worth).abs(), (now.value() - was.value()).abs()])
     if now.counts_for < 10_000 {
-      part.extend([(now.value() - was.value()).abs(), was.value(), now.value()])
+      for held in [was, now] { parts.push([held.worth, held.value()]) }
     }
-
-    parts.push(part)
   }
 
   expect working.figures(if transfer > 0 { "Delivered" } else { "Returned" })

@@ -32,23 +32,23 @@ pub fn Holding.new(asset: Asset, discount: Discount, worth: Cents) -> Holding {
   Holding { asset, discount, worth, value: worth * (whole - discount) / whole }
 }
 
-// Adds or removes just enough of the asset to change what it counts for by `change`.
-fn Holding.changed_by(self, change: Int) -> Holding {
-  claim result.value == @value + change and is_resized(self, result)
+// Adds or removes just enough of the asset to change what it counts for by `part`. If a return is
+// for more than that, all of it goes back.
+pub fn Holding.settled(self, part: Int) -> Holding {
+  claim is_settled(part, self, result)
 
-  if change == 0 { return self }
-  value = @value + change
+  if part == 0 { return self }
+  value = max(0, @value + part)
   Holding { ..self, value, worth: (value * whole).ceil_div(whole - @discount) }
 }
 
 pub fn value_of(holding: Holding) -> Cents { holding.value }
-pub fn worth_of(holding: Holding) -> Cents { holding.worth }
 
-// Makes a transfer. A delivery is shared equally among the assets, and a return is taken from them
-// in proportion to what each counts for.
-pub fn settle(holdings: [Holding], transfer: Int, is_cash_only: Bool) -> List<Holding> {
-  // No cent is lost or made, however the transfer divides and whatever the discounts are.
-  claim result.sum(value_of) == holdings.sum(value_of) + transfer
+// Returns each asset's part of a transfer, which is negative for a return. A delivery is shared
+// equally among the assets, and a return is taken from them in proportion to what each counts for.
+pub fn share_out(holdings: [Holding], transfer: Int, is_cash_only: Bool) -> List<Int> {
+  // No cent is lost or made, however the transfer divides.
+  claim result.sum() == transfer
   claim is_shared_out(transfer, holdings, result, is_cash_only)
 
   if transfer < 0 { return give_back(holdings, -transfer) }
@@ -57,12 +57,12 @@ pub fn settle(holdings: [Holding], transfer: Int, is_cash_only: Bool) -> List<Ho
 
 fn Holding.can_grow(self, is_cash_only: Bool) -> Bool { @asset == :cash or not is_cash_only }
 
-fn deliver(holdings: [Holding], amount: Cents, is_cash_only: Bool) -> List<Holding> {
+fn deliver(holdings: [Holding], amount: Cents, is_cash_only: Bool) -> List<Int> {
   require holdings.count(holding => holding.can_grow(is_cash_only)) > 0
-  claim result.sum(value_of) == holdings.sum(value_of) + amount
+  claim result.sum() == amount
   claim is_delivered(amount, holdings, result, is_cash_only)
 
-  var settled = List<Holding>(), amount_left = amount
+  var parts = List<Int>(), amount_left = amount
   var shares_left = holdings.count(holding => holding.can_grow(is_cash_only))
   spec takers = shares_left
   spec least = amount / takers
@@ -70,22 +70,19 @@ fn deliver(holdings: [Holding], amount: Cents, is_cash_only: Bool) -> List<Holdi
   prove least <= most <= least + 1
   for at, holding in holdings {
     invariant shares_left > 0 or amount_left == 0
-    invariant settled.sum(value_of) + amount_left == holdings[..at].sum(value_of) + amount
+    invariant parts.sum() + amount_left == amount
     invariant least * shares_left <= amount_left <= most * shares_left
     invariant amount_left == least * shares_left + min(amount % takers, shares_left)
     invariant is_cash_only or (takers == holdings.size and shares_left == takers - at)
-    invariant is_cash_only or every done in 0..at {
-      settled[done].value - holdings[done].value == least + odd_cent(amount, takers, done)
-    }
+    invariant is_cash_only
+      or every done in 0..at { parts[done] == least + odd_cent(amount, takers, done) }
 
     invariant every done in 0..at {
-      taken = settled[done].value - holdings[done].value
-      is_resized(holdings[done], settled[done])
-        and if holdings[done].can_grow(is_cash_only) {
-          taken == least or taken == most
-        } else {
-          taken == 0
-        }
+      if holdings[done].can_grow(is_cash_only) {
+        parts[done] == least or parts[done] == most
+      } else {
+        parts[done] == 0
+      }
     }
 
     var share = 0
@@ -95,41 +92,40 @@ fn deliver(holdings: [Holding], amount: Cents, is_cash_only: Bool) -> List<Holdi
     }
 
     amount_left -= share
-    settled.push(holding.changed_by(share))
+    parts.push(share)
   }
 
-  settled
+  parts
 }
 
-fn give_back(holdings: [Holding], amount: Cents) -> List<Holding> {
+fn give_back(holdings: [Holding], amount: Cents) -> List<Int> {
   require amount <= holdings.sum(value_of)
-  claim result.sum(value_of) == holdings.sum(value_of) - amount
+  claim result.sum() == -amount
   claim is_returned(amount, holdings, result)
 
-  var settled = List<Holding>(), amount_left = amount, value_left = holdings.sum(value_of)
+  var parts = List<Int>(), amount_left = amount, value_left = holdings.sum(value_of)
   spec total = value_left
   for at, holding in holdings {
     invariant 0 <= amount_left <= value_left and value_left == holdings[at..].sum(value_of)
-    invariant settled.sum(value_of) - amount_left == holdings[..at].sum(value_of) - amount
+    invariant parts.sum() - amount_left == -amount
 
     // What's left to return is over its exact proportion by at most a cent for each asset so far.
     invariant 0 <= amount_left * total - amount * value_left <= at * total
     invariant every done in 0..at {
-      given = holdings[done].value - settled[done].value
-      is_resized(holdings[done], settled[done])
-        and is_proportion(given, amount, holdings[done].value, total, done)
+      -parts[done] <= holdings[done].value
+        and is_proportion(-parts[done], amount, holdings[done].value, total, done)
     }
 
-    invariant every done in 0..at { gives_its_part_of_the_rest(amount, holdings, settled, done) }
+    invariant every done in 0..at { gives_its_part_of_the_rest(amount, holdings, parts, done) }
 
     share = portion(amount_left, holding.value, value_left)
     proof fractions_stay_small(amount, total, amount_left, value_left, holding.value, share, at)
     amount_left -= share
     value_left -= holding.value
-    settled.push(holding.changed_by(-share))
+    parts.push(-share)
   }
 
-  settled
+  parts
 }
 
 // Takes `part / total` of an amount. Two sums of cents can multiply to more than an Int holds.
@@ -144,26 +140,24 @@ fn portion(amount: Cents, part: Cents, total: Cents) -> Cents {
 // What it means for a transfer to be shared among the assets as the sheet says.
 pub spec fn is_shared_out(
   transfer: Int,
-  before: [Holding],
-  after: [Holding],
+  holdings: [Holding],
+  parts: [Int],
   is_cash_only: Bool,
 ) -> Bool {
   if transfer < 0 {
-    is_returned(-transfer, before, after)
+    is_returned(-transfer, holdings, parts)
   } else {
-    is_delivered(transfer, before, after, is_cash_only)
+    is_delivered(transfer, holdings, parts, is_cash_only)
   }
 }
 
-// Each asset that may be delivered takes an equal share, rounded either way, and no other moves.
-spec fn is_delivered(amount: Int, before: [Holding], after: [Holding], is_cash_only: Bool) -> Bool {
-  takers = before.count(holding => holding.can_grow(is_cash_only))
-  after.size == before.size and every at in 0..before.size {
-    share = after[at].value - before[at].value
-    is_barred = is_cash_only and before[at].asset != :cash
-    is_resized(before[at], after[at])
-      and if is_barred { share == 0 } else { is_equal_share(share, amount, takers) }
-      and (is_cash_only or share == amount / takers + odd_cent(amount, takers, at))
+// Each asset that may be delivered takes an equal share, rounded either way, and no other has any.
+spec fn is_delivered(amount: Int, holdings: [Holding], parts: [Int], is_cash_only: Bool) -> Bool {
+  takers = holdings.count(holding => holding.can_grow(is_cash_only))
+  parts.size == holdings.size and every at in 0..holdings.size {
+    is_barred = is_cash_only and holdings[at].asset != :cash
+    (if is_barred { parts[at] == 0 } else { is_equal_share(parts[at], amount, takers) })
+      and (is_cash_only or parts[at] == amount / takers + odd_cent(amount, takers, at))
   }
 }
 
@@ -176,14 +170,13 @@ spec fn is_equal_share(share: Int, amount: Int, takers: Int) -> Bool {
   share >= 0 and (share * takers - amount).abs() < takers
 }
 
-// Each asset gives up its proportion. Fractions of a cent are passed along, so it may give up a
-// cent less, or a cent more for each asset ahead of it.
-spec fn is_returned(amount: Int, before: [Holding], after: [Holding]) -> Bool {
-  after.size == before.size and every at in 0..before.size {
-    share = before[at].value - after[at].value
-    is_resized(before[at], after[at])
-      and is_proportion(share, amount, before[at].value, before.sum(value_of), at)
-      and gives_its_part_of_the_rest(amount, before, after, at)
+// Each asset gives up its proportion, and never more than it counts for. Fractions of a cent are
+// passed along, so it may give up a cent less, or a cent more for each asset ahead of it.
+spec fn is_returned(amount: Int, holdings: [Holding], parts: [Int]) -> Bool {
+  parts.size == holdings.size and every at in 0..holdings.size {
+    -parts[at] <= holdings[at].value
+      and is_proportion(-parts[at], amount, holdings[at].value, holdings.sum(value_of), at)
+      and gives_its_part_of_the_rest(amount, holdings, parts, at)
   }
 }
 
@@ -191,25 +184,26 @@ spec fn is_returned(amount: Int, before: [Holding], after: [Holding]) -> Bool {
 // be returned.
 spec fn gives_its_part_of_the_rest(
   amount: Int,
-  before: [Holding],
-  after: [Holding],
+  holdings: [Holding],
+  parts: [Int],
   at: Int,
 ) -> Bool {
-  rest = amount - (before[..at].sum(value_of) - after[..at].sum(value_of))
-  among = before[at..].sum(value_of)
-  before[at].value - after[at].value == if among == 0 { 0 } else { rest * before[at].value / among }
+  rest = amount + parts[..at].sum()
+  among = holdings[at..].sum(value_of)
+  0 - parts[at] == if among == 0 { 0 } else { rest * holdings[at].value / among }
 }
 
 spec fn is_proportion(share: Int, amount: Int, part: Int, total: Int, cents_over: Int) -> Bool {
   share >= 0 and -total <= share * total - amount * part <= cents_over * total
 }
 
-// It's the same asset at the same discount. It's untouched, or else worth no more than it has to be
-// to count for its new value.
-spec fn is_resized(before: Holding, after: Holding) -> Bool {
+// It's the same asset at the same discount. With no part it's untouched. Otherwise it counts for
+// that much more or less, down to nothing, and is worth no more than it has to be for that.
+pub spec fn is_settled(part: Int, before: Holding, after: Holding) -> Bool {
   after.asset == before.asset
     and after.discount == before.discount
-    and if after.value == before.value {
+    and after.value == max(0, before.value + part)
+    and if part == 0 {
       after.worth == before.worth
     } else {
       (after.worth - 1) * (whole - after.discount) < after.value * whole

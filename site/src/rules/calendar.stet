@@ -9,6 +9,13 @@ const first_monday = time.Date { year: 2027, month: 1, day: 4 }
 // A business day, counted from the first Monday.
 pub type Day = Int where 0 <= it < days_in_year
 
+// How many business days an asset takes to settle.
+pub const max_time = 5
+pub type Time = Int where 0 <= it <= max_time
+
+// What's called late in December may be due in the next year.
+pub type DueDay = Int where 0 <= it < days_in_year + max_time
+
 pub table Weekday | label: Str {
   monday          | "Monday"
   tuesday         | "Tuesday"
@@ -20,7 +27,7 @@ pub table Weekday | label: Str {
 // The days on which the firms value their trades, and may call for collateral.
 pub type Schedule = daily | weekly(Weekday) | monthly
 
-pub fn date_of(day: Day) -> time.Date {
+pub fn date_of(day: DueDay) -> time.Date {
   first_monday.plus_days(day / 5 * 7 + day % 5) else panic("the year is within the calendar")
 }
 

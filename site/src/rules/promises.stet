@@ -45,7 +45,7 @@ pub proof fn calls_follow_the_sheet(preview: Preview, firm: Firm, day: Day) {
 
   claim are_stated(entry.duties.limits, preview, firm, day)
   claim if entry.call is some(call) {
-    follows(call, entry.duties.limits, entry.owed, entry.before.sum(value_of))
+    follows(call, entry.duties.limits, entry.owed, entry.counted.sum(value_of))
   }
 }
 
@@ -71,9 +71,9 @@ pub proof fn assets_are_the_sheets(preview: Preview, firm: Firm, day: Day, accep
   spec entry = preview.entries(firm)[day]
 
   claim preview.clauses.has(:accepts(accepted))
-    == entry.before.any(held => held.asset == accepted.asset and held.discount == accepted.discount)
+    == entry.before.any(held => held.holding.asset == accepted.asset and held.holding.discount == accepted.discount)
   claim preview.clauses.has(:accepts(accepted))
-    == entry.after.any(held => held.asset == accepted.asset and held.discount == accepted.discount)
+    == entry.after.any(held => held.holding.asset == accepted.asset and held.holding.discount == accepted.discount)
 }
 
 // Where the sheet is silent on discounts or odd cents, the year has none.
@@ -83,7 +83,7 @@ pub proof fn no_cent_turns_on_a_missing_clause(preview: Preview, firm: Firm, day
   spec entry = preview.entries(firm)[day]
 
   claim preview.clauses.has(:whole_holding)
-    or every held in entry.before + entry.after { held.value == held.worth }
+    or every held in entry.opening + entry.before + entry.after { held.holding.value == held.holding.worth }
   claim preview.clauses.has(:odd_return) or entry.after.size <= 1
   claim preview.clauses.has(:odd_delivery)
     or entry.after.size <= 1
@@ -96,9 +96,9 @@ pub proof fn a_cash_only_delivery_is_all_cash(preview: Preview, day: Day) {
 
   spec entry = preview.entries(:theirs)[day]
 
-  claim entry.after.sum(value_of) == entry.before.sum(value_of) + entry.transfer()
+  claim entry.parts.sum(part => part.amount) == entry.transfer()
   claim every at in 0..entry.after.size {
-    entry.after[at].asset == :cash or entry.after[at] == entry.before[at]
+    entry.after[at].holding.asset == :cash or entry.after[at] == entry.before[at]
   }
 }
 

@@ -74,11 +74,12 @@ test "any choices can be replayed, and only acceptable assets move" (
   firm: Firm,
 ) {
   for entry in replay(choices.terms(), story.market(), firm) {
-    for at, holding in entry.after {
+    for at, position in entry.after {
+      holding = position.holding
       expect choices.is_on(:accept(holding.asset))
       expect holding.discount == choices.discount(holding.asset)
       if entry.duties.is_cash_only and holding.asset != :cash {
-        expect holding.worth <= entry.before[at].worth
+        expect holding.worth <= entry.before[at].holding.worth
       }
     }
   }
@@ -89,8 +90,62 @@ test "the largest step at the deepest discount doesn't overflow" (story: Story, 
     ..plain_terms(),
     rounding: Rounding { step: max_amount, direction: :protective },
     accepted: [Accepted { asset: :shares, discount: max_discount }],
+    times: [each(0, 1, 5); 4],
   }
 
   moved = replay(terms, story.market(), firm).map(entry => entry.transfer())
   expect moved.has(max_amount) and moved.all(cents => cents == 0 or cents.abs() == max_amount)
+}
+
+fn worths(entries: [Entry]) -> List<Int> { entries.map(entry => Int(entry.cover())) }
+
+test "parts on their way count toward calls, and cover nothing until they settle" {
+  entries = replay(Terms { ..plain_terms(), times: [2; 4] }, week(), :theirs)
+  expect entries.map(entry => entry.transfer()) == [500, 0, 600, -700, -400]
+  expect worths(entries) == [0, 0, 500, 500, 1100]
+  expect entries.map(entry => Int(entry.awaited())) == [500, 500, 600, 600, 0]
+  expect entries[4].after[0].on_its_way
+    == [Part { amount: -700, called: 3, due: 5 }, Part { amount: -400, called: 4, due: 6 }]
+}
+
+test "a part settles at its later day's price, valuation day or not" {
+  terms = Terms {
+    ..plain_terms(),
+    schedule: :weekly(:monday),
+    accepted: [
+      Accepted { asset: :cash, discount: 0 },
+      Accepted { asset: :shares, discount: 20 * percent },
+    ],
+    times: [0, 0, 0, 2],
+  }
+
+  quotes = [100, 80, 50, 100].map(price => quote(1800, share_price: price))
+  entries = replay(terms, Market { quotes, downgrade_day: 9 }, :theirs)
+  expect worths(entries) == [400, 400, 900, 1400]
+  expect entries.map(entry => entry.last_due()) == [2, none, none, none]
+}
+
+test "a return that would lapse takes nothing from a delivery that comes after it" {
+  terms = Terms {
+    ..plain_terms(),
+    accepted: [Accepted { asset: :shares, discount: 0 }],
+    times: [3; 4],
+  }
+
+  quotes = [1800, 1800, 1800, 0, 1500].map(exposure => quote(exposure))
+    + List.filled(3, quote(1500, share_price: 50))
+  entries = replay(terms, Market { quotes, downgrade_day: 9 }, :theirs)
+  expect entries.map(entry => entry.transfer()) == [800, 0, 0, -800, 500, 0, 0, 0]
+  expect entries[5].counted.sum(value_of) == 500
+  expect worths(entries) == [0, 0, 0, 800, 800, 400, 0, 500]
+}
+
+test "with every time at 0, the year is the one with no times" (
+  choices: Choices,
+  story: Story,
+  firm: Firm,
+) {
+  (terms, market) = (choices.terms(), story.market())
+  expect replay(Terms { ..terms, times: [0; 4] }, market, firm)
+    == replay(Terms { ..terms, times: none }, market, firm)
 }

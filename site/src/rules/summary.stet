@@ -1,9 +1,9 @@
 // What a year adds up to, counting both firms.
-import ./assets { worth_of }
 import ./calendar { Day }
 import ./money { Cents }
 import ./preview { Preview }
 import ./replay { Entry }
+import ./settling { held_worth }
 import ./terms { Firm }
 
 // The averages are over every business day. `worst_day` is the earliest, if there's a tie.
@@ -60,7 +60,7 @@ pub fn Summary.calls(self) -> Int { @deliveries + @returns }
 
 spec fn is_delivery(entry: Entry) -> Bool { entry.call is some(call) and call.transfer > 0 }
 spec fn is_return(entry: Entry) -> Bool { entry.call is some(call) and call.transfer < 0 }
-spec fn market_value(entry: Entry) -> Int { entry.after.sum(worth_of) }
+spec fn market_value(entry: Entry) -> Int { entry.after.sum(held_worth) }
 spec fn shortfall(entry: Entry) -> Int { max(0, entry.owed - market_value(entry)) }
 
 spec fn shortfall_on(preview: Preview, day: Int) -> Int {

@@ -1,6 +1,6 @@
 // The terms that are in force. Both the replay and the term sheet are made from these alone.
-import ./assets { Accepted }
-import ./calendar { Schedule }
+import ./assets { Accepted, Asset }
+import ./calendar { Schedule, Time }
 import ./calls { Limits, Rounding }
 import ./money { Amount }
 
@@ -20,8 +20,16 @@ pub data Terms {
   rounding: Rounding?,
   schedule: Schedule,
   accepted: List<Accepted>,
+  times: [Time; 4]? = none,
   on_downgrade: Tightening,
 }
+
+pub fn Terms.time_for(self, asset: Asset) -> Time {
+  if @times is some(times) { times[Int(asset)] } else { 0 }
+}
+
+// Whether any part of a call can settle on a later day.
+pub fn Terms.has_wait(self) -> Bool { @accepted.any(item => @time_for(item.asset) > 0) }
 
 // What changes for the counterparty's collateral once it has been downgraded.
 pub data Tightening { threshold: Amount?, drops_minimum: Bool, is_daily: Bool, is_cash_only: Bool }

@@ -83,7 +83,9 @@ fn steps_of(entry: Entry, name: Str) -> List<Step> {
     steps += steps_to_gap(entry, call) + steps_from_gap(call, entry.duties.limits)
     steps.push(transfer_step(entry))
     if call.transfer != 0 {
-      steps.push(valuation_step("Its collateral then counts for", entry.after))
+      steps.push(
+        valuation_step("Its collateral then counts for", entry.after.map(it => it.holding))
+      )
     }
   }
 
@@ -109,7 +111,7 @@ fn steps_to_gap(entry: Entry, call: Call) -> List<Step> {
     steps.push(Step { label: "Less its threshold that day", cents: threshold })
   }
 
-  held = entry.before.filter(holding => holding.worth > 0)
+  held = entry.before.map(it => it.holding).filter(holding => holding.worth > 0)
   steps.push(Step { label: "Collateral needed", cents: call.needed })
   steps.push(valuation_step("Less what its collateral counts for", held))
   steps.push(Step {
@@ -155,7 +157,9 @@ fn steps_from_gap(call: Call, limits: Limits) -> List<Step> {
 fn transfer_step(entry: Entry) -> Step {
   var lines = List<Line>()
   for at, after in entry.after {
-    if after != entry.before[at] { lines += movement_lines(entry.before[at], after) }
+    if after != entry.before[at] {
+      lines += movement_lines(entry.before[at].holding, after.holding)
+    }
   }
 
   transfer = entry.transfer()

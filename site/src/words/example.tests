@@ -57,7 +57,7 @@ fn Working.figure(self, label: Str) -> Int? {
 fn expect_adds_up(working: Working, entry: Entry) {
   limits = entry.duties.limits
   needed = max(0, entry.owed - (limits.threshold else 0))
-  held = entry.before.sum(value_of)
+  held = entry.counted.sum(value_of)
   gap = (needed - held).abs()
   expect working.figure("Less its threshold") == limits.threshold.map(cents => Int(cents))
   expect working.figure("Collateral needed") == needed

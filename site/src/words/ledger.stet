@@ -1,10 +1,10 @@
 // The year's calls, as rows for a table or a spreadsheet.
 import csv
 import fields
-import ../rules/assets { value_of }
 import ../rules/calendar { Day, date_of }
 import ../rules/choices { Names }
 import ../rules/preview { Preview }
+import ../rules/settling { held_value }
 import ../rules/terms { Firm }
 import ./firms { name_of }
 
@@ -39,7 +39,7 @@ pub fn rows_of(preview: Preview, names: Names) -> List<Row> {
         amount: call.transfer.abs(),
         owed: entry.owed,
         needed: call.needed,
-        held: entry.before.sum(value_of),
+        held: entry.before.sum(held_value),
       })
     }
   }

@@ -247,7 +247,7 @@ fn expect_year_as_worded(choices: Choices, market: Market, firm: Firm) {
 
     entry = preview.entries(firm)[day]
     expect (day, entry.transfer()) == (day, transfer)
-    expect entry.after.map(holding => (Int(holding.asset), Int(holding.worth)))
+    expect entry.after.map(it => (Int(it.holding.asset), Int(it.holding.worth)))
       == piles.map(pile => (pile.asset, pile.worth))
     expect entry.uncovered() == max(0, owed - piles.sum(pile => pile.worth))
   }

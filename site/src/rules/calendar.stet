@@ -40,3 +40,10 @@ pub fn Schedule.includes(self, day: Day) -> Bool {
     :monthly => day == last_day or starts_month(day + 1)
   }
 }
+
+// The fewest business days from one valuation to the next.
+pub table Schedule.shortest_gap(self) -> Int {
+  :daily     => 1
+  :weekly(_) => 5
+  :monthly   => 20
+}

@@ -21,3 +21,9 @@ test "a monthly schedule falls on each month's last business day" {
   expect dates_in(:monthly).map(date => Int(date.day))
     == [29, 26, 31, 30, 31, 30, 30, 31, 30, 29, 30, 31]
 }
+
+test "no two valuations are closer than their schedule's shortest gap" (schedule: Schedule) {
+  days = List.filled_by(days_in_year, day => Int(day)).filter(day => schedule.includes(day))
+  expect List.filled_by(days.size - 1, at => days[at + 1] - days[at]).min()
+    == schedule.shortest_gap()
+}

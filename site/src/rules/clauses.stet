@@ -1,7 +1,7 @@
 // Which clauses a term sheet has. Each clause carries its own figures, and is worded from those
 // and the firms' names alone.
-import ./assets { Accepted }
-import ./calendar { Schedule }
+import ./assets { Accepted, Asset }
+import ./calendar { Schedule, Time }
 import ./calls { Rounding }
 import ./choices { Choices, Switch }
 import ./money { Amount }
@@ -16,6 +16,7 @@ pub type Clause =
   | need_in_full
   | valuation(Schedule)
   | transfers
+  | calls
   | minimum(Amount)
   | rounding(Rounding)
   | to_the_cent
@@ -26,11 +27,18 @@ pub type Clause =
   | mix
   | odd_delivery
   | odd_return
+  | fixed_parts
+  | time(Asset, Time)
+  | due_parts_first
+  | counted_parts
+  | lapse
   | downgrade
   | lower_threshold(Amount)
   | no_minimum
   | daily_valuation
   | cash_only
+  | earlier_parts
+  | earlier_assets
 
 pub fn clauses_for(terms: Terms) -> List<Clause> {
   // The sheet says all that's true of the terms, and nothing else.
@@ -39,7 +47,9 @@ pub fn clauses_for(terms: Terms) -> List<Clause> {
   on_need(terms)
     + on_transfers(terms)
     + on_assets(terms.accepted, terms.rounding?.step else 1)
+    + on_settling(terms)
     + on_downgrade(terms.on_downgrade)
+    + on_earlier_parts(terms)
 }
 
 fn on_need(terms: Terms) -> List<Clause> {
@@ -51,7 +61,10 @@ fn on_need(terms: Terms) -> List<Clause> {
 }
 
 fn on_transfers(terms: Terms) -> List<Clause> {
-  var clauses: List<Clause> = [:valuation(terms.schedule), :transfers]
+  var clauses: List<Clause> = [
+    :valuation(terms.schedule),
+    if terms.has_wait() { :calls } else { :transfers },
+  ]
   if terms.minimum is some(amount) { clauses.push(:minimum(amount)) }
   clauses.push(if terms.rounding is some(rounding) { :rounding(rounding) } else { :to_the_cent })
   if terms.minimum is not none and terms.rounding is not none {
@@ -75,6 +88,36 @@ fn on_assets(accepted: [Accepted], step: Int) -> List<Clause> {
   clauses
 }
 
+fn on_settling(terms: Terms) -> List<Clause> {
+  if not terms.has_wait() { return [] }
+
+  var clauses: List<Clause> = [:fixed_parts]
+  clauses += terms.accepted.map(item => Clause.time(item.asset, terms.time_for(item.asset)))
+
+  // A part only meets a valuation if it takes as long as the gap between two.
+  gap = if terms.on_downgrade.is_daily { 1 } else { terms.schedule.shortest_gap() }
+  if terms.accepted.any(item => terms.time_for(item.asset) >= gap) {
+    clauses.push(:due_parts_first)
+  }
+
+  if terms.accepted.any(item => terms.time_for(item.asset) > gap) { clauses.push(:counted_parts) }
+
+  // Cash can't fall in price.
+  if securities_wait(terms) { clauses.push(:lapse) }
+  clauses
+}
+
+fn securities_wait(terms: Terms) -> Bool {
+  terms.accepted.any(item => item.asset != :cash and terms.time_for(item.asset) > 0)
+}
+
+fn on_earlier_parts(terms: Terms) -> List<Clause> {
+  var clauses = List<Clause>()
+  if terms.on_downgrade.changes_anything() and terms.has_wait() { clauses.push(:earlier_parts) }
+  if terms.on_downgrade.is_cash_only and securities_wait(terms) { clauses.push(:earlier_assets) }
+  clauses
+}
+
 fn on_downgrade(tightening: Tightening) -> List<Clause> {
   var clauses = List<Clause>()
   if tightening.changes_anything() { clauses.push(:downgrade) }
@@ -86,10 +129,18 @@ fn on_downgrade(tightening: Tightening) -> List<Clause> {
 }
 
 pub spec fn is_true_of(clause: Clause, terms: Terms) -> Bool {
+  has_wait = takes_at_least(1, terms)
+  is_ever_daily = terms.schedule == :daily or terms.on_downgrade.is_daily
+  has_waiting_security = any item in terms.accepted {
+    item.asset != :cash and terms.time_for(item.asset) > 0
+  }
+
   match clause {
     :both_give => terms.is_two_way
     :one_gives => not terms.is_two_way
-    :amount_owed | :transfers => true
+    :amount_owed => true
+    :transfers => not has_wait
+    :calls | :fixed_parts => has_wait
     :threshold(firm, amount) => terms.threshold_of(firm) == amount
     :need_above_threshold => terms.their_threshold is not none
     :need_in_full => terms.their_threshold is none
@@ -103,12 +154,24 @@ pub spec fn is_true_of(clause: Clause, terms: Terms) -> Bool {
     :mix | :odd_return => terms.accepted.size > 1
     :odd_delivery =>
       terms.accepted.size > 1 and (terms.rounding?.step else 1) % terms.accepted.size != 0
+    :time(asset, time) =>
+      has_wait and terms.accepted.any(item => item.asset == asset) and terms.time_for(asset) == time
+    :due_parts_first =>
+      (is_ever_daily and has_wait) or (terms.schedule is :weekly(_) and takes_at_least(5, terms))
+    :counted_parts => is_ever_daily and takes_at_least(2, terms)
+    :lapse => has_waiting_security
     :downgrade => terms.on_downgrade.changes_anything()
     :lower_threshold(amount) => terms.on_downgrade.threshold == amount
     :no_minimum => terms.on_downgrade.drops_minimum
     :daily_valuation => terms.on_downgrade.is_daily
     :cash_only => terms.on_downgrade.is_cash_only
+    :earlier_parts => terms.on_downgrade.changes_anything() and has_wait
+    :earlier_assets => terms.on_downgrade.is_cash_only and has_waiting_security
   }
+}
+
+spec fn takes_at_least(days: Int, terms: Terms) -> Bool {
+  any item in terms.accepted { terms.time_for(item.asset) >= days }
 }
 
 // Whether a clause states an option, or mentions it in passing.
@@ -126,6 +189,10 @@ pub spec fn refers_to(clause: Clause, switch: Switch) -> Bool {
     :no_minimum => switch is :downgrade | :tighten(:no_minimum) | :minimum
     :daily_valuation => switch is :downgrade | :tighten(:daily_valuation)
     :cash_only => switch is :downgrade | :tighten(:cash_only) | :accept(:cash)
+    :time(asset, _) => switch == :accept(asset)
+    :earlier_parts => switch is :downgrade
+    :earlier_assets => switch is :downgrade | :tighten(:cash_only) | :accept(:cash)
+    :calls | :fixed_parts | :due_parts_first | :counted_parts | :lapse => false
     :one_gives | :amount_owed | :need_in_full | :valuation(_) => false
     :transfers | :to_the_cent | :whole_holding | :fractions => false
     :mix | :odd_delivery | :odd_return => false

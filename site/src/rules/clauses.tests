@@ -18,3 +18,35 @@ test "the clauses come once each, in reading order" {
     :odd_return,
   ]
 }
+
+fn with_times(preset: Preset, times: [Time; 4]) -> Terms {
+  Terms { ..preset.choices().terms(), times }
+}
+
+// Which of the rules on settling a sheet gives, apart from those that it gives for any wait.
+fn further_rules(terms: Terms) -> List<Clause> {
+  clauses_for(terms).filter(clause => {
+    clause is :due_parts_first | :counted_parts | :lapse | :earlier_parts | :earlier_assets
+  })
+}
+
+test "each rule on settling is given only where it can matter" {
+  expect further_rules(with_times(:strict, [1, 0, 5, 5])) == [:due_parts_first]
+  expect further_rules(with_times(:strict, [1, 1, 5, 5])) == [:due_parts_first, :lapse]
+  expect further_rules(with_times(:strict, [2, 0, 0, 0])) == [:due_parts_first, :counted_parts]
+  expect further_rules(with_times(:relaxed, [5; 4])) == [:lapse]
+  expect further_rules(with_times(:balanced, [1, 1, 2, 2]))
+    == [:due_parts_first, :counted_parts, :lapse, :earlier_parts]
+
+  var weekly = with_times(:balanced, [4, 0, 0, 0])
+  weekly.on_downgrade.is_daily = false
+  weekly.on_downgrade.is_cash_only = true
+  expect further_rules(weekly) == [:earlier_parts]
+  weekly.times = [0, 5, 0, 0]
+  expect further_rules(weekly) == [:due_parts_first, :lapse, :earlier_parts, :earlier_assets]
+}
+
+test "if no acceptable asset takes any time, the clauses are those with no times" {
+  expect clauses_for(with_times(:strict, [0, 0, 2, 2]))
+    == clauses_for(Preset.strict.choices().terms())
+}

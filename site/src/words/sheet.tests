@@ -1,6 +1,7 @@
 import ../rules/choices { Choices, Switch }
 import ../rules/clauses { clauses_for }
 import ../rules/presets { Preset, all_switches }
+import ../rules/terms { Terms }
 
 fn text_for(choices: Choices) -> Text {
   Sheet(clauses_for(choices.terms()), Names { ours: "Elm", theirs: "Oak" }).plain_text()
@@ -57,6 +58,37 @@ test "the barest terms still make a whole sheet" {
 
     3. What can be given
     3.1 Cash may be given, and will count in full.
+
+    This is a draft for discussion. It is not a contract, or legal advice.
+
+    """
+}
+
+test "with time to settle, the sheet promises no transfer that day, and spares earlier parts" {
+  var choices = Preset.balanced.choices()
+  choices.set(:tighten(:cash_only), true)
+  terms = Terms { ..choices.terms(), times: [0, 1, 2, 2] }
+  text = Sheet(clauses_for(terms), Names { ours: "Elm", theirs: "Oak" }).plain_text()
+  expect text.contains(
+    "2.2 If a firm's collateral then counts for less than is needed, a delivery of the difference is called. If it counts for more, a return of the difference is called.\n"
+  )
+  expect text.cut_text("The last gives the rest.\n\n").1 == """
+    4. Time to settle
+    4.1 Each asset's part of a delivery or a return is fixed on the day of the call, as a sum that it must count for. It settles after that asset's time, valuation day or not, at the price on the day that it settles.
+    4.2 Cash will settle on the day of the call, straight after it.
+    4.3 Government bonds will settle 1 business day after the call.
+    4.4 Corporate bonds will settle 2 business days after the call.
+    4.5 Parts that are due on a valuation day settle before the valuation.
+    4.6 At a valuation, each asset counts as it would if its parts that are on their way all settled then, oldest first. The difference and every later step of the call, including the most that can be returned, go by that in place of what is held.
+    4.7 If a holding has fallen to count for less than a part that is to be returned from it, all of the holding goes back, and the rest of that part lapses.
+
+    5. After a credit downgrade
+    5.1 If Oak is rated below investment grade, this section overrides the others from that day, for the collateral that Oak gives.
+    5.2 Its threshold falls to $500,000.
+    5.3 What it owes and its collateral are valued every business day.
+    5.4 New deliveries have to be in cash. What it has already given still counts.
+    5.5 This section changes only the calls that are made from that day on. Earlier parts settle as they were called.
+    5.6 A delivery that was called before that day is not a new one, so its parts settle even if they are not in cash.
 
     This is a draft for discussion. It is not a contract, or legal advice.
 

@@ -1,7 +1,7 @@
 // The words of each clause. A clause that comes to mention another option has to say so in
 // `refers_to`, in rules/clauses.stet.
-import ../rules/assets { Accepted, percent }
-import ../rules/calendar { Schedule }
+import ../rules/assets { Accepted, Asset, percent }
+import ../rules/calendar { Schedule, Time }
 import ../rules/calls { Rounding }
 import ../rules/choices { Names }
 import ../rules/clauses { Clause }
@@ -12,6 +12,7 @@ pub table Part | title: Str {
   need         | "Who gives collateral, and how much"
   transfers    | "When it moves"
   assets       | "What can be given"
+  settling     | "Time to settle"
   downgrade    | "After a credit downgrade"
 }
 
@@ -19,10 +20,12 @@ pub fn part_of(clause: Clause) -> Part {
   match clause {
     :both_give | :one_gives | :amount_owed => :need
     :threshold(_, _) | :need_above_threshold | :need_in_full => :need
-    :valuation(_) | :transfers | :minimum(_) => :transfers
+    :valuation(_) | :transfers | :calls | :minimum(_) => :transfers
     :rounding(_) | :to_the_cent | :minimum_after_rounding => :transfers
     :accepts(_) | :whole_holding | :fractions | :mix | :odd_delivery | :odd_return => :assets
+    :fixed_parts | :time(_, _) | :due_parts_first | :counted_parts | :lapse => :settling
     :downgrade | :lower_threshold(_) | :no_minimum | :daily_valuation | :cash_only => :downgrade
+    :earlier_parts | :earlier_assets => :downgrade
   }
 }
 
@@ -39,6 +42,7 @@ pub fn wording(clause: Clause, names: Names) -> Text {
     :threshold(firm, amount) => "The threshold for {name_of(firm, names)} is {dollars(amount)}."
     :valuation(schedule) => "The trades and the collateral are valued {when(schedule)}."
     :transfers => "If a firm's collateral then counts for less than is needed, it delivers the difference that day. If it counts for more, the difference is returned that day."
+    :calls => "If a firm's collateral then counts for less than is needed, a delivery of the difference is called. If it counts for more, a return of the difference is called."
     :minimum(amount) =>
       "The minimum transfer is {dollars(amount)}. Nothing moves for a smaller difference."
     :rounding(rounding) => rounding_wording(rounding)
@@ -52,11 +56,18 @@ pub fn wording(clause: Clause, names: Names) -> Text {
     :odd_delivery =>
       "If a delivery does not divide equally, the odd cents go one each to the assets named last."
     :odd_return => "A return is worked out asset by asset, in the order above. Each gives its proportion, among itself and those after it, of what is still to be returned, less any fraction of a cent. The last gives the rest."
+    :fixed_parts => "Each asset's part of a delivery or a return is fixed on the day of the call, as a sum that it must count for. It settles after that asset's time, valuation day or not, at the price on the day that it settles."
+    :time(asset, time) => time_wording(asset, time)
+    :due_parts_first => "Parts that are due on a valuation day settle before the valuation."
+    :counted_parts => "At a valuation, each asset counts as it would if its parts that are on their way all settled then, oldest first. The difference and every later step of the call, including the most that can be returned, go by that in place of what is held."
+    :lapse => "If a holding has fallen to count for less than a part that is to be returned from it, all of the holding goes back, and the rest of that part lapses."
     :downgrade => "If {them} is rated below investment grade, this section overrides the others from that day, for the collateral that {them} gives."
     :lower_threshold(amount) => "Its threshold falls to {dollars(amount)}."
     :no_minimum => "The minimum transfer no longer applies."
     :daily_valuation => "What it owes and its collateral are valued every business day."
     :cash_only => "New deliveries have to be in cash. What it has already given still counts."
+    :earlier_parts => "This section changes only the calls that are made from that day on. Earlier parts settle as they were called."
+    :earlier_assets => "A delivery that was called before that day is not a new one, so its parts settle even if they are not in cash."
   }
 }
 
@@ -83,4 +94,9 @@ fn asset_wording(accepted: Accepted) -> Text {
   if discount == 0 { return "{label} may be given, and will count in full." }
   counted = percentage(100 * percent - discount)
   "{label} may be given at a discount of {percentage(discount)}, and will count for {counted} of market value."
+}
+
+fn time_wording(asset: Asset, time: Time) -> Text {
+  if time == 0 { return "{asset.label} will settle on the day of the call, straight after it." }
+  "{asset.label} will settle {time.with_noun("business day", "business days")} after the call."
 }

@@ -70,10 +70,12 @@ pub proof fn assets_are_the_sheets(preview: Preview, firm: Firm, day: Day, accep
 
   spec entry = preview.entries(firm)[day]
 
-  claim preview.clauses.has(:accepts(accepted))
-    == entry.before.any(held => held.holding.asset == accepted.asset and held.holding.discount == accepted.discount)
-  claim preview.clauses.has(:accepts(accepted))
-    == entry.after.any(held => held.holding.asset == accepted.asset and held.holding.discount == accepted.discount)
+  claim preview.clauses.has(:accepts(accepted)) == entry.before.any(
+    held => held.holding.asset == accepted.asset and held.holding.discount == accepted.discount
+  )
+  claim preview.clauses.has(:accepts(accepted)) == entry.after.any(
+    held => held.holding.asset == accepted.asset and held.holding.discount == accepted.discount
+  )
 }
 
 // Where the sheet is silent on discounts or odd cents, the year has none.
@@ -83,7 +85,10 @@ pub proof fn no_cent_turns_on_a_missing_clause(preview: Preview, firm: Firm, day
   spec entry = preview.entries(firm)[day]
 
   claim preview.clauses.has(:whole_holding)
-    or every held in entry.opening + entry.before + entry.after { held.holding.value == held.holding.worth }
+    or every held in entry.opening + entry.before + entry.after {
+      held.holding.value == held.holding.worth
+    }
+
   claim preview.clauses.has(:odd_return) or entry.after.size <= 1
   claim preview.clauses.has(:odd_delivery)
     or entry.after.size <= 1

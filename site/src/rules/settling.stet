@@ -47,8 +47,11 @@ pub spec fn would_count_for(held: Int, parts: [Part]) -> Int {
 
 // The part that's due that day settles, and the others stay on their way.
 pub spec fn settles_what_is_due(before: Position, after: Position, day: Int) -> Bool {
-  is_settled(before.on_its_way.filter(part => part.due == day).sum(part => part.amount), before.holding, after.holding)
-    and after.on_its_way == before.on_its_way.filter(part => part.due != day)
+  is_settled(
+    before.on_its_way.filter(part => part.due == day).sum(part => part.amount),
+    before.holding,
+    after.holding,
+  ) and after.on_its_way == before.on_its_way.filter(part => part.due != day)
 }
 
 // A new part either settles at once, or goes on its way behind the others.

@@ -9,9 +9,10 @@ li + li { border-top: 1px solid var(--grid) }
 small { grid-column: 1 / -1; padding-left: 1em; text-indent: -1em; color: var(--muted-foreground) }
 
 li:not([data-role="working"]) { margin-top: 0.25rem; border: 0; border-radius: 0.5rem }
-[data-role="transfer"] + li { border: 0 }
+li:not([data-role="working"]) + li { border: 0 }
 li:not([data-role="working"]) div { font-weight: 650 }
 [data-role="transfer"] { background: color-mix(in srgb, var(--cover) 10%, transparent) }
+[data-role="lapse"] { background: color-mix(in srgb, var(--returned) 14%, transparent) }
 [data-role="uncovered"] { background: color-mix(in srgb, var(--uncovered) 10%, transparent) }
 
 /* A grid, so that a label can take a line of its own where the sums leave it no room. */

@@ -27,7 +27,7 @@ fn Line.plain_label(self) -> Text {
 }
 
 // There are no columns without a line to put in them.
-fn headed(first: Str, second: Str, take lines: List<Line>) -> Columns? {
+pub fn headed(first: Str, second: Str, take lines: List<Line>) -> Columns? {
   if lines.is_empty() { none } else { Columns { headings: [first, second], lines } }
 }
 
@@ -41,9 +41,10 @@ pub fn holding_line(holding: Holding) -> Line {
 fn cells_of(holding: Holding) -> [Text; 2] { [exact(holding.worth), exact(holding.value)] }
 
 // A discount is taken from the whole holding, so what moves is told as a difference.
-pub fn movement_lines(before: Holding, after: Holding) -> List<Line> {
+pub fn movement_lines(before: Holding, after: Holding, note: Str) -> List<Line> {
   moved = Line {
     label: after.asset.label,
+    note,
     cells: [exact((after.worth - before.worth).abs()), exact((after.value - before.value).abs())],
   }
 

@@ -5,10 +5,14 @@ import ../rules/calls { Call, Limits }
 import ../rules/choices { Names }
 import ../rules/preview { Preview }
 import ../rules/replay { Entry }
-import ../rules/terms { Firm }
-import ./columns { Columns, Line, holding_line, movement_lines }
-import ./figures { dollars, exact, long_date }
+import ../rules/settling { Position }
+import ../rules/terms { Firm, Terms }
+import ./columns { Columns, holding_line }
+import ./figures { dollars, due_date, exact, long_date }
 import ./firms { name_of }
+import ./parts {
+  arrival_steps, arrivals, call_step, counted_step, immediate_parts, movement_step, on_its_way_step,
+}
 import ./wording { when }
 
 pub data Example { date: Text, workings: List<Working> = [], asides: List<Text> = [] }
@@ -22,30 +26,38 @@ pub data Step {
   role: Role = :working,
 }
 
-pub type Role = working | transfer | uncovered
+pub type Role = working | transfer | lapse | uncovered
 
-// There's a working for each firm that owes something or gets collateral back, and the debtor's is
-// first. Collateral that's merely left over gets an aside.
+// There's a working for each firm that owes something, or whose collateral moves or is on its way,
+// and the debtor's is first. Collateral that's merely left over gets an aside.
 pub fn Example.new(preview: Preview, day: Day, names: Names) -> Example {
   var example = Example { date: long_date(day) }
   for firm in Firm.all.sorted_by(firm => -preview.entries(firm)[day].owed) {
-    (entry, name) = (preview.entries(firm)[day], name_of(firm, names))
-    outcome = if preview.terms.binds(firm) {
-      outcome_of(entry, name)
-    } else {
-      "{name} gives no collateral under these terms."
-    }
-
-    if entry.owed > 0 or entry.transfer() != 0 {
-      example.workings.push(Working { firm, outcome, steps: steps_of(entry, name) })
+    entry = preview.entries(firm)[day]
+    working = Working(preview.terms, firm, name_of(firm, names), entry, day)
+    has_earlier_parts = entry.opening.any(position => not position.on_its_way.is_empty())
+    if entry.owed > 0 or entry.transfer() != 0 or has_earlier_parts {
+      example.workings.push(working)
     } else if entry.cover() > 0 {
       example.asides.push(
-        "{outcome} It owes nothing, but {exact(entry.cover())} of its collateral is still held."
+        "{working.outcome} It owes nothing, but {exact(entry.cover())} of its collateral is still held."
       )
     }
   }
 
   example
+}
+
+pub fn Working.new(terms: Terms, firm: Firm, name: Str, entry: Entry, day: Day) -> Working {
+  (outcome, steps) = if not terms.binds(firm) {
+    ("{name} gives no collateral under these terms.", same_day_steps(entry, name))
+  } else if terms.has_wait() {
+    (waiting_outcome(entry, name, day), waiting_steps(entry, name, day))
+  } else {
+    (same_day_outcome(entry, name), same_day_steps(entry, name))
+  }
+
+  Working { firm, outcome, steps }
 }
 
 pub fn Example.plain_text(self) -> Text {
@@ -62,12 +74,38 @@ pub fn Example.plain_text(self) -> Text {
   text
 }
 
-fn outcome_of(entry: Entry, name: Str) -> Text {
-  call = entry.call
-    else return "Nothing moves for {name}, since valuations are {when(entry.duties.schedule)}."
-  if call.transfer > 0 { return "{name} delivers {dollars(call.transfer)}." }
-  if call.transfer < 0 { return "{name} gets back {dollars(-call.transfer)}." }
-  "Nothing moves for {name}, since {why_nothing_moves(call, entry.duties.limits)}."
+fn same_day_outcome(entry: Entry, name: Str) -> Text {
+  if entry.transfer() > 0 { return "{name} delivers {dollars(entry.transfer())}." }
+  if entry.transfer() < 0 { return "{name} gets back {dollars(-entry.transfer())}." }
+  "Nothing moves for {name}, since {why_no_transfer(entry)}."
+}
+
+// This never says that nothing moves, since either firm's earlier parts may be settling.
+fn waiting_outcome(entry: Entry, name: Str, day: Day) -> Text {
+  call = call_outcome(entry, name, day)
+  if arrivals(entry, day).is_empty() {
+    call
+  } else {
+    "Collateral that was called earlier settles today. {call}"
+  }
+}
+
+fn call_outcome(entry: Entry, name: Str, day: Day) -> Text {
+  last = entry.last_due() else return "No call is made for {name}, since {why_no_transfer(entry)}."
+  if last == day { return same_day_outcome(entry, name) }
+
+  is_staggered = entry.parts.any(part => part.amount != 0 and part.due != last)
+  due = "due {if is_staggered { "by" } else { "on" }} {due_date(last)}"
+  if entry.transfer() > 0 {
+    return "{name} is called for {dollars(entry.transfer())}, {due}."
+  }
+
+  "A return of {dollars(-entry.transfer())} to {name} is called, {due}."
+}
+
+fn why_no_transfer(entry: Entry) -> Text {
+  call = entry.call else return "valuations are {when(entry.duties.schedule)}"
+  why_nothing_moves(call, entry.duties.limits)
 }
 
 fn why_nothing_moves(call: Call, limits: Limits) -> Text {
@@ -77,11 +115,13 @@ fn why_nothing_moves(call: Call, limits: Limits) -> Text {
   "rounding takes the difference under the minimum"
 }
 
-fn steps_of(entry: Entry, name: Str) -> List<Step> {
+fn same_day_steps(entry: Entry, name: Str) -> List<Step> {
   var steps: List<Step> = [Step { label: "{name} owes", cents: entry.owed }]
   if entry.call is some(call) {
-    steps += steps_to_gap(entry, call) + steps_from_gap(call, entry.duties.limits)
-    steps.push(transfer_step(entry))
+    held = valuation_step("Less what its collateral counts for", really_held(entry.before))
+    steps += steps_to_gap(call, entry.duties.limits, held)
+      + steps_from_gap(call, entry.duties.limits)
+    steps.push(movement_step(way_of(call), immediate_parts(entry)))
     if call.transfer != 0 {
       steps.push(
         valuation_step("Its collateral then counts for", entry.after.map(it => it.holding))
@@ -89,37 +129,75 @@ fn steps_of(entry: Entry, name: Str) -> List<Step> {
     }
   }
 
+  steps + [uncovered_step(entry)]
+}
+
+// These go in the day's order, so they begin with what settles.
+fn waiting_steps(entry: Entry, name: Str, day: Day) -> List<Step> {
+  var steps = arrival_steps(arrivals(entry, day))
+  steps.push(valuation_step("The collateral held counts for", really_held(entry.before)))
+  if on_its_way_step(entry) is some(step) { steps.push(step) }
+  steps.push(Step { label: "{name} owes", cents: entry.owed })
+  if entry.call is some(call) {
+    steps += steps_to_gap(call, entry.duties.limits, counted_step(entry))
+      + steps_from_gap(call, entry.duties.limits)
+    steps.push(call_step(entry))
+    at_once = immediate_parts(entry)
+    if not at_once.is_empty() {
+      steps.push(movement_step("{way_of(call)} at once", at_once))
+      steps.push(
+        valuation_step("The collateral then held counts for", entry.after.map(it => it.holding))
+      )
+    }
+  }
+
+  var last = uncovered_step(entry)
+  if entry.uncovered() > 0 {
+    awaited = if entry.awaited() == 0 { "None" } else { exact(entry.awaited()) }
+    last.notes.push("{awaited} of what is uncovered is on its way.")
+  }
+
+  steps + [last]
+}
+
+fn way_of(call: Call) -> Str {
+  if call.transfer > 0 {
+    "Delivered"
+  } else if call.transfer < 0 {
+    "Returned"
+  } else {
+    "Transferred"
+  }
+}
+
+fn uncovered_step(entry: Entry) -> Step {
   cover = if entry.cover() == 0 {
     "No collateral is held."
   } else {
     "The collateral held would sell for {exact(entry.cover())}."
   }
 
-  steps.push(Step {
-    label: "Left uncovered",
-    cents: entry.uncovered(),
-    notes: [cover],
-    role: :uncovered,
-  })
-
-  steps
+  Step { label: "Left uncovered", cents: entry.uncovered(), notes: [cover], role: :uncovered }
 }
 
-fn steps_to_gap(entry: Entry, call: Call) -> List<Step> {
+fn steps_to_gap(call: Call, limits: Limits, take counted: Step) -> List<Step> {
   var steps = List<Step>()
-  if entry.duties.limits.threshold is some(threshold) {
+  if limits.threshold is some(threshold) {
     steps.push(Step { label: "Less its threshold that day", cents: threshold })
   }
 
-  held = entry.before.map(it => it.holding).filter(holding => holding.worth > 0)
   steps.push(Step { label: "Collateral needed", cents: call.needed })
-  steps.push(valuation_step("Less what its collateral counts for", held))
+  steps.push(counted)
   steps.push(Step {
     label: if call.gap < 0 { "Over by" } else { "Short by" },
     cents: call.gap.abs(),
   })
 
   steps
+}
+
+fn really_held(positions: [Position]) -> List<Holding> {
+  positions.map(position => position.holding).filter(holding => holding.worth > 0)
 }
 
 fn valuation_step(label: Str, holdings: [Holding]) -> Step {
@@ -152,17 +230,4 @@ fn steps_from_gap(call: Call, limits: Limits) -> List<Step> {
   }
 
   steps
-}
-
-fn transfer_step(entry: Entry) -> Step {
-  var lines = List<Line>()
-  for at, after in entry.after {
-    if after != entry.before[at] {
-      lines += movement_lines(entry.before[at].holding, after.holding)
-    }
-  }
-
-  transfer = entry.transfer()
-  label = if transfer > 0 { "Delivered" } else if transfer < 0 { "Returned" } else { "Transferred" }
-  Step { label, cents: transfer.abs(), columns: columns.values(lines), role: :transfer }
 }

@@ -1,7 +1,7 @@
 // How sums, percentages and dates are written, and how typed ones are read.
 import zone
 import ../rules/assets { Discount }
-import ../rules/calendar { Day, date_of }
+import ../rules/calendar { Day, DueDay, date_of, last_day }
 import ../rules/money { Amount, dollar, million, thousand }
 
 type Hundredths = Decimal(2)
@@ -39,10 +39,17 @@ fn hundredths(count: Int) -> Text { Hundredths.units(count).text().without_trail
 pub fn percentage(discount: Int) -> Text { "{hundredths(discount)}%" }
 
 pub fn long_date(day: Day) -> Text { format_day("%A %-d %B %Y", day) }
-pub fn short_date(day: Day) -> Text { format_day("%-d %b", day) }
+pub fn short_date(day: DueDay) -> Text { format_day("%-d %b", day) + next_year(day) }
+pub fn due_date(day: DueDay) -> Text { format_day("%-d %B", day) + next_year(day) }
 pub fn month_name(day: Day) -> Text { format_day("%b", day) }
 
-fn format_day(pattern: Str, day: Day) -> Text { zone.format(pattern, date_of(day).start_of_day()) }
+fn next_year(day: DueDay) -> Text {
+  if day > last_day { format_day(" %Y", day) } else { "" }
+}
+
+fn format_day(pattern: Str, day: DueDay) -> Text {
+  zone.format(pattern, date_of(day).start_of_day())
+}
 
 // Reads a sum such as "$250,000.50", "250k" or "1.5m". A fraction of a cent is refused.
 pub fn read_amount(typed: Str) -> Amount? {

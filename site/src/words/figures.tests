@@ -8,6 +8,8 @@ test "sums are written to the cent, or shortened for a headline" {
 test "percentages and dates are written plainly" {
   expect [0, 250, 1000].map(discount => percentage(discount)) == ["0%", "2.5%", "10%"]
   expect long_date(149) == "Friday 30 July 2027" and short_date(5) == "11 Jan"
+  expect due_date(259) == "31 December" and due_date(260) == "3 January 2028"
+  expect short_date(264) == "7 Jan 2028"
 }
 
 test "a sum can be typed in the usual ways" {

@@ -97,6 +97,9 @@ fn asset_wording(accepted: Accepted) -> Text {
 }
 
 fn time_wording(asset: Asset, time: Time) -> Text {
-  if time == 0 { return "{asset.label} will settle on the day of the call, straight after it." }
+  if time == 0 {
+    return "{asset.label} will settle on the day of the call, straight after it."
+  }
+
   "{asset.label} will settle {time.with_noun("business day", "business days")} after the call."
 }

@@ -7,7 +7,7 @@ import ./rules/calendar { Schedule, Weekday }
 import ./rules/calls { Direction, Rounding }
 import ./rules/choices { Choices }
 import ./rules/money { million, thousand }
-import ./rules/presets { all_switches }
+import ./rules/presets { Preset, all_switches }
 
 // Choices of the size that people make, though to the odd cent. Stet's own generated ones lean to
 // tiny and huge sums, with which a limit is either never felt or stops every call.
@@ -33,6 +33,14 @@ pub fn likely_choices(seed: Int) -> Choices {
     if rng.below(4) > 0 { choices.discounts[Int(asset)] = rng.below(50 * percent) }
   }
 
+  choices.set(:settling, rng.below(2) == 0)
+  for edit time in choices.times { time = rng.below(6) }
+  choices
+}
+
+pub fn with_time(preset: Preset) -> Choices {
+  var choices = preset.choices()
+  choices.set(:settling, true)
   choices
 }
 

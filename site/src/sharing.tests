@@ -24,7 +24,15 @@ test "a link that's cut short, or that breaks a rule, changes nothing" {
   no_assets = strict.replace(`{"accept":"cash"},{"accept":"government_bonds"},`, "")
   worthless = strict.replace(`"discounts":[0,`, `"discounts":[10000,`)
   negative = strict.replace(`"their_threshold":`, `"their_threshold":-`)
-  for text in [strict.first_bytes(90), no_step[..], no_assets[..], worthless[..], negative[..]] {
+  too_slow = strict.replace(`"times":[1,`, `"times":[6,`)
+  for text in [
+    strict.first_bytes(90),
+    no_step[..],
+    no_assets[..],
+    worthless[..],
+    negative[..],
+    too_slow[..],
+  ] {
     tab = open_tab("/#terms={codec.base64_url(text)}")
     expect tab.is_visible("That link is damaged, so your own terms are showing.")
     expect tab.value("Minimum amount") == "$250,000"
@@ -84,4 +92,35 @@ test "no terms that a link replaced are lost, whatever is done next" {
   reachable = sheets_within_reach()
   expect replaced.size > 1
   expect replaced.all(earlier => earlier == untouched or reachable.has(earlier))
+}
+
+// Balanced with a name, as the page saved it before it allowed time to settle.
+const earlier_terms = `{"names":{"ours":"Elm","theirs":""},"switched_on":["two_way","thresholds","minimum","rounding","downgrade",{"accept":"cash"},{"accept":"government_bonds"},{"accept":"corporate_bonds"},{"tighten":"lower_threshold"},{"tighten":"daily_valuation"}],"our_threshold":200000000,"their_threshold":300000000,"lower_threshold":50000000,"minimum":25000000,"rounding":{"step":5000000,"direction":"protective"},"schedule":{"weekly":"wednesday"},"discounts":[0,200,800,1500]}`
+
+type Source = saved | linked | set_aside
+
+test "terms from before there was time to settle open without it, and with no notice" {
+  tab = open_tab("/")
+  match each(Source.saved, Source.linked, Source.set_aside) {
+    :saved => {
+      tab.store(:local, "choices", earlier_terms, is_heard: false)
+      tab.reload()
+    }
+    :linked => tab.visit("/#terms={codec.base64_url(earlier_terms)}")
+    :set_aside => {
+      tab.store(
+        :local,
+        "set-aside",
+        `[{"choices":` + earlier_terms + `,"since":"2027-01-04T09:00:00Z"}]`,
+      )
+      tab.click("Bring back terms 1")
+    }
+  }
+
+  expect tab.value("Your firm") == "Elm" and tab.count(css(".alert")) == 0
+  expect tab.texts(css(".form [aria-pressed=true]")) == ["Balanced"]
+  expect not sheet(tab).contains("settle")
+  expect tab.texts(css(".score")) == ["$4.29m", "$1.33m", "$4.27m", "81"]
+  for label in ["All calls", "Download CSV"] { tab.click(label) }
+  expect tab.downloads()[0].text().lines()[0].ends_with(",Needed,Held before")
 }

@@ -2,7 +2,7 @@
 // keeps its figures here, so that they come back when it's switched on again.
 import json { Json }
 import ./assets { Accepted, Asset, Discount }
-import ./calendar { Schedule }
+import ./calendar { Schedule, Time }
 import ./calls { Rounding }
 import ./money { Amount }
 import ./terms { Firm, Terms, Tightening }
@@ -15,6 +15,7 @@ pub type Switch =
   | accept(Asset)
   | downgrade
   | tighten(Measure)
+  | settling
 
 // Something that a downgrade can bring about.
 pub type Measure = lower_threshold | no_minimum | daily_valuation | cash_only
@@ -31,6 +32,7 @@ pub data Choices {
   rounding: Rounding,
   schedule: Schedule,
   discounts: [Discount; 4],
+  times: [Time; 4] = [1, 1, 2, 2],
 } where Asset.all.any(asset => switched_on.has(:accept(asset)))
 
 pub Choices is Json
@@ -38,6 +40,7 @@ pub Choices is Json
 pub fn Choices.is_on(self, switch: Switch) -> Bool { @switched_on.has(switch) }
 
 pub fn Choices.discount(self, asset: Asset) -> Discount { @discounts[Int(asset)] }
+pub fn Choices.time(self, asset: Asset) -> Time { @times[Int(asset)] }
 
 // The last acceptable asset has to stay, or a call couldn't be met.
 pub fn Choices.is_locked(self, switch: Switch) -> Bool {
@@ -82,6 +85,15 @@ fn Choices.accepted(self) -> List<Accepted> {
   assets.map(asset => Accepted { asset, discount: @discount(asset) })
 }
 
+fn Choices.accepted_times(self) -> [Time; 4] {
+  var times: [Time; 4] = [0; 4]
+  for asset in Asset.all {
+    if @is_on(:accept(asset)) { times[Int(asset)] = @time(asset) }
+  }
+
+  times
+}
+
 pub fn Choices.terms(self) -> Terms {
   Terms {
     is_two_way: @is_on(:two_way),
@@ -91,6 +103,7 @@ pub fn Choices.terms(self) -> Terms {
     rounding: if @is_on(:rounding) { @rounding } else { none },
     schedule: @schedule,
     accepted: @accepted(),
+    times: if @is_on(:settling) { @accepted_times() } else { none },
     on_downgrade: Tightening {
       threshold: if @takes(:lower_threshold) { @lower_threshold } else { none },
       drops_minimum: @takes(:no_minimum),
@@ -178,6 +191,14 @@ pub proof fn assets_are_as_chosen(choices: Choices, asset: Asset) {
   claim accepted.count(item => item.asset == asset)
     == if choices.switched_on.has(:accept(asset)) { 1 } else { 0 }
   claim every item in accepted { item.discount == choices.discounts[Int(item.asset)] }
+}
+
+// An acceptable asset takes its own time while time is allowed, and otherwise none.
+pub proof fn times_are_as_chosen(choices: Choices, asset: Asset) {
+  spec on = choices.switched_on
+
+  claim choices.terms().time_for(asset)
+    == if on.has(:settling) and on.has(:accept(asset)) { choices.times[Int(asset)] } else { 0 }
 }
 
 // The counterparty always gives collateral, and your firm does just when both firms do.

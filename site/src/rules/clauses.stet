@@ -189,10 +189,10 @@ pub spec fn refers_to(clause: Clause, switch: Switch) -> Bool {
     :no_minimum => switch is :downgrade | :tighten(:no_minimum) | :minimum
     :daily_valuation => switch is :downgrade | :tighten(:daily_valuation)
     :cash_only => switch is :downgrade | :tighten(:cash_only) | :accept(:cash)
-    :time(asset, _) => switch == :accept(asset)
-    :earlier_parts => switch is :downgrade
-    :earlier_assets => switch is :downgrade | :tighten(:cash_only) | :accept(:cash)
-    :calls | :fixed_parts | :due_parts_first | :counted_parts | :lapse => false
+    :time(asset, _) => switch is :settling or switch == :accept(asset)
+    :earlier_parts => switch is :settling | :downgrade
+    :earlier_assets => switch is :settling | :downgrade | :tighten(:cash_only) | :accept(:cash)
+    :calls | :fixed_parts | :due_parts_first | :counted_parts | :lapse => switch is :settling
     :one_gives | :amount_owed | :need_in_full | :valuation(_) => false
     :transfers | :to_the_cent | :whole_holding | :fractions => false
     :mix | :odd_delivery | :odd_return => false

@@ -48,7 +48,7 @@ pub fn Example.new(preview: Preview, day: Day, names: Names) -> Example {
   example
 }
 
-pub fn Working.new(terms: Terms, firm: Firm, name: Str, entry: Entry, day: Day) -> Working {
+fn Working.new(terms: Terms, firm: Firm, name: Str, entry: Entry, day: Day) -> Working {
   (outcome, steps) = if not terms.binds(firm) {
     ("{name} gives no collateral under these terms.", same_day_steps(entry, name))
   } else if terms.has_wait() {

@@ -46,6 +46,7 @@ test "an example never speaks of an option that's off" (choices: Choices, day: D
     expect choices.is_on(:minimum) or not text.contains("minimum")
     expect choices.is_on(:rounding) or not text.lower_ascii().contains("round")
     expect choices.is_on(:accept(:cash)) or not text.contains("Cash")
+    expect choices.is_on(:settling) or not ["called", "its way", "Due"].any(it => text.contains(it))
   }
 }
 
@@ -54,7 +55,7 @@ fn Working.figure(self, label: Str) -> Int? {
 }
 
 // Checks a call's working as a reader would, each figure against those above it.
-fn expect_adds_up(working: Working, entry: Entry) {
+fn expect_adds_up(working: Working, entry: Entry, has_wait: Bool) {
   limits = entry.duties.limits
   needed = max(0, entry.owed - (limits.threshold else 0))
   held = entry.counted.sum(value_of)
@@ -69,11 +70,17 @@ fn expect_adds_up(working: Working, entry: Entry) {
 
   moved = entry.transfer().abs()
   if moved == 0 {
-    expect working.figure("Transferred") == 0
+    expect working.figure(if has_wait { "Called" } else { "Transferred" }) == 0
     return
   }
 
-  expect working.figure(if held > needed { "Returned" } else { "Delivered" }) == moved
+  (back, out) = if has_wait {
+    ("Return called", "Delivery called")
+  } else {
+    ("Returned", "Delivered")
+  }
+
+  expect working.figure(if held > needed { back } else { out }) == moved
   if moved != gap {
     expect working.figure(if moved > gap { "Rounded up" } else { "Rounded down" }) == moved
   }
@@ -88,11 +95,12 @@ test "any day's working adds up, and has the replay's figures" (seed: Int, story
     for firm in Firm.all {
       entry = preview.entries(firm)[later]
       found = workings.first_where(it => it.firm == firm)
-      expect (found is none) == (entry.owed == 0 and entry.transfer() == 0)
+      is_still = entry.opening == entry.after and entry.after.all(it => it.on_its_way.is_empty())
+      expect (found is none) == (entry.owed == 0 and is_still)
       working = found else continue
       expect working.figure("{name_of(firm, Names {})} owes") == Int(entry.owed)
       expect working.figure("Left uncovered") == Int(entry.uncovered())
-      if entry.call is not none { expect_adds_up(working, entry) }
+      if entry.call is not none { expect_adds_up(working, entry, preview.terms.has_wait()) }
     }
   }
 }

@@ -1,27 +1,17 @@
 // The figures in these tests come from the owner's cases.
-import ../rules/calendar { Time, date_of, days_in_year }
-import ../rules/choices { Choices }
+import ../helpers { likely_choices, with_time }
+import ../rules/calendar { date_of, days_in_year }
+import ../rules/choices { Choices, Names }
 import ../rules/market { Story }
-import ../rules/presets { Preset }
-import ../rules/replay { replay }
-import ../rules/terms { Firm, Terms }
-import ./example { Example, Working }
+import ../rules/preview { Preview }
+import ./example { Example }
 
-// A firm's working on a date in 2027, as it's copied, but with single spaces.
-fn told(
-  choices: Choices,
-  story: Story,
-  date: Str,
-  times: [Time; 4] = [1, 1, 2, 2],
-  firm: Firm = :theirs,
-) -> List<Text> {
+// The example for a date in 2027, as it's copied, but with single spaces.
+fn told(choices: Choices, story: Story, date: Str) -> List<Text> {
   day = List.filled_by(days_in_year, at => "{date_of(at)}").find("2027-{date}")
     else panic("it's a business day")
-  terms = Terms { ..choices.terms(), times }
-  name = if firm == :theirs { "Birch" } else { "Alder" }
-  working = Working(terms, firm, name, replay(terms, story.market(), firm)[day], day)
-  lines = Example { date, workings: [working] }.plain_text().lines()
-  lines[2..].map(line => line.words().list().join(" "))
+  example = Example(Preview(choices, story.market()), day, Names { ours: "Alder", theirs: "Birch" })
+  example.plain_text().lines().map(line => line.words().list().join(" "))
 }
 
 fn expect_in_order(lines: [Text], wanted: [Text]) {
@@ -33,7 +23,7 @@ fn expect_in_order(lines: [Text], wanted: [Text]) {
 }
 
 test "in a shock, yesterday's call settles, and all that's uncovered is on its way" {
-  expect_in_order(told(Preset.strict.choices(), :shock, "10-06"), [
+  expect_in_order(told(with_time(:strict), :shock, "10-06"), [
     "Collateral that was called earlier settles today. Birch is called for $2,130,000, due on 7 October.",
     "Cash called 5 Oct $870,000.00 $870,000.00",
     "Government bonds called 5 Oct $887,755.11 $870,000.00",
@@ -43,7 +33,7 @@ test "in a shock, yesterday's call settles, and all that's uncovered is on its w
 }
 
 test "a call's parts settle on their own days, though those aren't valuation days" {
-  balanced = Preset.balanced.choices()
+  balanced = with_time(:balanced)
   expect_in_order(told(balanced, :storm, "01-27"), [
     "Birch is called for $600,000, due by 29 January.",
     "- Delivery called: $600,000.00",
@@ -67,7 +57,7 @@ test "a call's parts settle on their own days, though those aren't valuation day
 }
 
 test "a day goes from what settles to what's held, what's on its way, the call and what's uncovered" {
-  expect_in_order(told(Preset.balanced.choices(), :storm, "08-02"), [
+  expect_in_order(told(with_time(:balanced), :storm, "08-02"), [
     "Cash called 30 Jul $1,066,666.66 $1,066,666.66",
     "Government bonds called 30 Jul $1,088,435.38 $1,066,666.67",
     "- The collateral held counts for: $5,930,795.20",
@@ -81,19 +71,19 @@ test "a day goes from what settles to what's held, what's on its way, the call a
 }
 
 test "the year's last call is still on its way at year's end" {
-  expect_in_order(told(Preset.balanced.choices(), :storm, "12-31"), [
+  expect_in_order(told(with_time(:balanced), :storm, "12-31"), [
     "Collateral that was called earlier settles today. A return of $350,000 to Birch is called, due by 4 January 2028.",
     "The collateral held would sell for $3,669,322.96.",
   ])
 }
 
 test "what lapses is pointed out" {
-  expect_in_order(told(Preset.balanced.choices(), :shock, "04-14"), [
+  expect_in_order(told(with_time(:balanced), :shock, "04-14"), [
     "- Return called: $500,000.00",
     "Corporate bonds 16 Apr $165,635.68",
   ])
 
-  expect_in_order(told(Preset.balanced.choices(), :shock, "04-16"), [
+  expect_in_order(told(with_time(:balanced), :shock, "04-16"), [
     "Corporate bonds called 14 Apr $179,883.07 $165,492.42",
     "held before $179,883.07 $165,492.42",
     "held after $0.00 $0.00",
@@ -104,9 +94,10 @@ test "what lapses is pointed out" {
 }
 
 test "parts on their way are counted oldest first, less what would lapse" {
-  var choices = Preset.strict.choices()
+  var choices = with_time(:strict)
   choices.set(:rounding, false)
-  expect_in_order(told(choices, :shock, "06-21", times: [1, 3, 2, 2], firm: :ours), [
+  choices.times[1] = 3
+  expect_in_order(told(choices, :shock, "06-21"), [
     "Government bonds return called 17 Jun 22 Jun −$106,042.91",
     "Government bonds delivery called 18 Jun 23 Jun $158,418.50",
     "- Collateral needed: $136,308.69",
@@ -120,9 +111,10 @@ test "parts on their way are counted oldest first, less what would lapse" {
 }
 
 test "bonds that were called before a downgrade still settle, and cash with no time follows at once" {
-  var choices = Preset.balanced.choices()
+  var choices = with_time(:balanced)
   choices.set(:tighten(:cash_only), true)
-  expect_in_order(told(choices, :storm, "07-30", times: [0, 1, 2, 2]), [
+  choices.times[0] = 0
+  expect_in_order(told(choices, :storm, "07-30"), [
     "Collateral that was called earlier settles today. Birch delivers $3,200,000.",
     "Corporate bonds called 28 Jul $416,666.68 $383,333.34",
     "- Delivered at once: $3,200,000.00",
@@ -130,4 +122,17 @@ test "bonds that were called before a downgrade still settle, and cash with no t
     "- Left uncovered: $335,226.08",
     "None of what is uncovered is on its way.",
   ])
+}
+
+test "a day on which something settles never says that nothing moves" (seed: Int, story: Story) {
+  preview = Preview(likely_choices(seed), story.market())
+  for day in 0..days_in_year {
+    has_arrival = [preview.entries(:ours)[day], preview.entries(:theirs)[day]].any(
+      entry => entry.before != entry.opening
+    )
+    if not has_arrival { continue }
+    example = Example(preview, day, Names {})
+    said = (example.workings.map(working => working.outcome) + example.asides).join(" ")
+    expect said.contains("settles today") and not said.contains("Nothing moves")
+  }
 }

@@ -20,6 +20,7 @@ fn telltales(switch: Switch) -> List<Text> {
     :tighten(:no_minimum) => ["no longer"]
     :tighten(:daily_valuation) => ["every business day"]
     :tighten(:cash_only) => ["in cash"]
+    :settling => ["settle", "on their way", "lapse", "called", "business days"]
   }
 }
 

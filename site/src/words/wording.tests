@@ -3,7 +3,7 @@
 // worked example's to the cent. Wherever a cent turns on a rule, the sheet has to have given that
 // rule. If you reword a clause, make sure that what the model does for it is still what it says.
 import time
-import ../helpers { likely_choices }
+import ../helpers { likely_choices, with_time }
 import ../rules/choices { Choices, Names }
 import ../rules/market { Market, Story }
 import ../rules/presets { Preset }
@@ -20,7 +20,12 @@ type Valued = unsaid | each_day | on_weekday(Int) | at_month_end
 type Way = unsaid | up | down | nearest
 
 // `counts_for` is in hundredths of a percent.
-data Pile { asset: Int, counts_for: Int, worth: Int = 0 }
+data Pile { asset: Int, counts_for: Int, worth: Int = 0, time: Int? = none }
+
+// A part that has been called, for the pile at `at`.
+data Promise { at: Int, amount: Int, called: Int, due: Int }
+
+data Books { piles: List<Pile>, promises: List<Promise> = [] }
 
 // What the sheet asks of one firm.
 data Deal {
@@ -33,12 +38,26 @@ data Deal {
   ways: (Way, Way) = (:unsaid, :unsaid),  // For deliveries, and for returns.
   piles: List<Pile> = [],
   is_cash_only: Bool = false,
+  overridden_from: Int? = none,
   told: Set<Rule> = Set(),
 }
 
-type Rule = whole_holding | fractions | mix | odd_delivery | odd_return
+type Rule =
+  | whole_holding
+  | fractions
+  | mix
+  | odd_delivery
+  | odd_return
+  | same_day
+  | later
+  | fixed_parts
+  | due_first
+  | counted
+  | lapse
+  | earlier_parts
+  | earlier_assets
 
-// Puts # in place of each asset, weekday, sum and percentage, and returns their numbers.
+// Puts # in place of each asset, weekday, sum, percentage and time, and returns their numbers.
 fn blank_out(sentence: Str) -> (Text, List<Int>) {
   var text: Text = sentence, figures = List<Int>(), words = List<Text>()
   for names in [asset_names, day_names] {
@@ -46,6 +65,12 @@ fn blank_out(sentence: Str) -> (Text, List<Int>) {
       if text.contains(name) { figures.push(at) }
       text = text.replace(name, "#")
     }
+  }
+
+  for days in 1..=5 {
+    phrase = days.with_noun("business day", "business days")
+    if text.contains(phrase) { figures.push(days) }
+    text = text.replace(phrase, "#")
   }
 
   for word in text.split(' ') {
@@ -66,6 +91,12 @@ fn blank_out(sentence: Str) -> (Text, List<Int>) {
 fn Deal.round(edit self, step: Int, deliveries: Way, returns: Way) {
   @step = step
   @ways = (deliveries, returns)
+}
+
+fn Deal.set_time(edit self, asset: Int, days: Int) {
+  at = @piles.find_where(pile => pile.asset == asset)
+    else panic("only what may be given has a time")
+  @piles[at].time = days
 }
 
 fn Deal.read(edit self, sentence: Str, name: Str) {
@@ -107,11 +138,23 @@ fn Deal.read(edit self, sentence: Str, name: Str) {
       @told.add(:odd_delivery)
     "A return is worked out asset by asset, in the order above. Each gives its proportion, among itself and those after it, of what is still to be returned, less any fraction of a cent. The last gives the rest." =>
       @told.add(:odd_return)
+    "If a firm's collateral then counts for less than is needed, it delivers the difference that day. If it counts for more, the difference is returned that day." =>
+      @told.add(:same_day)
+    "If a firm's collateral then counts for less than is needed, a delivery of the difference is called. If it counts for more, a return of the difference is called." =>
+      @told.add(:later)
+    "Each asset's part of a delivery or a return is fixed on the day of the call, as a sum that it must count for. It settles after that asset's time, valuation day or not, at the price on the day that it settles." =>
+      @told.add(:fixed_parts)
+    "# will settle on the day of the call, straight after it." => @set_time(figures[0], 0)
+    "# will settle # after the call." => @set_time(figures[0], figures[1])
+    "Parts that are due on a valuation day settle before the valuation." => @told.add(:due_first)
+    "At a valuation, each asset counts as it would if its parts that are on their way all settled then, oldest first. The difference and every later step of the call, including the most that can be returned, go by that in place of what is held." =>
+      @told.add(:counted)
+    "If a holding has fallen to count for less than a part that is to be returned from it, all of the holding goes back, and the rest of that part lapses." =>
+      @told.add(:lapse)
 
     // The model always does what these say.
     "What a firm owes is the net sum that it would pay if all their trades ended that day." => {}
     "The collateral needed from a firm is what it owes above its threshold." => {}
-    "If a firm's collateral then counts for less than is needed, it delivers the difference that day. If it counts for more, the difference is returned that day." => {}
     else => expect sentence == "a sentence that the model knows"
   }
 }
@@ -129,12 +172,16 @@ fn Deal.read_override(edit self, sentence: Str) {
     "What it owes and its collateral are valued every business day." => @valued = :each_day
     "New deliveries have to be in cash. What it has already given still counts." =>
       @is_cash_only = true
+    "This section changes only the calls that are made from that day on. Earlier parts settle as they were called." =>
+      @told.add(:earlier_parts)
+    "A delivery that was called before that day is not a new one, so its parts settle even if they are not in cash." =>
+      @told.add(:earlier_assets)
     else => expect sentence == "a sentence that the model knows"
   }
 }
 
 // Returns a firm's deal before the downgrade, and after it.
-fn read_sheet(sheet: Sheet, name: Str) -> (Deal, Deal) {
+fn read_sheet(sheet: Sheet, name: Str, downgrade_day: Int) -> (Deal, Deal) {
   var usual = Deal {}, overrides = List<Text>()
   for section in sheet.sections {
     sentences = section.lines.map(line => line.text)
@@ -148,6 +195,7 @@ fn read_sheet(sheet: Sheet, name: Str) -> (Deal, Deal) {
 
   var later = copy usual
   if name == "Oak" {
+    if not overrides.is_empty() { later.overridden_from = downgrade_day }
     for sentence in overrides { later.read_override(sentence) }
   }
 
@@ -195,28 +243,91 @@ fn Deal.return_parts(self, piles: [Pile], amount: Int) -> List<Int> {
   parts + [amount - parts.sum()]
 }
 
-fn Deal.share_out(self, edit piles: List<Pile>, transfer: Int) {
+fn Deal.settle(self, edit pile: Pile, amount: Int) {
+  if pile.counts_for < 10_000 { expect @told.has(:whole_holding) and @told.has(:fractions) }
+  if pile.value() + amount < 0 {
+    expect @told.has(:lapse)
+    pile.worth = 0
+  } else {
+    pile.worth = ((pile.value() + amount) * 10_000).ceil_div(pile.counts_for)
+  }
+}
+
+fn Deal.settle_due(self, edit books: Books, day: Int) {
+  for promise in books.promises.filter(it => it.due == day) {
+    edit pile = books.piles[promise.at]
+    if promise.called < day and @values_on(day) { expect @told.has(:due_first) }
+    if @overridden_from is some(from) and promise.called < from { expect @told.has(:earlier_parts) }
+    if @is_cash_only and pile.asset != 0 and promise.amount > 0 {
+      expect @told.has(:earlier_assets)
+    }
+
+    @settle(edit pile, promise.amount)
+  }
+
+  books.promises.retain(it => it.due != day)
+}
+
+fn Deal.counted(self, books: Books) -> List<Pile> {
+  var piles = copy books.piles
+  for promise in books.promises {
+    expect @told.has(:counted)
+    @settle(edit piles[promise.at], promise.amount)
+  }
+
+  piles
+}
+
+fn Deal.time_of(self, pile: Pile) -> Int {
+  expect @told.has(:same_day) != @told.has(:later)
+  expect @told.has(:later) == @told.has(:fixed_parts)
+    and @told.has(:later) == (pile.time is not none)
+  pile.time else 0
+}
+
+// Makes a valuation's call, and returns its parts. None of them has settled yet.
+fn Deal.call(self, edit books: Books, day: Int, owed: Int) -> List<Promise> {
+  piles = @counted(books)
+  transfer = @transfer(owed, piles.sum(pile => pile.value()))
   if piles.size > 1 { expect @told.has(:mix) }
-  parts = if transfer < 0 {
+  amounts = if transfer < 0 {
     @return_parts(piles, -transfer).map(part => -part)
   } else {
     @delivery_parts(piles, transfer)
   }
 
-  for at, part in parts {
-    if part == 0 { continue }
-    edit pile = piles[at]
-    if pile.counts_for < 10_000 { expect @told.has(:whole_holding) and @told.has(:fractions) }
-    pile.worth = ((pile.value() + part) * 10_000).ceil_div(pile.counts_for)
+  var parts = List<Promise>()
+  for at, amount in amounts {
+    if amount != 0 {
+      parts.push(Promise { at, amount, called: day, due: day + @time_of(piles[at]) })
+    }
   }
+
+  books.promises.extend(parts)
+  parts
 }
 
-fn Valued.falls_on(self, dates: [time.Date], day: Int) -> Bool {
+fn Books.uncovered(self, owed: Int) -> Int { max(0, owed - @piles.sum(pile => pile.worth)) }
+
+fn Books.awaited(self, owed: Int) -> Int {
+  min(@uncovered(owed), @promises.filter(it => it.amount > 0).sum(it => it.amount))
+}
+
+// The year's business days, and those of the week after it.
+const dates: List<time.Date> = time.Date { year: 2027, month: 1, day: 4 }.through(time.Date {
+  year: 2028,
+  month: 1,
+  day: 7,
+}).filter(it => it.weekday() <= 5)
+
+fn Deal.values_on(self, day: Int) -> Bool { @gives and @valued.falls_on(day) }
+
+fn Valued.falls_on(self, day: Int) -> Bool {
   match self {
     :unsaid => panic("the sheet gives no valuation days")
     :each_day => true
     :on_weekday(weekday) => dates[day].weekday() == weekday
-    :at_month_end => dates.get(day + 1)?.month != dates[day].month
+    :at_month_end => dates[day + 1].month != dates[day].month
   }
 }
 
@@ -225,31 +336,26 @@ const elm_and_oak = Names { ours: "Elm", theirs: "Oak" }
 fn expect_year_as_worded(choices: Choices, market: Market, firm: Firm) {
   preview = Preview(choices, market)
   (name, sign) = if firm == :theirs { ("Oak", 1) } else { ("Elm", -1) }
-  (usual, later) = read_sheet(Sheet(preview.clauses, elm_and_oak), name)
-  first = time.Date { year: 2027, month: 1, day: 4 }
-  dates =
-    first.through(time.Date { year: 2027, month: 12, day: 31 }).filter(it => it.weekday() <= 5)
-
-  var piles = copy usual.piles
+  (usual, later) = read_sheet(Sheet(preview.clauses, elm_and_oak), name, market.downgrade_day)
+  var books = Books { piles: usual.piles }
   for day, quote in market.quotes {
-    for edit pile in piles {
+    for edit pile in books.piles {
       pile.worth =
         pile.worth * quote.prices[pile.asset] / market.quotes[max(0, day - 1)].prices[pile.asset]
     }
 
     deal = if day < market.downgrade_day { usual } else { later }
     owed = max(0, sign * quote.exposure)
-    var transfer = 0
-    if deal.gives and deal.valued.falls_on(dates, day) {
-      transfer = deal.transfer(owed, piles.sum(pile => pile.value()))
-      deal.share_out(edit piles, transfer)
-    }
+    deal.settle_due(edit books, day)
+    parts = if deal.values_on(day) { deal.call(edit books, day, owed) } else { [] }
+    deal.settle_due(edit books, day)
 
     entry = preview.entries(firm)[day]
-    expect (day, entry.transfer()) == (day, transfer)
+    expect (day, entry.transfer()) == (day, parts.sum(part => part.amount))
+    expect entry.last_due().map(due => Int(due)) == parts.map(part => part.due).max()
     expect entry.after.map(it => (Int(it.holding.asset), Int(it.holding.worth)))
-      == piles.map(pile => (pile.asset, pile.worth))
-    expect entry.uncovered() == max(0, owed - piles.sum(pile => pile.worth))
+      == books.piles.map(pile => (pile.asset, pile.worth))
+    expect entry.uncovered() == books.uncovered(owed) and entry.awaited() == books.awaited(owed)
   }
 }
 
@@ -266,57 +372,190 @@ test "the year goes as the sheet's English says, under extreme terms" (
   for firm in Firm.all { expect_year_as_worded(choices, story.market(), firm) }
 }
 
+const month_names = [
+  "Jan", "Feb", "Mar", "Apr", "May", "Jun", "Jul", "Aug", "Sep", "Oct", "Nov", "Dec",
+]
+
+// The numbers in a line, and then each of its dates, as a business day.
+fn numbers_in(line: Str) -> List<Int> {
+  var numbers = blank_out(line.replace("−", "")).1
+  if line.contains("−") { numbers[numbers.size - 1] *= -1 }
+  words = line.words().list()
+  for at, word in words {
+    month = 1 + (month_names.find(word) else continue)
+    year = if words.get(at + 1) == "2028" { 2028 } else { 2027 }
+    day = words[at - 1].to_int() else panic("a date has a day")
+    numbers.push(dates.find(time.Date { year, month, day }) else panic("it's a business day"))
+  }
+
+  numbers
+}
+
 // A step's own sum, and then the numbers in each of its lines.
-fn Working.figures(self, label: Str) -> (Int, List<List<Int>>)? {
+type Figures = (Int, List<List<Int>>)
+
+fn Working.figures(self, label: Str) -> Figures? {
   step = try @steps.first_where(it => it.label.starts_with(label))
   lines = step.columns?.lines else []
-  (step.cents, lines.map(line => blank_out("{line.label} {line.note} {line.cells.join(" ")}").1))
+  (step.cents, lines.map(line => numbers_in("{line.label} {line.note} {line.cells.join(" ")}")))
 }
+
+fn Working.noted(self, label: Str) -> List<Int> {
+  @steps
+    .filter(it => it.label.starts_with(label))
+    .flat_map(it => it.notes)
+    .flat_map(it => numbers_in(it))
+}
+
+fn row(numbers: [Int]) -> List<Int> { numbers }
 
 fn Pile.figures(self) -> List<Int> {
   if @counts_for == 10_000 { return [@asset, @worth, @worth] }
   [@asset, 10_000 - @counts_for, @worth, @value()]
 }
 
-fn valuation(piles: [Pile]) -> (Int, List<List<Int>>) {
+fn valuation(piles: [Pile]) -> Figures {
   (piles.sum(pile => pile.value()), piles.map(pile => pile.figures()))
 }
 
-// Takes what's owed and the market values held from the example, and works out all the rest.
-fn expect_transfer_as_worded(deal: Deal, working: Working) {
-  opening = working.figures("Less what its collateral") else panic("a call has its holdings")
-  before = deal.piles.map(pile => {
-    line = opening.1.first_where(it => it[0] == pile.asset)
-    Pile { ..pile, worth: line.map(it => it[it.size - 2]) else 0 }
-  })
-
-  expect opening == valuation(before.filter(pile => pile.worth > 0))
-  transfer = deal.transfer(working.steps[0].cents, opening.0)
-  var after = copy before, parts = List<List<Int>>()
-  deal.share_out(edit after, transfer)
-  for at, now in after {
-    was = before[at]
-    if now == was { continue }
-    parts.push([now.asset, (now.worth - was.worth).abs(), (now.value() - was.value()).abs()])
+fn movements(parts: [Promise], before: [Pile], after: [Pile]) -> Figures? {
+  if parts.is_empty() { return none }
+  var total = 0, lines = List<List<Int>>()
+  for part in parts.sorted_by(it => it.at) {
+    (was, now) = (before[part.at], after[part.at])
+    moved = (now.value() - was.value()).abs()
+    total += moved
+    lines.push([now.asset, (now.worth - was.worth).abs(), moved])
+    if part.called < part.due { lines[lines.size - 1].push(part.called) }
     if now.counts_for < 10_000 {
-      for held in [was, now] { parts.push([held.worth, held.value()]) }
+      for held in [was, now] { lines.push([held.worth, held.value()]) }
     }
   }
 
-  expect working.figures(if transfer > 0 { "Delivered" } else { "Returned" })
-    == some((transfer.abs(), parts))
-  expect working.figures("Its collateral then") == some(valuation(after))
+  (total, lines)
+}
+
+// The market values in a valuation's lines.
+fn read_piles(deal: Deal, held: Figures) -> List<Pile> {
+  deal.piles.map(pile => {
+    line = held.1.first_where(it => it[0] == pile.asset)
+    Pile { ..pile, worth: line.map(it => it[it.size - 2]) else 0 }
+  })
+}
+
+// Takes what's owed and the market values held from the example, and works out all the rest.
+fn expect_transfer_as_worded(deal: Deal, working: Working, day: Int) {
+  opening = working.figures("Less what its collateral") else panic("a call has its holdings")
+  before = read_piles(deal, opening)
+  expect opening == valuation(before.filter(pile => pile.worth > 0))
+
+  var books = Books { piles: before }
+  parts = deal.call(edit books, day, working.steps[0].cents)
+  deal.settle_due(edit books, day)
+  expect working.figures(if parts[0].amount > 0 { "Delivered" } else { "Returned" })
+    == movements(parts, before, books.piles)
+  expect working.figures("Its collateral then") == some(valuation(books.piles))
+}
+
+// What was held before the day's parts settled. Where there's no discount, that isn't spelled out.
+fn read_opening(deal: Deal, working: Working, held: Figures) -> List<Pile> {
+  var piles = read_piles(deal, held)
+  for (label, sign) in [("Delivered, from", 1), ("Returned, from", -1)] {
+    lines = working.figures(label)?.1 else []
+    for at, line in lines {
+      if line.size < 4 { continue }
+      edit pile = piles[piles.find_where(it => it.asset == line[0]) else panic("it may be given")]
+      pile.worth = if pile.counts_for < 10_000 {
+        lines[at + 1][0]
+      } else {
+        pile.worth - sign * line[1]
+      }
+    }
+  }
+
+  piles
+}
+
+fn expect_settling_as_worded(deal: Deal, edit books: Books, working: Working, day: Int) {
+  held = working.figures("The collateral held") else panic("a day has its holdings")
+  opening = read_opening(deal, working, held)
+  due = books.promises.filter(it => it.due == day).sorted_by(it => it.at)
+  books.piles = copy opening
+  deal.settle_due(edit books, day)
+  expect working.figures("Delivered, from")
+    == movements(due.filter(it => it.amount > 0), opening, books.piles)
+  expect working.figures("Returned, from")
+    == movements(due.filter(it => it.amount < 0), opening, books.piles)
+  expect held == valuation(books.piles.filter(pile => pile.worth > 0))
+
+  lapses = due
+    .map(it => row([opening[it.at].asset, -it.amount, -it.amount - opening[it.at].value()]))
+    .filter(line => line[2] > 0)
+  expect working.figures("Lapses")
+    == if lapses.is_empty() { none } else { some((lapses.sum(line => line[2]), lapses)) }
+
+  waiting = books.promises.map(it => row([opening[it.at].asset, it.amount, it.called, it.due]))
+  expect working.figures("On its way")
+    == if waiting.is_empty() { none } else { some((waiting.sum(line => line[1]), waiting)) }
+}
+
+fn expect_call_as_worded(deal: Deal, edit books: Books, working: Working, day: Int, owed: Int) {
+  (before, counted) = (copy books.piles, deal.counted(books))
+  total = counted.sum(pile => pile.value())
+  lapsing = total - before.sum(pile => pile.value()) - books.promises.sum(it => it.amount)
+  var lines = List<List<Int>>()
+  if not books.promises.is_empty() {
+    for at, pile in before { lines.push([pile.asset, pile.value(), counted[at].value()]) }
+  }
+
+  expect working.figures("Less what its collateral") == some((total, lines))
+  expect working.noted("Less what its collateral") == [lapsing].filter(it => it > 0)
+
+  parts = deal.call(edit books, day, owed)
+  transfer = parts.sum(part => part.amount)
+  label = if transfer > 0 {
+    "Delivery called"
+  } else if transfer < 0 {
+    "Return called"
+  } else {
+    "Called"
+  }
+
+  expect working.figures(label)
+    == some((transfer.abs(), parts.map(it => row([before[it.at].asset, it.amount.abs(), it.due]))))
+
+  deal.settle_due(edit books, day)
+  at_once = movements(parts.filter(it => it.due == day), before, books.piles)
+  expect working.figures(if transfer > 0 { "Delivered at once" } else { "Returned at once" })
+    == at_once
+  expect working.figures("The collateral then") == at_once.map(_ => valuation(books.piles))
+}
+
+// With time to settle, the reader also keeps a note of the parts that they've worked out so far.
+fn expect_day_as_worded(deal: Deal, edit books: Books, working: Working, day: Int, name: Str) {
+  owed = working.figures("{name} owes")?.0 else panic("a day has its debt")
+  expect_settling_as_worded(deal, edit books, working, day)
+  if deal.values_on(day) { expect_call_as_worded(deal, edit books, working, day, owed) }
+  expect working.figures("Left uncovered")?.0 == books.uncovered(owed)
+  expect working.noted("Left uncovered")
+    == [books.piles.sum(pile => pile.worth), books.awaited(owed)].filter(it => it > 0)
 }
 
 fn expect_examples_as_worded(choices: Choices, market: Market) {
   preview = Preview(choices, market)
   for (firm, name) in [(Firm.theirs, "Oak"), (Firm.ours, "Elm")] {
-    (usual, later) = read_sheet(Sheet(preview.clauses, elm_and_oak), name)
+    (usual, later) = read_sheet(Sheet(preview.clauses, elm_and_oak), name, market.downgrade_day)
+    var books = Books { piles: usual.piles }
     for day, entry in preview.entries(firm) {
-      if entry.transfer() == 0 { continue }
+      if entry.transfer() == 0 and books.promises.is_empty() { continue }
       working = Example(preview, day, elm_and_oak).workings.first_where(it => it.firm == firm)
-        else panic("a transfer has a working")
-      expect_transfer_as_worded(if day < market.downgrade_day { usual } else { later }, working)
+        else panic("a transfer has a working until it has settled")
+      deal = if day < market.downgrade_day { usual } else { later }
+      if deal.told.has(:same_day) {
+        expect_transfer_as_worded(deal, working, day)
+      } else {
+        expect_day_as_worded(deal, edit books, working, day, name)
+      }
     }
   }
 }
@@ -325,7 +564,7 @@ test "a calculator gets every figure of each transfer, under the presets" (
   preset: Preset,
   story: Story,
 ) {
-  expect_examples_as_worded(preset.choices(), story.market())
+  expect_examples_as_worded(each(preset.choices(), with_time(preset)), story.market())
 }
 
 test "a calculator gets every figure of each transfer, under likely terms" (

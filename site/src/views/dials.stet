@@ -1,11 +1,12 @@
 // The figures that the form sets, each by typing or with a slider.
 import ../rules/assets { Asset, max_discount, percent }
+import ../rules/calendar { max_time }
 import ../rules/choices { Choices }
 import ../rules/money { dollar, max_amount, thousand }
 import ../rules/terms { Firm }
-import ../words/figures { dollars, percentage, read_amount, read_discount }
+import ../words/figures { days, dollars, percentage, read_amount, read_discount, read_time }
 
-pub type Dial = threshold(Firm) | lower_threshold | minimum | step | discount(Asset)
+pub type Dial = threshold(Firm) | lower_threshold | minimum | step | discount(Asset) | time(Asset)
 
 pub fn Dial.get(self, choices: Choices) -> Int {
   match self {
@@ -15,6 +16,7 @@ pub fn Dial.get(self, choices: Choices) -> Int {
     :minimum => choices.minimum
     :step => choices.rounding.step
     :discount(asset) => choices.discount(asset)
+    :time(asset) => choices.time(asset)
   }
 }
 
@@ -27,15 +29,21 @@ pub fn Dial.set(self, edit choices: Choices, figure: Int) {
     :minimum => choices.minimum = figure
     :step => choices.rounding.step = figure
     :discount(asset) => choices.discounts[Int(asset)] = figure
+    :time(asset) => choices.times[Int(asset)] = figure
   }
 }
 
 pub fn Dial.write(self, figure: Int) -> Text {
-  if self is :discount(_) { percentage(figure) } else { dollars(figure) }
+  match self {
+    :discount(_) => percentage(figure)
+    :time(_) => days(figure)
+    else => dollars(figure)
+  }
 }
 
 pub fn Dial.read(self, typed: Str) -> Int? {
   if self is :discount(_) { return try read_discount(typed) }
+  if self is :time(_) { return try read_time(typed) }
   amount = try read_amount(typed)
   if amount < @least() { none } else { amount }
 }
@@ -49,6 +57,7 @@ pub fn Dial.advice(self) -> Text {
     return "Enter 0% to {percentage(max_discount)}, to two decimal places."
   }
 
+  if self is :time(_) { return "Enter 0 to {max_time} whole business days." }
   "Enter {dollars(@least())} to {dollars(max_amount)} in whole cents, as in 250,000 or 1.5m."
 }
 
@@ -58,6 +67,7 @@ pub fn Dial.stops(self) -> List<Int> {
     :threshold(_) | :lower_threshold => List.filled_by(41, at => at * 250 * thousand)
     :minimum => List.filled_by(41, at => at * 50 * thousand)
     :discount(_) => List.filled_by(101, at => at * percent / 2)
+    :time(_) => List.filled_by(max_time + 1, at => at)
     :step => usual_steps.map(step => step * dollar)
   }
 }

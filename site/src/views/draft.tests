@@ -1,5 +1,5 @@
 import test_tabs { BoundingBox, BrowserTab, css, open_tab, wait }
-import ../helpers { link_to }
+import ../helpers { link_to, with_time }
 import ../rules/choices { Choices, Names }
 import ../rules/presets { Preset }
 
@@ -58,7 +58,12 @@ test "the page and the copy have the same words, and none of them are the pinned
   names = Names { ours: "Elm", theirs: "Oak" }
   left_over = Choices { ..Preset.balanced.choices(), names }
   both_called = Choices { ..Preset.strict.choices(), names, schedule: :monthly }
-  for (choices, day, workings, asides) in [(left_over, 82, 1, 1), (both_called, 84, 2, 0)] {
+  waiting = Choices { ..with_time(:balanced), names }
+  for (choices, day, workings, asides) in [
+    (left_over, 82, 1, 1),
+    (both_called, 84, 2, 0),
+    (waiting, 150, 1, 1),
+  ] {
     tab.visit(link_to(choices))
     tab.type("Day", "{day}")
     tab.click("Copy the text")

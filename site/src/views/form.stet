@@ -24,6 +24,7 @@ pub view Form() {
     <Thresholds/>
     <Transfers/>
     <Assets/>
+    <Settling/>
     <Downgrade/>
     <Firms/>
   </section>
@@ -120,6 +121,22 @@ view Assets() {
       />
       if editing.choices.is_locked(:accept(asset)) {
         <small class="note">"At least one asset has to be acceptable."</small>
+      }
+    }
+  </Group>
+}
+
+view Settling() {
+  <Group
+    title="Time to settle"
+    hint="Collateral can take some business days to arrive, or to go back."
+  >
+    <Toggle switch={:settling} label="Allow time to settle"/>
+    if editing.choices.is_on(:settling) {
+      for asset in Asset.all if editing.choices.is_on(:accept(asset)) {
+        <FigureField dial={:time(asset)} label="Time for {asset.noun}">
+          "For {asset.noun}"
+        </FigureField>
       }
     }
   </Group>

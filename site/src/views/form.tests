@@ -1,5 +1,6 @@
 import test_tabs { BrowserTab, css, open_tab, role }
 import ../helpers { corners }
+import ../rules/assets { Asset }
 import ../rules/market { Story }
 
 with test_tabs
@@ -150,7 +151,15 @@ test "each field shows its own figure, and puts it in its own clause" {
 
 test "each switch takes away its own clause, and brings it back" {
   tab = open_tab("/")
-  for label in ["Listed shares", "No minimum transfer", "Deliver only cash"] { tab.click(label) }
+  for label in [
+    "Listed shares",
+    "No minimum transfer",
+    "Deliver only cash",
+    "Allow time to settle",
+  ] {
+    tab.click(label)
+  }
+
   whole_sheet = tab.texts(css(".paper"))
   switches = [
     ("Both firms give collateral", "Each firm gives"),
@@ -161,6 +170,7 @@ test "each switch takes away its own clause, and brings it back" {
     ("Government bonds", "Government bonds may be given"),
     ("Corporate bonds", "Corporate bonds may be given"),
     ("Listed shares", "Listed shares may be given"),
+    ("Allow time to settle", "will settle"),
     ("Tighten its terms", "below investment grade"),
     ("Lower threshold", "Its threshold falls"),
     ("No minimum transfer", "no longer applies"),
@@ -212,4 +222,74 @@ test "the sheet says what a discount is taken from, and where odd cents go, only
   expect not says(tab, "odd cents") and says(tab, "A return is worked out asset by asset")
   tab.click("Round transfers")
   expect says(tab, "odd cents")
+}
+
+fn enter(tab: BrowserTab, field: Str, typed: Str) {
+  tab.type(field, typed)
+  tab.press("enter")
+}
+
+test "each acceptable asset has its own time, while time is allowed" {
+  tab = open_tab("/")
+  for preset in ["Strict", "Balanced", "Relaxed"] {
+    tab.click(preset)
+    expect not tab.is_checked("Allow time to settle") and not tab.is_visible("Time for cash")
+  }
+
+  tab.click("Allow time to settle")
+  expect tab.count(css(".form [aria-pressed=true]")) == 0
+  expect Asset.all.map(asset => tab.value("Time for {asset.noun}"))
+    == ["1 day", "1 day", "2 days", "2 days"]
+  for asset in Asset.all {
+    tab.type("Time for {asset.noun}, slider", "{5 - Int(asset)}")
+  }
+
+  for asset in Asset.all {
+    expect says(tab, "{asset.label} will settle {5 - Int(asset)} business days after")
+  }
+
+  tab.click("Undo")
+  expect tab.value("Time for corporate bonds") == "2 days"
+}
+
+test "a time that isn't 0 to 5 whole days is refused" {
+  tab = open_tab("/")
+  tab.click("Allow time to settle")
+  for typed in ["6", "1.5", "-1"] {
+    enter(tab, "Time for cash", typed)
+    expect tab.texts(role(:alert))
+      == ["“{typed}” won't do, so it's still 1 day. Enter 0 to 5 whole business days."]
+    expect tab.value("Time for cash") == "1 day" and says(tab, "Cash will settle 1 business day")
+  }
+}
+
+test "an asset that's switched off keeps its time, over a reload and in a link" {
+  tab = open_tab("/")
+  tab.click("Allow time to settle")
+  enter(tab, "Time for corporate bonds", "4")
+  tab.click("Corporate bonds")
+  expect not says(tab, "Corporate") and not says(tab, "4 business days")
+  expect not tab.is_visible("Time for corporate bonds")
+
+  tab.reload()
+  tab.click("Copy link")
+  link = tab.copied() else panic("the link was copied")
+  for reader in [tab, open_tab("/#{link.cut('#').1 else ""}", browser: "other")] {
+    reader.click("Corporate bonds")
+    expect reader.value("Time for corporate bonds") == "4 days"
+    expect says(reader, "Corporate bonds will settle 4 business days after the call.")
+  }
+}
+
+test "one day's wait leaves far more uncovered in a shock, and no wait changes nothing" {
+  tab = open_tab("/")
+  for label in ["Strict", "Sudden shock"] { tab.click(label) }
+  shown = css(".paper, .example, .scores")
+  without = tab.texts(shown)
+  tab.click("Allow time to settle")
+  expect tab.texts(css("[data-score=worst] dd")) == ["$2.01m", "on 6 Oct"]
+  expect tab.texts(css("[data-score=calls] .score")) == ["205"]
+
+  for field in ["Time for cash", "Time for government bonds"] { enter(tab, field, "0") }
+  expect tab.texts(css("[data-score=worst] .score")) == ["$84k"] and tab.texts(shown) == without
 }

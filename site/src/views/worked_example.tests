@@ -182,7 +182,10 @@ test "the lines for assets stay in columns at any width, even with the largest s
     choices.discounts = [max_discount; 4]
   }
 
+  choices.set(:settling, each(false, true))
+  choices.times = [0, 1, 5, 5]
   tab = open_tab(link_to(choices))
+  if choices.rounding.step == max_amount { tab.type("Day", "17") } else { tab.type("Day", "259") }
   for width in [320, 360, 390, 430, 900, 1232] {
     tab.resize(width, 800)
     expect_columns_fit(tab)

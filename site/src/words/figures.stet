@@ -1,7 +1,7 @@
 // How sums, percentages and dates are written, and how typed ones are read.
 import zone
 import ../rules/assets { Discount }
-import ../rules/calendar { Day, DueDay, date_of, last_day }
+import ../rules/calendar { Day, DueDay, Time, date_of, last_day }
 import ../rules/money { Amount, dollar, million, thousand }
 
 type Hundredths = Decimal(2)
@@ -37,6 +37,8 @@ fn divide_to_nearest(number: Int, unit: Int) -> Int { (number + unit / 2) / unit
 fn hundredths(count: Int) -> Text { Hundredths.units(count).text().without_trailing_zeros() }
 
 pub fn percentage(discount: Int) -> Text { "{hundredths(discount)}%" }
+
+pub fn days(count: Int) -> Text { count.with_noun("day", "days") }
 
 pub fn long_date(day: Day) -> Text { format_day("%A %-d %B %Y", day) }
 pub fn short_date(day: DueDay) -> Text { format_day("%-d %b", day) + next_year(day) }
@@ -83,4 +85,11 @@ const digit_set = ascii_set("0123456789")
 pub fn read_discount(typed: Str) -> Discount? {
   number = typed.trim().strip_suffix("%") else typed
   Discount.of((try Hundredths.read(number.trim())).units)
+}
+
+// Reads a time such as "2", "2 days" or "1 business day".
+pub fn read_time(typed: Str) -> Time? {
+  lower = typed.trim().lower_ascii()
+  unit = ["business days", "business day", "days", "day"].first_where(it => lower.ends_with(it))
+  Time.of(try lower[..lower.size - (unit?.size else 0)].trim().parse_digits(10))
 }

@@ -41,3 +41,13 @@ test "a brief sum is never rounded" (amount: Amount) {
     expect read_amount(brief(cents)).map(it => Int(it)) == cents
   }
 }
+
+test "a time is 0 to 5 whole days" (time: Time) {
+  for typed in ["{time}", " {time} ", days(time), "{time} Business Days"] {
+    expect read_time(typed) == time
+  }
+
+  for typed in ["", "days", "6", "1.5", "-1", "1,0", "2 weeks", "1k", "9".repeat(30)] {
+    expect read_time(typed) is none
+  }
+}

@@ -13,6 +13,7 @@
   --cover-fill: light-dark(#2a9d9438, #4fc4bd38);
   --uncovered: light-dark(#bf3f17, #ff9068);
   --uncovered-fill: light-dark(#f2703fb0, #f2703fa8);
+  --awaited: light-dark(#5c1a05, #ffe9df);
   --pinned: light-dark(#6b46c1, #b9a1f5);
   --returned: light-dark(#9a6b12, #e0b252);
 }

@@ -8,4 +8,8 @@
 @media (min-width: 56rem) {
   .call-list :global(tr > :nth-child(2)) { min-width: 5rem; padding-left: 0.5rem }
   .firm { display: block; padding-block: 0.25rem }
+
+  /* A fifth column has to fit in the same room. */
+  .call-list.with-times :global(tr > *) { min-width: 0; padding-inline: 0.25rem; font-size: 0.8125rem }
+  .with-times .firm { min-width: 3.25rem }
 }

@@ -46,21 +46,25 @@ pub view CallsPanel() {
 
 view CallList(on.open: Day) {
   live rows = ledger.rows_of(editing.preview, editing.choices.names)
+  live allows_time = editing.choices.is_on(:settling)
   live columns = [
     column("day", "Date"),
     column("firm", "Firm", cell_class: "wrap"),
     column("way", "Call"),
     column("amount", "Amount", cell_class: "card-top"),
-  ]
+    column("settles", "Settles", cell_class: "wrap"),
+  ].filter(it => it.field != "settles" or @allows_time)
   live table = data_table.table(@rows, row => row.id, @columns, default_sort: "day")
 
-  <div class="call-list">
+  <div class="call-list" class.with-times={@allows_time}>
     <div class="row">
       <p class="muted">"Choose a call to see its working."</p>
       <button
         class="small end"
         disabled={@rows.is_empty()}
-        on.click={Files.download(File([ledger.to_csv(@rows)], "collateral-calls.csv"))}
+        on.click={Files.download(
+          File([ledger.to_csv(@rows, @allows_time)], "collateral-calls.csv")
+        )}
       >
         <Icon name={icons.download}/>"Download CSV"
       </button>
@@ -77,6 +81,7 @@ view CallList(on.open: Day) {
           </button>
           "firm" => <span class="firm">{row.firm}</span>
           "amount" => <span class="amount">{exact(row.amount)}</span>
+          "settles" => "{short_date(row.settles)}"
           else => "{@table.cell_text(row, field)}"
         }
       }

@@ -30,6 +30,8 @@ path { fill: none; vector-effect: non-scaling-stroke; stroke-linejoin: round }
 .cover { fill: var(--cover-fill) }
 .cover-edge { stroke: var(--cover); stroke-width: 1.25 }
 .uncovered { fill: var(--uncovered-fill) }
+.awaited { fill: var(--awaited) }
+.stripes { mask-image: repeating-linear-gradient(135deg, #000 0 1.5px, transparent 1.5px 3.5px) }
 .threshold { stroke: var(--foreground); stroke-dasharray: 5 4; opacity: 0.55 }
 .pinned { stroke: var(--pinned); stroke-width: 1.75; stroke-dasharray: 2 2 }
 .deliveries, .returns { stroke-width: clamp(1.5px, 0.2vw, 3px); stroke-linecap: round }
@@ -67,6 +69,7 @@ path { fill: none; vector-effect: non-scaling-stroke; stroke-linejoin: round }
 .key-debt { border-top: 2px solid var(--foreground) }
 .key-cover { height: 0.7rem; background: var(--cover-fill); border-top: 2px solid var(--cover) }
 .key-uncovered { height: 0.7rem; background: var(--uncovered-fill) }
+.key-awaited { height: 0.7rem; background: repeating-linear-gradient(135deg, var(--awaited) 0 1.5px, transparent 1.5px 3.5px), var(--uncovered-fill) }
 .key-pinned { border-top: 2px dotted var(--pinned) }
 .key-threshold { border-top: 1px dashed var(--foreground) }
 

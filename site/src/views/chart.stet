@@ -38,6 +38,9 @@ pub view Legend() {
     <li><i class="key-debt"></i>"Owed"</li>
     <li><i class="key-cover"></i>"Collateral at market value"</li>
     <li><i class="key-uncovered"></i>"Uncovered"</li>
+    if editing.preview.terms.has_wait() {
+      <li><i class="key-awaited"></i>"Uncovered, but on its way"</li>
+    }
     if editing.preview.terms.their_threshold is not none {
       <li><i class="key-threshold"></i>"Threshold"</li>
     }
@@ -54,7 +57,28 @@ pub view Thumbnail() {
         <path class="uncovered" d={plot.uncovered_area(editing.preview.entries(firm), firm)}/>
       }
     </svg>
+    <Awaited/>
   </div>
+}
+
+// A pattern would stretch with the drawing, so this is a layer of its own, masked into stripes.
+view Awaited() {
+  if editing.preview.terms.has_wait() {
+    <svg
+      class="stripes"
+      viewBox="0 {@top} {last_day} {@height}"
+      preserveAspectRatio="none"
+      aria-hidden="true"
+    >
+      for firm in Firm.all {
+        <path
+          class="awaited"
+          data-firm={firm}
+          d={plot.awaited_area(editing.preview.entries(firm), firm)}
+        />
+      }
+    </svg>
+  }
 }
 
 view Levels() {
@@ -73,6 +97,7 @@ view Levels() {
       for firm in Firm.all { <Side firm={firm}/> }
       <path class="debt" d={plot.debt_line(editing.preview)}/>
     </svg>
+    <Awaited/>
     for firm in Firm.all {
       <div class="edge" data-firm={firm}>
         <span class="owes" data-firm={firm}>"{name_of(firm, editing.choices.names)} owes"</span>

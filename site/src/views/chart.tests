@@ -1,5 +1,5 @@
 import test_tabs { BrowserTab, css, open_tab }
-import ../helpers { corners, likely_choices, link_to }
+import ../helpers { corners, likely_choices, link_to, with_time }
 import ../rules/choices { Choices }
 import ../rules/market { Story }
 import ../rules/presets { Preset }
@@ -124,11 +124,16 @@ fn line(preview: Preview, firm: Firm, cents: fn(Entry) -> Int) -> List<(Int, Int
 
 // A shape has to have these corners, and none of them may be cut off by its chart's frame.
 fn expect_shape(tab: BrowserTab, chart: Str, shape: Str, expected: [(Int, Int)]) {
-  frame = tab.attribute(css("{chart} svg"), "viewBox") else panic("the chart has a frame")
+  frame =
+    tab.attribute(css("{chart} svg:has({shape})"), "viewBox") else panic("the chart has a frame")
   edges = frame.split(' ').list().filter_map(word => word.to_int())
   [0, upper_edge, 259, depth] = edges else panic("the frame spans the year")
   expect corners(tab, "{chart} {shape}") == expected
   expect expected.all(corner => upper_edge <= -corner.1 <= upper_edge + depth)
+}
+
+fn deliveries_on_their_way(entry: Entry) -> Int {
+  entry.after.flat_map(it => it.on_its_way).filter(part => part.amount > 0).sum(part => part.amount)
 }
 
 fn expect_levels(tab: BrowserTab, firm: Firm, preview: Preview, pinned: Preview) {
@@ -145,6 +150,17 @@ fn expect_levels(tab: BrowserTab, firm: Firm, preview: Preview, pinned: Preview)
   // The small chart has just two shapes for each firm, in turn.
   expect_shape(tab, ".thumbnail", ".cover:nth-child({2 * Int(firm) + 1})", cover)
   expect_shape(tab, ".thumbnail", ".uncovered:nth-child({2 * Int(firm) + 2})", shade)
+
+  if preview.terms.has_wait() {
+    stripes = line(
+      preview,
+      firm,
+      entry => min(entry.owed, entry.cover() + deliveries_on_their_way(entry)),
+    ) + line(preview, firm, entry => min(entry.owed, entry.cover())).reversed()
+    for chart in [".levels", ".thumbnail"] { expect_shape(tab, chart, ".awaited{side}", stripes) }
+  } else {
+    expect tab.count(css(".awaited, .key-awaited")) == 0
+  }
 
   // A threshold that the debt never nears may be outside the frame.
   if preview.terms.threshold_of(firm) is none {
@@ -196,4 +212,18 @@ test "the frame makes room for pinned collateral that's far above the present te
   tab.resize(360, 740)
   for label in ["Pin to compare", "Strict"] { tab.click(label) }
   expect_drawn(tab, :storm, Preset.strict.choices(), deep)
+}
+
+test "what's uncovered but on its way is striped, and the legend names it" {
+  tab = open_tab(link_to(with_time(:balanced)))
+  tab.resize(360, 740)
+  tab.click("Pin to compare")
+  expect tab.texts(css(".legend li:has(.key-awaited)")) == ["Uncovered, but on its way"]
+  expect_drawn(tab, :storm, with_time(:balanced), with_time(:balanced))
+
+  // On 27 January nothing is held yet, and on 2 August $1,616,666.67 is on its way.
+  stripes = corners(tab, ".levels .awaited[data-firm=theirs]")
+  expect [17, 150].map(day => (stripes[519 - day].1, stripes[day].1)) == [(0, 600), (6086, 7703)]
+  [drawing, layer] = tab.bounding_boxes(css(".levels svg")) else panic("there are two layers")
+  expect layer == drawing
 }

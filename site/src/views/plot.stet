@@ -77,6 +77,13 @@ pub fn uncovered_area(entries: [Entry], firm: Firm) -> Text {
   "{path(out + back)} Z"
 }
 
+// The part of the uncovered area that's next to the collateral, as deep as what's on its way.
+pub fn awaited_area(entries: [Entry], firm: Firm) -> Text {
+  out = points(entries, firm, entry => entry.owed - entry.uncovered() + entry.awaited())
+  back = points(entries, firm, entry => entry.owed - entry.uncovered()).reversed()
+  "{path(out + back)} Z"
+}
+
 pub fn threshold_line(entries: [Entry], firm: Firm) -> Text {
   path(points(entries, firm, entry => entry.duties.limits.threshold else 0))
 }

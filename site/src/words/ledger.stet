@@ -1,7 +1,8 @@
 // The year's calls, as rows for a table or a spreadsheet.
 import csv
 import fields
-import ../rules/calendar { Day, date_of }
+import ../rules/assets { value_of }
+import ../rules/calendar { Day, DueDay, date_of }
 import ../rules/choices { Names }
 import ../rules/preview { Preview }
 import ../rules/settling { held_value }
@@ -20,6 +21,8 @@ pub data Row {
   owed: Int,
   needed: Int,
   held: Int,
+  counted: Int,
+  settles: DueDay,
 }
 
 pub Row is fields.Fields
@@ -40,6 +43,8 @@ pub fn rows_of(preview: Preview, names: Names) -> List<Row> {
         owed: entry.owed,
         needed: call.needed,
         held: entry.before.sum(held_value),
+        counted: entry.counted.sum(value_of),
+        settles: entry.last_due() else panic("a transfer has a part"),
       })
     }
   }
@@ -47,13 +52,20 @@ pub fn rows_of(preview: Preview, names: Names) -> List<Row> {
   rows.sorted_by(row => row.day)
 }
 
-pub fn to_csv(rows: [Row]) -> Text {
+pub fn to_csv(rows: [Row], allows_time: Bool) -> Text {
   var writer = csv.Writer.for_people(',')
-  writer.write_row(["Date", "Firm", "Call", "Amount", "Owed", "Needed", "Held before"])
+  var headings: List<Text> = ["Date", "Firm", "Call", "Amount", "Owed", "Needed", "Held before"]
+  if allows_time { headings.extend(["Counted", "Settles"]) }
+  writer.write_row(headings)
   for row in rows {
     for cell in ["{date_of(row.day)}", row.firm, row.way] { writer.write_cell(cell) }
     for cents in [row.amount, row.owed, row.needed, row.held] {
       writer.write_cell(Usd.units(cents).text())
+    }
+
+    if allows_time {
+      writer.write_cell(Usd.units(row.counted).text())
+      writer.write_cell("{date_of(row.settles)}")
     }
 
     writer.end_row()

@@ -37,6 +37,13 @@ pub fn Holding.new(asset: Asset, discount: Discount, worth: Cents) -> Holding {
 pub fn Holding.settled(self, part: Int) -> Holding {
   claim is_settled(part, self, result)
 
+  // A delivery never takes collateral away, and a return never takes more than its part.
+  claim if part >= 0 {
+    result.worth >= @worth
+  } else {
+    result.worth <= @worth and result.value >= @value + part
+  }
+
   if part == 0 { return self }
   value = max(0, @value + part)
   Holding { ..self, value, worth: (value * whole).ceil_div(whole - @discount) }

@@ -1,10 +1,11 @@
 // What someone who holds the term sheet can count on in the replayed year. Each promise goes from a
 // Preview's clauses straight to its days, so none takes `Terms.duties` or `is_true_of` on trust.
 import ./assets { Accepted, value_of }
-import ./calendar { Day, Schedule }
+import ./calendar { Day, Schedule, Time }
 import ./calls { Limits, Rounding, follows }
 import ./money { Amount }
 import ./preview { Preview }
+import ./settling { held_value }
 import ./terms { Firm }
 
 // Whether the sheet's downgrade section applies.
@@ -113,4 +114,55 @@ pub proof fn cash_only_is_on_the_sheet(preview: Preview, firm: Firm, day: Day) {
 
   claim preview.entries(firm)[day].duties.is_cash_only
     == (is_overridden(preview, firm, day) and preview.clauses.has(:cash_only))
+}
+
+// Each part is due as long after its call as the sheet says, or that day if the sheet says that.
+pub proof fn parts_take_the_sheets_time(
+  preview: Preview,
+  firm: Firm,
+  day: Day,
+  at: Int,
+  time: Time,
+) {
+  require day < preview.market.quotes.size and 0 <= at < preview.entries(firm)[day].parts.size
+
+  spec entry = preview.entries(firm)[day]
+  spec is_stated = if preview.clauses.has(:transfers) {
+    time == 0
+  } else {
+    preview.clauses.has(:time(entry.before[at].holding.asset, time))
+  }
+
+  claim entry.parts[at].called == day and (entry.parts[at].due == day + time) == is_stated
+}
+
+// Where the sheet promises a transfer that day, nothing is ever on its way. A call goes by what's
+// held, and changes what that counts for by exactly its transfer.
+pub proof fn a_transfer_that_day_is_kept(preview: Preview, firm: Firm, day: Day) {
+  require day < preview.market.quotes.size and preview.clauses.has(:transfers)
+
+  spec entry = preview.entries(firm)[day]
+
+  claim entry.before == entry.opening
+    and every position in entry.after { position.on_its_way.is_empty() }
+  claim entry.call is none or entry.counted.sum(value_of) == entry.before.sum(held_value)
+  claim entry.after.sum(held_value) == entry.before.sum(held_value) + entry.transfer()
+
+  prove every at in 0..entry.opening.size {
+    preview.terms.time_for(entry.opening[at].holding.asset) == 0
+  }
+
+  prove every at in 0..entry.opening.size {
+    entry.opening[at].on_its_way.is_empty() and entry.before[at] == entry.opening[at]
+  }
+
+  if entry.call is not none {
+    prove every at in 0..entry.before.size {
+      entry.counted[at].value == entry.before[at].holding.value
+    }
+
+    prove every at in 0..entry.before.size {
+      entry.after[at].holding.value == entry.before[at].holding.value + entry.parts[at].amount
+    }
+  }
 }

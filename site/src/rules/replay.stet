@@ -5,7 +5,8 @@ import ./calls { Call, follows, work_out }
 import ./market { Market, Quote }
 import ./money { Cents }
 import ./settling {
-  Part, Position, held_value, held_worth, settles_what_is_due, takes_on, would_count_for,
+  Part, Position, amount_of, are_queued, calling_loses_nothing, has_no_lapse, held_and_on_its_way,
+  held_worth, settles_what_is_due, settling_loses_nothing, takes_on, would_count_for,
 }
 import ./terms { Duties, Firm, Terms }
 
@@ -66,7 +67,7 @@ fn play_day(
   day: Day,
   take opening: List<Position>,
 ) -> Entry {
-  proved require are_accepted(opening, terms.accepted)
+  proved require are_accepted(opening, terms.accepted) and are_timely(opening, terms, day, day)
   claim result.opening == old opening
   claim obeys(result, terms, market, firm, day)
 
@@ -144,6 +145,17 @@ spec fn are_accepted(positions: [Position], accepted: [Accepted]) -> Bool {
   }
 }
 
+spec fn are_timely(positions: [Position], terms: Terms, day: Int, first_due: Int) -> Bool {
+  every at in 0..positions.size {
+    are_queued(
+      positions[at].on_its_way,
+      terms.time_for(positions[at].holding.asset),
+      day,
+      first_due,
+    )
+  }
+}
+
 // What's due settles first. Then there's a call on each valuation day, and on no other.
 spec fn obeys(entry: Entry, terms: Terms, market: Market, firm: Firm, day: Day) -> Bool {
   duties = terms.duties(firm, day >= market.downgrade_day)
@@ -154,6 +166,9 @@ spec fn obeys(entry: Entry, terms: Terms, market: Market, firm: Firm, day: Day) 
     and are_accepted(entry.opening, terms.accepted)
     and are_accepted(entry.before, terms.accepted)
     and are_accepted(entry.after, terms.accepted)
+    and are_timely(entry.opening, terms, day, day)
+    and are_timely(entry.before, terms, day, day + 1)
+    and are_timely(entry.after, terms, day + 1, day + 1)
     and every at in 0..entry.before.size {
       settles_what_is_due(entry.opening[at], entry.before[at], day)
     }
@@ -168,6 +183,7 @@ spec fn obeys(entry: Entry, terms: Terms, market: Market, firm: Firm, day: Day) 
 spec fn is_called(call: Call, entry: Entry, terms: Terms, day: Day) -> Bool {
   amounts = entry.parts.map(part => part.amount)
   entry.counted.size == entry.before.size
+    and entry.parts.size == entry.before.size
     and follows(call, entry.duties.limits, entry.owed, entry.counted.sum(value_of))
     and amounts.sum() == call.transfer
     and is_shared_out(call.transfer, entry.counted, amounts, entry.duties.is_cash_only)
@@ -194,13 +210,48 @@ pub proof fn only_transfers_move_collateral(
   require every earlier in 0..=day { market.quotes[earlier].prices == market.quotes[0].prices }
   claim entries[day].after.sum(held_and_on_its_way)
     == entries[..day + 1].sum(entry => entry.transfer())
+  claim every position in entries[day].after { has_no_lapse(position) }
 
   if day > 0 {
     only_transfers_move_collateral(entries, terms, market, firm, day - 1)
     prove entries[day].opening == entries[day - 1].after
+  } else {
+    prove every position in entries[0].opening {
+      held_and_on_its_way(position) == 0 and has_no_lapse(position)
+    }
+
+    prove entries[0].opening.sum(held_and_on_its_way) == 0
   }
+
+  a_day_loses_nothing(entries[day], terms, market, firm, day)
 }
 
-spec fn held_and_on_its_way(position: Position) -> Int {
-  position.holding.value + position.on_its_way.sum(part => part.amount)
+proof fn a_day_loses_nothing(entry: Entry, terms: Terms, market: Market, firm: Firm, day: Day) {
+  require obeys(entry, terms, market, firm, day)
+  require every position in entry.opening { has_no_lapse(position) }
+  claim every position in entry.after { has_no_lapse(position) }
+  claim entry.after.sum(held_and_on_its_way)
+    == entry.opening.sum(held_and_on_its_way) + entry.transfer()
+
+  prove every at in 0..entry.before.size {
+    has_no_lapse(entry.before[at])
+      and held_and_on_its_way(entry.before[at]) == held_and_on_its_way(entry.opening[at])
+  } by {
+    settling_loses_nothing(entry.opening[at], entry.before[at], day)
+  }
+
+  prove entry.before.sum(held_and_on_its_way) == entry.opening.sum(held_and_on_its_way)
+
+  if entry.call is not none {
+    prove every at in 0..entry.before.size {
+      has_no_lapse(entry.after[at])
+        and held_and_on_its_way(entry.after[at])
+          == held_and_on_its_way(entry.before[at]) + entry.parts[at].amount
+    } by {
+      calling_loses_nothing(entry.parts[at], entry.before[at], entry.after[at])
+    }
+
+    prove entry.after.sum(held_and_on_its_way)
+      == entry.before.sum(held_and_on_its_way) + entry.parts.sum(amount_of)
+  }
 }

@@ -219,8 +219,6 @@ pub proof fn only_transfers_move_collateral(
     prove every position in entries[0].opening {
       held_and_on_its_way(position) == 0 and has_no_lapse(position)
     }
-
-    prove entries[0].opening.sum(held_and_on_its_way) == 0
   }
 
   a_day_loses_nothing(entries[day], terms, market, firm, day)
@@ -239,8 +237,6 @@ proof fn a_day_loses_nothing(entry: Entry, terms: Terms, market: Market, firm: F
   } by {
     settling_loses_nothing(entry.opening[at], entry.before[at], day)
   }
-
-  prove entry.before.sum(held_and_on_its_way) == entry.opening.sum(held_and_on_its_way)
 
   if entry.call is not none {
     prove every at in 0..entry.before.size {

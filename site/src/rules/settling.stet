@@ -41,11 +41,7 @@ pub fn Position.counted(self) -> Holding {
   claim result.asset == @holding.asset
 
   var holding = @holding
-  for at, part in @on_its_way {
-    invariant holding.value == would_count_for(@holding.value, @on_its_way[..at])
-
-    holding = holding.settled(part.amount)
-  }
+  for part in @on_its_way { holding = holding.settled(part.amount) }
 
   holding
 }
@@ -116,7 +112,6 @@ pub proof fn settling_loses_nothing(before: Position, after: Position, day: Int)
   claim has_no_lapse(after) and held_and_on_its_way(after) == held_and_on_its_way(before)
 
   if before.on_its_way.size > 0 and before.on_its_way[0].due == day {
-    prove before.on_its_way[..1].sum(amount_of) == before.on_its_way[0].amount
     prove every count in 0..=after.on_its_way.size {
       before.on_its_way[..count + 1].sum(amount_of)
         == before.on_its_way[0].amount + after.on_its_way[..count].sum(amount_of)

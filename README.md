@@ -13,8 +13,8 @@ It runs in the browser, with no server. It's written in Stet, whose pages are ex
 
 - **Choose the terms,** or start from a preset. Drag a slider, or type a sum such as `250,000.50`, `250k` or `1.5m` and press Enter or leave the field. If you leave it by a click, the sum takes effect as the button comes up, just before the click does.
 - **Try three years,** in each of which the counterparty is downgraded.
-- **Read the chart.** Its scale goes by the debt and the collateral, so a threshold that's beyond it is noted at that edge, followed by the lower one if a downgrade brings that in. Under it, each firm's calls have a row of their own, with deliveries up and returns down.
-- **Click a day on the chart** for its worked example, or step from call to call, or press Replay. All calls lists them, with long names wrapped so that the amounts stay in sight, and offers a CSV file.
+- **Read the chart.** Its scale goes by the debt and the collateral, so a threshold that's beyond it is noted at that edge, followed by the lower one if a downgrade brings that in. Stripes mark what's uncovered but on its way. Under it, each firm's calls have a row of their own, with deliveries up and returns down.
+- **Click a day on the chart** for its worked example, or step from call to call, or press Replay. All calls lists them, with long names wrapped so that the amounts stay in sight, and offers a CSV file. While time to settle is allowed, both give the date that a call's last part is due, and the file adds what was counted.
 - **Pin to compare,** and then change something. The chart and the scores show the difference, and Changes marks up the wording.
 - **Copy, download or print** the sheet with its example, whichever tabs are showing, or send someone a link to the terms.
 
@@ -28,7 +28,7 @@ If the saved terms can't be read, Balanced is shown with a notice, which isn't p
 - **Leftover collateral comes back only as the minimum and rounding allow,** even when nothing is owed. The worked example points out what's left over.
 - **"Uncovered" goes by market value.** It's what is owed, less what the collateral would sell for. Calls go by the discounted value, so a deeper discount leaves less uncovered.
 - **Deliveries are shared equally among the acceptable assets, and returns are in proportion,** by what each counts for. A delivery's odd cents go one each to the last assets on the sheet. A return is worked out in the sheet's order: each asset gives its proportion of what's still to be returned, among itself and those after it, less any fraction of a cent.
-- **A discount is taken from all that's held of an asset.** So an asset's part of a transfer is the change in what its holding counts for, and the holding becomes the least that counts for the new total. The worked example shows each holding before and after.
+- **A discount is taken from all that's held of an asset.** So an asset's part of a transfer is the change in what its holding counts for, and the holding becomes the least that counts for the new total. The worked example shows each discounted holding before and after.
 - **The sheet gives those rules only where they can matter:** the one on discounts if there is a discount, and those on odd cents if there are several assets. It leaves out a delivery's odd cents if the rounding step divides equally among the assets, as under Strict.
 - **All tabs share one set of terms,** so a link that's opened in one tab shows in the others too. To compare two sets, pin one, and then open the other in the same tab.
 
@@ -51,6 +51,7 @@ Transfers settle the same day, unless "Allow time to settle" is on. Each accepta
 - **The sheet gives each of rules 1 to 5 only where it can matter,** and none if every acceptable asset's time is 0. Rule 2 needs a part that can fall due on a valuation day: daily valuations, even if only after a downgrade, or weekly ones and a time of 5. Rule 3 needs daily valuations and a time of 2 or more. Rule 4 needs a time for something other than cash, whose price never falls. Rule 5 needs a downgrade clause.
 - **What's uncovered but on its way** is the deliveries that are on their way that evening, by what they must count for, up to the amount uncovered. Returns on their way aren't taken off it.
 - **A call's last part** is the last that has a sum. So a delivery that's all cash settles in cash's time.
+- **Once any asset takes time, the worked example speaks of calls, and never says that nothing moves.** It has a working for any firm with a part on its way. Returns on their way are negative, and it notes how much of them would lapse if they settled that day.
 
 ## The rules
 
@@ -60,25 +61,26 @@ The proofs stop at a `Preview`, which holds the clauses and the replayed year fo
 
 **Every call follows the chosen threshold, minimum and rounding exactly, in whole cents.**
 
-- *Proved of the calls:* each is the one amount that fits that day's limits, debt and collateral. Those limits are the chosen ones, and a downgrade brings in just the chosen measures, and never loosens them. One firm owes at a time, and yours is called only if both firms give collateral. No transfer is under the minimum, no return is more than is held, and a firm within its threshold is never asked for more.
-- *Proved of the collateral:* the year starts with none. Each day opens with what the day before closed with, moved only by each asset's price, less any fraction of a cent. Each asset counts for its worth less its discount, in whole cents. A transfer changes what the collateral counts for by exactly its amount. A delivery is all cash if it has to be, and is otherwise shared equally, with its odd cents going to the last assets. Each asset's part of a return is the one that's described above, to the cent, and is within three cents of its exact proportion. An asset that moves is left with the least that counts for its new total.
-- *Only tested:* which dates a schedule falls on, for every schedule and day of the year, and that the sheet lists the assets in the order that they take their turns.
+- *Proved of the calls:* each is the one amount that fits that day's limits, debt and collateral, counting the parts on their way. Those limits are the chosen ones, and a downgrade brings in just the chosen measures, and never loosens them. One firm owes at a time, and yours is called only if both firms give collateral. No transfer is under the minimum, no return is more than is counted, and a firm within its threshold is never asked for more.
+- *Proved of the collateral:* the year starts with none. Each day opens with what the day before closed with, moved only by each asset's price, less any fraction of a cent. Each asset counts for its worth less its discount, in whole cents. A call's parts add up to exactly its amount. A part changes what its holding counts for by exactly its sum, unless it's a return of more than that, which takes all of it. A delivery is all cash if it has to be, and is otherwise shared equally, with its odd cents going to the last assets. Each asset's part of a return is the one that's described above, to the cent, and is within three cents of its exact proportion. An asset that moves is left with the least that counts for its new total.
+- *Proved of settling:* each part is due after its asset's chosen time. It's on its way from its call until then, whatever a downgrade does, and nothing else is. Each call counts it once, oldest first. It settles once, on its day, and before that day's valuation unless its time is 0. While prices hold still nothing lapses, and what's held and on its way comes to just what has been called. If the sheet promises a transfer that day, nothing is ever on its way, and the collateral changes by exactly the call.
+- *Only tested:* which dates a schedule falls on, for every schedule and day of the year, the dates that parts are due, how much of what's uncovered is on its way, and that the sheet lists the assets in the order that they take their turns.
 
 **The wording and the chart always reflect the same choices.**
 
-- *Proved:* a `Preview` has every clause that's true of its terms, with its figures, and no other. Its year keeps to those clauses' thresholds, minimum, rounding, schedule and downgrade measures. The assets and discounts in the year are just those in the clauses, which are the chosen ones. If there's no clause on what a discount is taken from, or on odd cents, the year has no need of it. The sums and counts behind the four scores cover both firms' years.
-- *Only tested, for the sentences:* a separate model reads nothing of the terms but the sheet's English, works out the year, and has to match the replay to the cent under generated choices. From what an example says is owed and held, it also has to get every other figure of each transfer. It refuses a sentence that it doesn't know, or a cent that turns on a rule that it wasn't given, so whoever rewords one has to judge that the model still does what it says.
+- *Proved:* a `Preview` has every clause that's true of its terms, with its figures, and no other. Its year keeps to those clauses' thresholds, minimum, rounding, schedule, times and downgrade measures. The assets and discounts in the year are just those in the clauses, which are the chosen ones. If there's no clause on what a discount is taken from, or on odd cents, the year has no need of it. The sums and counts behind the four scores cover both firms' years.
+- *Only tested, for the sentences:* a separate model reads nothing of the terms but the sheet's English, works out the year, and has to match the replay to the cent under generated choices. From what an example says is owed and held, it also has to get every other figure and date of each call, and of each part until it settles. It refuses a sentence that it doesn't know, or a cent that turns on a rule that it wasn't given. That's the only check that the sheet leaves out no rule on settling that the year needs. Whoever rewords a sentence has to judge that the model still does what it says.
 - *Only tested, for the page:* that each control sets its own choice, that each shape of the chart and of the phone's small chart draws the right sum for the right firm, that a threshold beyond the axis is noted, that a worked example adds up, and that the scores and the list of calls are shown faithfully. The chart is drawn in whole thousands of dollars, and the scores are rounded.
 
 **A clause that refers to a switched-off option never reaches the term sheet.**
 
 - *Proved:* no such clause is in a `Preview`, going by a table of the options that each clause refers to.
-- *Only tested:* that the English agrees with that table. A test searches the sheet's words under all 8,192 mixes of switches. Changes is a comparison and not the sheet, so it does show a removed clause, struck out, but it's never copied, downloaded or printed.
+- *Only tested:* that the English agrees with that table. A test searches the sheet's words under all 16,384 mixes of switches. Changes is a comparison and not the sheet, so it does show a removed clause, struck out, but it's never copied, downloaded or printed.
 
 Names, typing and clicking, saving and its notice, undo, pinning, links, setting terms aside, downloads, printing and the layout are only tested.
 
 ## The code
 
-In site/src, rules/ has the rules and their claims, words/ turns their answers into English, and views/ draws them. The files at the top hold the page's state. rules/promises.stet claims what the sheet promises of the year, and words/wording.tests has the model that reads the sheet.
+In site/src, rules/ has the rules and their claims, words/ turns their answers into English, and views/ draws them. The files at the top hold the page's state. rules/promises.stet claims what the sheet promises of the year, rules/journeys.stet claims what becomes of each part of a call, and words/wording.tests has the model that reads the sheet.
 
-The page uses Stet's look, icons, tabs, toasts, tooltips, shortcuts, data table, diff view, relative times and undo. It leaves widgets/menus, since its selects have plain options, and the data table's toolbar, since four sortable columns need no search. The worked example is a list of steps in a fixed order, and the terms that are set aside are a short list of buttons, so neither is a data table. Stet has no part for charts, so the chart is SVG.
+The page uses Stet's look, icons, tabs, toasts, tooltips, shortcuts, data table, diff view, relative times and undo. It leaves widgets/menus, since its selects have plain options, and the data table's toolbar, since four or five sortable columns need no search. The worked example is a list of steps in a fixed order, and the terms that are set aside are a short list of buttons, so neither is a data table. Nor are the example's lines for assets, which have to stay in columns on a phone, where a data table turns into cards or scrolls sideways. Stet has no part for charts, so the chart is SVG.

@@ -64,7 +64,7 @@ The proofs stop at a `Preview`, which holds the clauses and the replayed year fo
 - *Proved of the calls:* each is the one amount that fits that day's limits, debt and collateral, counting the parts on their way. Those limits are the chosen ones, and a downgrade brings in just the chosen measures, and never loosens them. One firm owes at a time, and yours is called only if both firms give collateral. No transfer is under the minimum, no return is more than is counted, and a firm within its threshold is never asked for more.
 - *Proved of the collateral:* the year starts with none. Each day opens with what the day before closed with, moved only by each asset's price, less any fraction of a cent. Each asset counts for its worth less its discount, in whole cents. A call's parts add up to exactly its amount. A part changes what its holding counts for by exactly its sum, unless it's a return of more than that, which takes all of it. A delivery is all cash if it has to be, and is otherwise shared equally, with its odd cents going to the last assets. Each asset's part of a return is the one that's described above, to the cent, and is within three cents of its exact proportion. An asset that moves is left with the least that counts for its new total.
 - *Proved of settling:* each part is due after its asset's chosen time. It's on its way from its call until then, whatever a downgrade does, and nothing else is. Each call counts it once, oldest first. It settles once, on its day, and before that day's valuation unless its time is 0. While prices hold still nothing lapses, and what's held and on its way comes to just what has been called. If the sheet promises a transfer that day, nothing is ever on its way, and the collateral changes by exactly the call.
-- *Only tested:* which dates a schedule falls on, for every schedule and day of the year, the dates that parts are due, how much of what's uncovered is on its way, and that the sheet lists the assets in the order that they take their turns.
+- *Only tested:* which dates a schedule falls on, for every schedule and day of the year, which calendar date a part's due day is, which of a call's parts is last, how much of what's uncovered is on its way, and that the sheet lists the assets in the order that they take their turns.
 
 **The wording and the chart always reflect the same choices.**
 

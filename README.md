@@ -53,6 +53,19 @@ Transfers settle the same day, unless "Allow time to settle" is on. Each accepta
 - **A call's last part** is the last that has a sum. So a delivery that's all cash settles in cash's time.
 - **Once any asset takes time, the worked example speaks of calls, and never says that nothing moves.** It has a working for any firm with a part on its way. Returns on their way are negative, and it notes how much of them would lapse if they settled that day.
 
+### The cap
+
+Deliveries have no cap, unless "Cap each delivery" is on. Its sum is at first $1,000,000, and can be from $0.01 to $1 billion. The switch is off in the presets, and in terms that were saved, set aside or linked before it existed.
+
+1. The cap applies to both firms, before and after a downgrade. It goes by what a whole call counts for, and not by its market value. Returns have no cap.
+2. A call is first worked out as if there were no cap. A delivery that would then be over the cap is cut down to fit, by as little as it can be. It's shared among the assets, and settles, like any other.
+3. What's cut isn't carried forward, and isn't on its way. The next valuation works out the difference afresh.
+
+- **A delivery that's cut still follows the rounding.** It becomes the largest multiple of the step that's within the cap, whichever way transfers are rounded. With a step of $50,000, a cap of $1,020,000 cuts $1,300,000 to $1,000,000.
+- **It still has to reach that day's minimum.** If nothing within the cap does, or the cap is less than one step, the whole delivery is cut and no call is made. Such a cap is allowed, and the form, the sheet and the example each say what it does. A downgrade that drops the minimum lets deliveries through again, if a step fits.
+- **The sheet gives each rule only where it can matter.** It speaks of both firms if both give collateral, of sharing if there are several assets, of settling if an asset takes time, and of a downgrade if there's a downgrade clause. It sets the cap against the minimum only if the minimum would stop a delivery that's cut.
+- **The worked example mentions the cap only on a day when it cuts a call.** It then shows what would have been called, the cap and how much is cut. The chart, the scores, All calls and the CSV file go by what's really called.
+
 ## The rules
 
 The proofs hold for all choices and any market, wherever the code returns. That it doesn't overflow or panic is only tested, with generated choices and the largest figures. The ranges of figures that are typed, saved or sent in a link are checked at run time.

@@ -1,4 +1,4 @@
-// How one collateral call is worked out from the threshold, the minimum and the rounding.
+// How one collateral call is worked out from the threshold, the minimum, the rounding and the cap.
 import ./money { Amount, Cents, max_amount }
 
 pub table Direction | label: Str {
@@ -10,12 +10,24 @@ pub table Direction | label: Str {
 pub type Step = Int where 1 <= it <= max_amount
 pub data Rounding { step: Step, direction: Direction }
 
+// The most that one delivery may count for.
+pub type Cap = Int where 1 <= it <= max_amount
+
 // What applies to one firm on one day. A limit that's switched off is none.
-pub data Limits { threshold: Amount? = none, minimum: Amount? = none, rounding: Rounding? = none }
+pub data Limits {
+  threshold: Amount? = none,
+  minimum: Amount? = none,
+  rounding: Rounding? = none,
+  cap: Cap? = none,
+}
 
 // A call with its working. `gap` and `transfer` are positive when the firm has to deliver, and
-// negative when it gets collateral back. `rounded` is the size of the gap after rounding.
-pub data Call { needed: Cents, gap: Int, rounded: Cents, transfer: Int }
+// negative when it gets collateral back. `rounded` is the size of the gap after rounding, and `cut`
+// is what the cap took off a delivery.
+pub data Call { needed: Cents, gap: Int, rounded: Cents, cut: Cents = 0, transfer: Int }
+
+// What the transfer would have been with no cap.
+pub fn Call.uncut(self) -> Int { @transfer + @cut }
 
 // Works out the call on a firm that owes `owed`, and whose collateral counts for `held`.
 pub fn work_out(limits: Limits, owed: Cents, held: Cents) -> Call {
@@ -28,8 +40,11 @@ pub fn work_out(limits: Limits, owed: Cents, held: Cents) -> Call {
   // A firm that's within its threshold is never asked for more.
   claim if owed <= (limits.threshold else 0) { result.transfer <= 0 }
 
-  // A call leaves less than the minimum and one rounding step still to be settled.
-  claim (result.gap - result.transfer).abs()
+  // Nobody is asked for more than the cap.
+  claim if limits.cap is some(cap) { result.transfer <= cap }
+
+  // Apart from what's cut, a call leaves less than the minimum and one rounding step to be settled.
+  claim (result.gap - result.transfer - result.cut).abs()
     < (limits.minimum else 0) + (limits.rounding?.step else 1)
 
   needed = max(0, owed - (limits.threshold else 0))
@@ -38,9 +53,22 @@ pub fn work_out(limits: Limits, owed: Cents, held: Cents) -> Call {
 
   // Rounding can't lift a small gap over the minimum, or bring a transfer in under it.
   is_enough = min(gap.abs(), rounded) >= (limits.minimum else 0)
-  transfer = if not is_enough { 0 } else if gap < 0 { -rounded } else { rounded }
-  Call { needed, gap, rounded, transfer }
+  uncut = if not is_enough { 0 } else if gap < 0 { -rounded } else { rounded }
+  transfer = limits.cut_to_fit(uncut)
+  Call { needed, gap, rounded, cut: uncut - transfer, transfer }
 }
+
+// The cap doesn't excuse a delivery from the rounding or the minimum, so it may all be cut.
+fn Limits.cut_to_fit(self, transfer: Int) -> Int {
+  cap = @cap else return transfer
+  if transfer <= cap { return transfer }
+
+  most = most_within(cap, @rounding)
+  if most < (@minimum else 0) { 0 } else { most }
+}
+
+// The largest sum within the cap that the rounding allows, which is 0 if a step is over the cap.
+pub fn most_within(cap: Cap, rounding: Rounding?) -> Cents { cap - cap % (rounding?.step else 1) }
 
 fn Rounding.size_of(self, gap: Int, held: Cents) -> Cents {
   claim is_rounded(result, self, gap, held)
@@ -60,6 +88,7 @@ fn Rounding.size_of(self, gap: Int, held: Cents) -> Cents {
 pub spec fn follows(call: Call, limits: Limits, owed: Int, held: Int) -> Bool {
   minimum = limits.minimum else 0
   moves = call.gap.abs() >= minimum and call.rounded >= minimum
+  uncut = call.transfer + call.cut
   is_rounded_well = match limits.rounding {
     some(rounding) => is_rounded(call.rounded, rounding, call.gap, held)
     none => call.rounded == call.gap.abs()
@@ -68,8 +97,18 @@ pub spec fn follows(call: Call, limits: Limits, owed: Int, held: Int) -> Bool {
   call.needed == max(0, owed - (limits.threshold else 0))
     and call.gap == call.needed - held
     and is_rounded_well
-    and call.transfer.abs() == (if moves { call.rounded } else { 0 })
-    and (call.transfer == 0 or (call.transfer > 0) == (call.gap > 0))
+    and uncut.abs() == (if moves { call.rounded } else { 0 })
+    and (uncut == 0 or (uncut > 0) == (call.gap > 0))
+    and match limits.cap {
+      some(cap) if uncut > cap => is_cut_to_fit(call.transfer, limits, cap)
+      else => call.cut == 0
+    }
+}
+
+// It's the last multiple of the step within the cap, or nothing if that's under the minimum.
+spec fn is_cut_to_fit(size: Int, limits: Limits, cap: Int) -> Bool {
+  step = limits.rounding?.step else 1
+  size == if cap / step * step >= (limits.minimum else 0) { cap / step * step } else { 0 }
 }
 
 spec fn is_rounded(size: Int, rounding: Rounding, gap: Int, held: Int) -> Bool {

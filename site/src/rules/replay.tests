@@ -1,3 +1,4 @@
+import ../helpers { likely_choices }
 import ./assets { Accepted, max_discount, percent }
 import ./calls { Rounding }
 import ./choices { Choices }
@@ -148,4 +149,40 @@ test "with every time at 0, the year is the one with no times" (
   (terms, market) = (choices.terms(), story.market())
   expect replay(Terms { ..terms, times: [0; 4] }, market, firm)
     == replay(Terms { ..terms, times: none }, market, firm)
+}
+
+test "what's cut isn't carried forward, and the cap holds for both firms and after a downgrade" {
+  var terms = Terms { ..plain_terms(), cap: 300 }
+  terms.on_downgrade.threshold = 800
+  expect transfers(terms, :theirs) == [300, 300, 300, -300, -600]
+  expect transfers(terms, :ours) == [0, 0, 0, 0, 300]
+}
+
+test "what's cut isn't on its way" {
+  entries = replay(Terms { ..plain_terms(), cap: 300, times: [2; 4] }, week(), :theirs)
+  expect entries.map(entry => entry.transfer()) == [300, 300, 300, -500, -400]
+  expect entries.map(entry => Int(entry.awaited())) == [300, 600, 600, 300, 0]
+}
+
+test "the cap goes by what the whole call counts for, and not by its market value" {
+  accepted: List<Accepted> = [
+    Accepted { asset: :cash, discount: 0 },
+    Accepted { asset: :shares, discount: 50 * percent },
+  ]
+
+  first = replay(Terms { ..plain_terms(), accepted, cap: 400 }, week(), :theirs)[0]
+  expect first.parts.map(part => part.amount) == [200, 200] and first.cover() == 600
+}
+
+test "with a cap that no call goes over, the year is the one with no cap" (
+  seed: Int,
+  story: Story,
+  firm: Firm,
+) {
+  (terms, market) = (Terms { ..likely_choices(seed).terms(), cap: none }, story.market())
+  free = replay(terms, market, firm)
+  largest = max(1, free.map(entry => entry.transfer()).max() else 0)
+  for day, entry in replay(Terms { ..terms, cap: largest }, market, firm) {
+    expect Entry { ..entry, duties: free[day].duties } == free[day]
+  }
 }

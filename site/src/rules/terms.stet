@@ -1,7 +1,7 @@
 // The terms that are in force. Both the replay and the term sheet are made from these alone.
 import ./assets { Accepted, Asset }
 import ./calendar { Schedule, Time }
-import ./calls { Limits, Rounding }
+import ./calls { Cap, Limits, Rounding }
 import ./money { Amount }
 
 // The counterparty, `theirs`, is the firm that's downgraded.
@@ -18,6 +18,7 @@ pub data Terms {
   their_threshold: Amount?,
   minimum: Amount?,
   rounding: Rounding?,
+  cap: Cap? = none,
   schedule: Schedule,
   accepted: List<Accepted>,
   times: [Time; 4]? = none,
@@ -48,7 +49,7 @@ pub fn Terms.threshold_of(self, firm: Firm) -> Amount? {
 }
 
 pub fn Terms.duties(self, firm: Firm, is_after_downgrade: Bool) -> Duties {
-  limits = Limits { threshold: @threshold_of(firm), minimum: @minimum, rounding: @rounding }
+  limits = Limits { threshold: @threshold_of(firm), minimum: @minimum, rounding: @rounding, cap: @cap }
   var duties = Duties { limits, schedule: @schedule }
   if firm == :ours or not is_after_downgrade { return duties }
 

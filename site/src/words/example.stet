@@ -1,7 +1,7 @@
 // The worked example for one day. It only puts the replay's own figures into words.
 import ../rules/assets { Holding, value_of }
 import ../rules/calendar { Day }
-import ../rules/calls { Call, Limits }
+import ../rules/calls { Call, Cap, Limits, Rounding, most_within }
 import ../rules/choices { Names }
 import ../rules/preview { Preview }
 import ../rules/replay { Entry }
@@ -112,7 +112,13 @@ fn why_nothing_moves(call: Call, limits: Limits) -> Text {
   if call.gap == 0 { return "there is no difference to settle" }
   if call.gap.abs() < (limits.minimum else 0) { return "the difference is under the minimum" }
   if call.rounded == 0 { return "the difference rounds to nothing" }
+  if call.cut > 0 and limits.cap is some(cap) { return why_all_is_cut(cap, limits.rounding) }
   "rounding takes the difference under the minimum"
+}
+
+pub fn why_all_is_cut(cap: Cap, rounding: Rounding?) -> Str {
+  if most_within(cap, rounding) == 0 { return "the cap is less than the rounding step" }
+  "no delivery within the cap would reach the minimum"
 }
 
 fn same_day_steps(entry: Entry, name: Str) -> List<Step> {
@@ -121,6 +127,7 @@ fn same_day_steps(entry: Entry, name: Str) -> List<Step> {
     held = valuation_step("Less what its collateral counts for", really_held(entry.before))
     steps += steps_to_gap(call, entry.duties.limits, held)
       + steps_from_gap(call, entry.duties.limits)
+      + cut_steps("Would have been delivered", call, entry.duties.limits)
     steps.push(movement_step(way_of(call), immediate_parts(entry)))
     if call.transfer != 0 {
       steps.push(
@@ -141,6 +148,7 @@ fn waiting_steps(entry: Entry, name: Str, day: Day) -> List<Step> {
   if entry.call is some(call) {
     steps += steps_to_gap(call, entry.duties.limits, counted_step(entry))
       + steps_from_gap(call, entry.duties.limits)
+      + cut_steps("Would have been called", call, entry.duties.limits)
     steps.push(call_step(entry))
     at_once = immediate_parts(entry)
     if not at_once.is_empty() {
@@ -230,4 +238,29 @@ fn steps_from_gap(call: Call, limits: Limits) -> List<Step> {
   }
 
   steps
+}
+
+fn cut_steps(uncut_label: Str, call: Call, limits: Limits) -> List<Step> {
+  if call.cut == 0 { return [] }
+
+  cap = limits.cap else panic("only a cap cuts a call")
+  most = most_within(cap, limits.rounding)
+  var notes = List<Text>()
+  if call.transfer == 0 {
+    notes.push("All of it is cut, since {why_all_is_cut(cap, limits.rounding)}.")
+  }
+
+  if 0 < most < cap and limits.rounding is some(rounding) {
+    notes.push("The largest multiple of {dollars(rounding.step)} within the cap is {exact(most)}.")
+  }
+
+  [
+    Step { label: uncut_label, cents: call.uncut() },
+    Step { label: "Over the cap of", cents: cap },
+    Step {
+      label: "Cut by",
+      cents: call.cut,
+      notes: notes + ["What is cut is not carried forward."],
+    },
+  ]
 }

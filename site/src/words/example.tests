@@ -1,8 +1,10 @@
 import ../helpers { likely_choices }
-import ../rules/calls { Rounding, work_out }
+import ../rules/calendar { Time }
+import ../rules/calls { work_out }
 import ../rules/choices { Choices }
 import ../rules/market { Story }
 import ../rules/presets { Preset }
+import ../rules/replay { replay }
 
 fn example_for(choices: Choices, day: Day) -> Example {
   Example(Preview(choices, Story.storm.market()), day, Names { ours: "Elm", theirs: "Oak" })
@@ -120,5 +122,62 @@ test "a copy has the lines for assets in columns too" {
     "    Government bonds  $1,088,435.38  $1,066,666.67",
     "      held before     $1,302,314.23  $1,276,267.94",
     "      held after      $2,390,749.61  $2,342,934.61",
+  ]
+}
+
+// The outcome and the steps for the cut, on 3 February under Balanced in Summer storm.
+fn cut_on_3_february(cap: Cap, times: [Time; 4]? = none) -> List<Text> {
+  terms = Terms { ..Preset.balanced.choices().terms(), cap, times }
+  entries = replay(terms, Story.storm.market(), :theirs)
+  working = Working(terms, :theirs, "Oak", entries[22], 22)
+  from = working.steps.find_where(step => step.label.starts_with("Would")) else return []
+  [working.outcome] + working.steps[from..from + 4].flat_map(
+    step => ["{step.label} {exact(step.cents)}"] + step.notes
+  )
+}
+
+test "a cut shows what would have been delivered or called, the cap, and how much is cut" {
+  expect cut_on_3_february(100_000_000) == [
+    "Oak delivers $1,000,000.",
+    "Would have been delivered $1,300,000.00",
+    "Over the cap of $1,000,000.00",
+    "Cut by $300,000.00",
+    "What is cut is not carried forward.",
+    "Delivered $1,000,000.00",
+  ]
+
+  expect cut_on_3_february(102_000_000, times: [1; 4]) == [
+    "Oak is called for $1,000,000, due on 4 February.",
+    "Would have been called $1,300,000.00",
+    "Over the cap of $1,020,000.00",
+    "Cut by $300,000.00",
+    "The largest multiple of $50,000 within the cap is $1,000,000.00.",
+    "What is cut is not carried forward.",
+    "Delivery called $1,000,000.00",
+  ]
+
+  expect cut_on_3_february(130_000_000) == []
+}
+
+test "when a whole delivery is cut, the example says why" {
+  expect cut_on_3_february(24_999_999) == [
+    "Nothing moves for Oak, since no delivery within the cap would reach the minimum.",
+    "Would have been delivered $1,900,000.00",
+    "Over the cap of $249,999.99",
+    "Cut by $1,900,000.00",
+    "All of it is cut, since no delivery within the cap would reach the minimum.",
+    "The largest multiple of $50,000 within the cap is $200,000.00.",
+    "What is cut is not carried forward.",
+    "Transferred $0.00",
+  ]
+
+  expect cut_on_3_february(1, times: [1; 4]) == [
+    "No call is made for Oak, since the cap is less than the rounding step.",
+    "Would have been called $1,900,000.00",
+    "Over the cap of $0.01",
+    "Cut by $1,900,000.00",
+    "All of it is cut, since the cap is less than the rounding step.",
+    "What is cut is not carried forward.",
+    "Called $0.00",
   ]
 }

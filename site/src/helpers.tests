@@ -35,6 +35,8 @@ pub fn likely_choices(seed: Int) -> Choices {
 
   choices.set(:settling, rng.below(2) == 0)
   for edit time in choices.times { time = rng.below(6) }
+  choices.set(:cap, rng.below(2) == 0)
+  choices.cap = 1 + rng.below(2 * million)
   choices
 }
 

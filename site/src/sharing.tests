@@ -25,6 +25,7 @@ test "a link that's cut short, or that breaks a rule, changes nothing" {
   worthless = strict.replace(`"discounts":[0,`, `"discounts":[10000,`)
   negative = strict.replace(`"their_threshold":`, `"their_threshold":-`)
   too_slow = strict.replace(`"times":[1,`, `"times":[6,`)
+  no_cap = strict.replace(`"cap":100000000`, `"cap":0`)
   for text in [
     strict.first_bytes(90),
     no_step[..],
@@ -32,6 +33,7 @@ test "a link that's cut short, or that breaks a rule, changes nothing" {
     worthless[..],
     negative[..],
     too_slow[..],
+    no_cap[..],
   ] {
     tab = open_tab("/#terms={codec.base64_url(text)}")
     expect tab.is_visible("That link is damaged, so your own terms are showing.")

@@ -3,8 +3,8 @@
 import json { Json }
 import ./assets { Accepted, Asset, Discount }
 import ./calendar { Schedule, Time }
-import ./calls { Rounding }
-import ./money { Amount }
+import ./calls { Cap, Rounding }
+import ./money { Amount, million }
 import ./terms { Firm, Terms, Tightening }
 
 pub type Switch =
@@ -16,6 +16,7 @@ pub type Switch =
   | downgrade
   | tighten(Measure)
   | settling
+  | cap
 
 // Something that a downgrade can bring about.
 pub type Measure = lower_threshold | no_minimum | daily_valuation | cash_only
@@ -33,6 +34,7 @@ pub data Choices {
   schedule: Schedule,
   discounts: [Discount; 4],
   times: [Time; 4] = [1, 1, 2, 2],
+  cap: Cap = 1 * million,
 } where Asset.all.any(asset => switched_on.has(:accept(asset)))
 
 pub Choices is Json
@@ -101,6 +103,7 @@ pub fn Choices.terms(self) -> Terms {
     their_threshold: if @is_on(:thresholds) { @their_threshold } else { none },
     minimum: if @is_on(:minimum) { @minimum } else { none },
     rounding: if @is_on(:rounding) { @rounding } else { none },
+    cap: if @is_on(:cap) { @cap } else { none },
     schedule: @schedule,
     accepted: @accepted(),
     times: if @is_on(:settling) { @accepted_times() } else { none },

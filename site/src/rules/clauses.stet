@@ -2,7 +2,7 @@
 // and the firms' names alone.
 import ./assets { Accepted, Asset }
 import ./calendar { Schedule, Time }
-import ./calls { Rounding }
+import ./calls { Cap, Rounding, Step, most_within }
 import ./choices { Choices, Switch }
 import ./money { Amount }
 import ./terms { Firm, Terms, Tightening }
@@ -21,6 +21,15 @@ pub type Clause =
   | rounding(Rounding)
   | to_the_cent
   | minimum_after_rounding
+  | cap(Cap)
+  | cap_for_both
+  | cut_to_cap
+  | cut_to_multiple(Step)
+  | no_multiple_fits
+  | cut_under_minimum
+  | cut_is_shared
+  | cut_settles
+  | cut_is_dropped
   | accepts(Accepted)
   | whole_holding
   | fractions
@@ -39,6 +48,7 @@ pub type Clause =
   | cash_only
   | earlier_parts
   | earlier_assets
+  | cap_stays
 
 pub fn clauses_for(terms: Terms) -> List<Clause> {
   // The sheet says all that's true of the terms, and nothing else.
@@ -50,6 +60,7 @@ pub fn clauses_for(terms: Terms) -> List<Clause> {
     + on_settling(terms)
     + on_downgrade(terms.on_downgrade)
     + on_earlier_parts(terms)
+    + on_cap(terms)
 }
 
 fn on_need(terms: Terms) -> List<Clause> {
@@ -128,8 +139,27 @@ fn on_downgrade(tightening: Tightening) -> List<Clause> {
   clauses
 }
 
+fn on_cap(terms: Terms) -> List<Clause> {
+  cap = terms.cap else return []
+  var clauses: List<Clause> = [:cap(cap)]
+  if terms.is_two_way { clauses.push(:cap_for_both) }
+  clauses.push(
+    if terms.rounding is some(rounding) { :cut_to_multiple(rounding.step) } else { :cut_to_cap }
+  )
+
+  most = most_within(cap, terms.rounding)
+  if most == 0 { clauses.push(:no_multiple_fits) }
+  if 0 < most < (terms.minimum else 0) { clauses.push(:cut_under_minimum) }
+  if terms.accepted.size > 1 { clauses.push(:cut_is_shared) }
+  if terms.has_wait() { clauses.push(:cut_settles) }
+  clauses.push(:cut_is_dropped)
+  if terms.on_downgrade.changes_anything() { clauses.push(:cap_stays) }
+  clauses
+}
+
 pub spec fn is_true_of(clause: Clause, terms: Terms) -> Bool {
   has_wait = takes_at_least(1, terms)
+  (has_cap, step) = (terms.cap is not none, terms.rounding?.step else 1)
   is_ever_daily = terms.schedule == :daily or terms.on_downgrade.is_daily
   has_waiting_security = any item in terms.accepted {
     item.asset != :cash and terms.time_for(item.asset) > 0
@@ -149,6 +179,17 @@ pub spec fn is_true_of(clause: Clause, terms: Terms) -> Bool {
     :rounding(rounding) => terms.rounding == rounding
     :to_the_cent => terms.rounding is none
     :minimum_after_rounding => terms.minimum is not none and terms.rounding is not none
+    :cap(cap) => terms.cap == cap
+    :cap_for_both => has_cap and terms.is_two_way
+    :cut_to_cap => has_cap and terms.rounding is none
+    :cut_to_multiple(multiple) => has_cap and terms.rounding?.step == multiple
+    :no_multiple_fits => terms.cap is some(cap) and cap < step
+    :cut_under_minimum =>
+      terms.cap is some(cap) and step <= cap and cap / step * step < (terms.minimum else 0)
+    :cut_is_shared => has_cap and terms.accepted.size > 1
+    :cut_settles => has_cap and has_wait
+    :cut_is_dropped => has_cap
+    :cap_stays => has_cap and terms.on_downgrade.changes_anything()
     :accepts(accepted) => terms.accepted.has(accepted)
     :whole_holding | :fractions => terms.accepted.any(item => item.discount > 0)
     :mix | :odd_return => terms.accepted.size > 1
@@ -183,6 +224,12 @@ pub spec fn refers_to(clause: Clause, switch: Switch) -> Bool {
     :minimum(_) => switch is :minimum
     :rounding(_) => switch is :rounding
     :minimum_after_rounding => switch is :minimum | :rounding
+    :cap(_) | :cut_to_cap | :cut_is_shared | :cut_is_dropped => switch is :cap
+    :cap_for_both => switch is :cap | :two_way
+    :cut_to_multiple(_) | :no_multiple_fits => switch is :cap | :rounding
+    :cut_under_minimum => switch is :cap | :minimum
+    :cut_settles => switch is :cap | :settling
+    :cap_stays => switch is :cap | :downgrade
     :accepts(accepted) => switch == :accept(accepted.asset)
     :downgrade => switch is :downgrade
     :lower_threshold(_) => switch is :downgrade | :tighten(:lower_threshold) | :thresholds

@@ -57,10 +57,10 @@ pub fn all_switches() -> List<Switch> {
   var switches: List<Switch> = [:two_way, :thresholds, :minimum, :rounding, :downgrade]
   for asset in Asset.all { switches.push(:accept(asset)) }
   for measure in Measure.all { switches.push(:tighten(measure)) }
-  switches + [:settling]
+  switches + [:settling, :cap]
 }
 
-// No preset allows time to settle.
+// No preset allows time to settle, or has a cap.
 fn all_but(off: [Switch]) -> Set<Switch> {
-  Set.of(all_switches().filter(switch => switch != :settling and not off.has(switch)))
+  Set.of(all_switches().filter(switch => switch is not (:settling | :cap) and not off.has(switch)))
 }

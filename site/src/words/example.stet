@@ -116,7 +116,7 @@ fn why_nothing_moves(call: Call, limits: Limits) -> Text {
   "rounding takes the difference under the minimum"
 }
 
-pub fn why_all_is_cut(cap: Cap, rounding: Rounding?) -> Str {
+fn why_all_is_cut(cap: Cap, rounding: Rounding?) -> Str {
   if most_within(cap, rounding) == 0 { return "the cap is less than the rounding step" }
   "no delivery within the cap would reach the minimum"
 }

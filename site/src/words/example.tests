@@ -47,6 +47,7 @@ test "an example never speaks of an option that's off" (choices: Choices, day: D
     expect choices.is_on(:thresholds) or not text.contains("threshold")
     expect choices.is_on(:minimum) or not text.contains("minimum")
     expect choices.is_on(:rounding) or not text.lower_ascii().contains("round")
+    expect choices.is_on(:cap) or not ["cap", "cut"].any(it => text.lower_ascii().contains(it))
     expect choices.is_on(:accept(:cash)) or not text.contains("Cash")
     expect choices.is_on(:settling) or not ["called", "its way", "Due"].any(it => text.contains(it))
   }
@@ -71,6 +72,18 @@ fn expect_adds_up(working: Working, entry: Entry, has_wait: Bool) {
   }
 
   moved = entry.transfer().abs()
+  uncut = working.figure("Would have been") else moved
+  if uncut != moved {
+    cap = limits.cap else panic("only a cap cuts")
+    expect held < needed and moved <= cap < uncut
+    expect working.figure("Over the cap of") == Int(cap)
+      and working.figure("Cut by") == uncut - moved
+  }
+
+  if uncut != 0 and uncut != gap {
+    expect working.figure(if uncut > gap { "Rounded up" } else { "Rounded down" }) == uncut
+  }
+
   if moved == 0 {
     expect working.figure(if has_wait { "Called" } else { "Transferred" }) == 0
     return
@@ -83,9 +96,6 @@ fn expect_adds_up(working: Working, entry: Entry, has_wait: Bool) {
   }
 
   expect working.figure(if held > needed { back } else { out }) == moved
-  if moved != gap {
-    expect working.figure(if moved > gap { "Rounded up" } else { "Rounded down" }) == moved
-  }
 }
 
 test "any day's working adds up, and has the replay's figures" (seed: Int, story: Story, day: Day) {
@@ -102,6 +112,8 @@ test "any day's working adds up, and has the replay's figures" (seed: Int, story
       working = found else continue
       expect working.figure("{name_of(firm, Names {})} owes") == Int(entry.owed)
       expect working.figure("Left uncovered") == Int(entry.uncovered())
+      text = Example { date: "", workings: [working] }.plain_text()
+      expect text.contains(" cap") == ((entry.call?.cut else 0) > 0)
       if entry.call is not none { expect_adds_up(working, entry, preview.terms.has_wait()) }
     }
   }

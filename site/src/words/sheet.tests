@@ -10,7 +10,7 @@ fn text_for(choices: Choices) -> Text {
 // The words by which a reader would know that an option is being spoken of.
 fn telltales(switch: Switch) -> List<Text> {
   match switch {
-    :two_way => ["each firm", "threshold for elm"]
+    :two_way => ["each firm", "both firms", "threshold for elm"]
     :thresholds => ["threshold"]
     :minimum => ["minimum"]
     :rounding => ["round", "multiple"]
@@ -20,7 +20,8 @@ fn telltales(switch: Switch) -> List<Text> {
     :tighten(:no_minimum) => ["no longer"]
     :tighten(:daily_valuation) => ["every business day"]
     :tighten(:cash_only) => ["in cash"]
-    :settling => ["settle", "on their way", "lapse", "called", "business days"]
+    :settling => ["settle", "on their way", "on its way", "lapse", "called", "business days"]
+    :cap => ["cap", "cut", "afresh"]
   }
 }
 
@@ -38,6 +39,17 @@ test "with any mix of switches, no word of the sheet speaks of one that's off" {
         if mix == 0 { expect text.contains(word) }
       }
     }
+  }
+}
+
+test "nor does any word on a cap that stops every delivery" {
+  var choices = Choices { ..Preset.balanced.choices(), cap: each(1, 20_000_000) }
+  choices.set(:cap, true)
+  for switch in [Switch.minimum, Switch.rounding] { choices.set(switch, each(true, false)) }
+
+  text = text_for(choices).lower_ascii()
+  for switch in all_switches().filter(it => not choices.is_on(it)) {
+    expect not telltales(switch).any(word => text.contains(word))
   }
 }
 
@@ -94,6 +106,46 @@ test "with time to settle, the sheet promises no transfer that day, and spares e
     This is a draft for discussion. It is not a contract, or legal advice.
 
     """
+}
+
+fn lines_on_the_cap(choices: Choices) -> List<Text> {
+  text_for(choices)
+    .lines()
+    .filter(line => line.contains("cap") or line.contains("cut"))
+    .map(line => "{line}")
+}
+
+test "the sheet states the cap and each of its rules" {
+  var choices = Preset.balanced.choices()
+  for switch in [Switch.cap, Switch.settling] { choices.set(switch, true) }
+  expect lines_on_the_cap(choices) == [
+    "2.6 The cap on each delivery is $1,000,000. It goes by what the whole delivery counts for, and not by its market value. Returns have no cap.",
+    "2.7 The cap applies to both firms.",
+    "2.8 A delivery that would be over the cap once it is rounded is cut down by as little as it can be, to the largest multiple of $50,000 that is within the cap.",
+    "2.9 A delivery that is cut is then shared among the assets like any other.",
+    "2.10 A delivery that is cut settles like any other. What is cut from it does not count as being on its way.",
+    "2.11 What is cut from a delivery is not carried forward. The next valuation works out the difference afresh.",
+    "5.5 The cap on each delivery still applies.",
+  ]
+
+  choices.switched_on = Set.of([Switch.accept(:cash), Switch.cap])
+  expect lines_on_the_cap(choices)[1..] == [
+    "2.5 A delivery that would be over the cap is cut down to the cap.",
+    "2.6 What is cut from a delivery is not carried forward. The next valuation works out the difference afresh.",
+  ]
+}
+
+test "the sheet warns of a cap that leaves no delivery, and of no other" {
+  var choices = Choices { ..Preset.balanced.choices(), minimum: 26_000_000 }
+  choices.set(:cap, true)
+  for (cap, warning) in [
+    (4_999_999, "multiple"), (5_000_000, "minimum"), (29_999_999, "minimum"), (30_000_000, ""),
+  ] {
+    text = text_for(Choices { ..choices, cap })
+    expect text.contains("so nothing can be delivered.") == (warning == "multiple")
+    expect text.contains("so nothing is delivered while the minimum applies.")
+      == (warning == "minimum")
+  }
 }
 
 test "different clauses never read the same" (first: Clause, second: Clause) {

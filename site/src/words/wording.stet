@@ -22,10 +22,12 @@ pub fn part_of(clause: Clause) -> Part {
     :threshold(_, _) | :need_above_threshold | :need_in_full => :need
     :valuation(_) | :transfers | :calls | :minimum(_) => :transfers
     :rounding(_) | :to_the_cent | :minimum_after_rounding => :transfers
+    :cap(_) | :cap_for_both | :cut_to_cap | :cut_to_multiple(_) | :no_multiple_fits => :transfers
+    :cut_under_minimum | :cut_is_shared | :cut_settles | :cut_is_dropped => :transfers
     :accepts(_) | :whole_holding | :fractions | :mix | :odd_delivery | :odd_return => :assets
     :fixed_parts | :time(_, _) | :due_parts_first | :counted_parts | :lapse => :settling
     :downgrade | :lower_threshold(_) | :no_minimum | :daily_valuation | :cash_only => :downgrade
-    :earlier_parts | :earlier_assets => :downgrade
+    :earlier_parts | :earlier_assets | :cap_stays => :downgrade
   }
 }
 
@@ -49,6 +51,15 @@ pub fn wording(clause: Clause, names: Names) -> Text {
     :to_the_cent => "Each transfer is made to the exact cent."
     :minimum_after_rounding =>
       "A transfer has to reach the minimum both before and after it is rounded."
+    :cap(cap) => "The cap on each delivery is {dollars(cap)}. It goes by what the whole delivery counts for, and not by its market value. Returns have no cap."
+    :cap_for_both => "The cap applies to both firms."
+    :cut_to_cap => "A delivery that would be over the cap is cut down to the cap."
+    :cut_to_multiple(step) => "A delivery that would be over the cap once it is rounded is cut down by as little as it can be, to the largest multiple of {dollars(step)} that is within the cap."
+    :no_multiple_fits => "The cap is less than one such multiple, so nothing can be delivered."
+    :cut_under_minimum => "A delivery that is cut still has to reach the minimum. None can under this cap, so nothing is delivered while the minimum applies."
+    :cut_is_shared => "A delivery that is cut is then shared among the assets like any other."
+    :cut_settles => "A delivery that is cut settles like any other. What is cut from it does not count as being on its way."
+    :cut_is_dropped => "What is cut from a delivery is not carried forward. The next valuation works out the difference afresh."
     :accepts(accepted) => asset_wording(accepted)
     :whole_holding => "A discount is taken from all that is held of an asset, and not from each transfer. When an asset moves, its holding becomes the least, in whole cents, that counts for the new total."
     :fractions => "Where a discount leaves a fraction of a cent, the fraction does not count."
@@ -68,6 +79,7 @@ pub fn wording(clause: Clause, names: Names) -> Text {
     :cash_only => "New deliveries have to be in cash. What it has already given still counts."
     :earlier_parts => "This section changes only the calls that are made from that day on. Earlier parts settle as they were called."
     :earlier_assets => "A delivery that was called before that day is not a new one, so its parts settle even if they are not in cash."
+    :cap_stays => "The cap on each delivery still applies."
   }
 }
 

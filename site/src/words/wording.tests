@@ -36,6 +36,8 @@ data Deal {
   retests_minimum: Bool = false,
   step: Int = 1,
   ways: (Way, Way) = (:unsaid, :unsaid),  // For deliveries, and for returns.
+  cap: Int? = none,
+  cut_step: Int? = none,  // A delivery that's cut becomes a multiple of this.
   piles: List<Pile> = [],
   is_cash_only: Bool = false,
   overridden_from: Int? = none,
@@ -56,6 +58,13 @@ type Rule =
   | lapse
   | earlier_parts
   | earlier_assets
+  | cap_for_both
+  | no_multiple
+  | cut_minimum
+  | cut_shared
+  | cut_settles
+  | afresh
+  | cap_stays
 
 // Puts # in place of each asset, weekday, sum, percentage and time, and returns their numbers.
 fn blank_out(sentence: Str) -> (Text, List<Int>) {
@@ -122,6 +131,22 @@ fn Deal.read(edit self, sentence: Str, name: Str) {
       @round(figures[0], :nearest, :nearest)
     "A transfer has to reach the minimum both before and after it is rounded." =>
       @retests_minimum = true
+    "The cap on each delivery is #. It goes by what the whole delivery counts for, and not by its market value. Returns have no cap." =>
+      @cap = figures[0]
+    "The cap applies to both firms." => @told.add(:cap_for_both)
+    "A delivery that would be over the cap is cut down to the cap." => @cut_step = 1
+    "A delivery that would be over the cap once it is rounded is cut down by as little as it can be, to the largest multiple of # that is within the cap." =>
+      @cut_step = figures[0]
+    "The cap is less than one such multiple, so nothing can be delivered." =>
+      @told.add(:no_multiple)
+    "A delivery that is cut still has to reach the minimum. None can under this cap, so nothing is delivered while the minimum applies." =>
+      @told.add(:cut_minimum)
+    "A delivery that is cut is then shared among the assets like any other." =>
+      @told.add(:cut_shared)
+    "A delivery that is cut settles like any other. What is cut from it does not count as being on its way." =>
+      @told.add(:cut_settles)
+    "What is cut from a delivery is not carried forward. The next valuation works out the difference afresh." =>
+      @told.add(:afresh)
     "# may be given, and will count in full." =>
       @piles.push(Pile { asset: figures[0], counts_for: 10_000 })
     "# may be given at a discount of #, and will count for # of market value." => {
@@ -176,6 +201,7 @@ fn Deal.read_override(edit self, sentence: Str) {
       @told.add(:earlier_parts)
     "A delivery that was called before that day is not a new one, so its parts settle even if they are not in cash." =>
       @told.add(:earlier_assets)
+    "The cap on each delivery still applies." => @told.add(:cap_stays)
     else => expect sentence == "a sentence that the model knows"
   }
 }
@@ -193,6 +219,10 @@ fn read_sheet(sheet: Sheet, name: Str, downgrade_day: Int) -> (Deal, Deal) {
     }
   }
 
+  if name == "Elm" and usual.gives and usual.cap is not none {
+    expect usual.told.has(:cap_for_both)
+  }
+
   var later = copy usual
   if name == "Oak" {
     if not overrides.is_empty() { later.overridden_from = downgrade_day }
@@ -204,7 +234,7 @@ fn read_sheet(sheet: Sheet, name: Str, downgrade_day: Int) -> (Deal, Deal) {
 
 fn Pile.value(self) -> Int { @worth * @counts_for / 10_000 }
 
-fn Deal.transfer(self, owed: Int, held: Int) -> Int {
+fn Deal.uncut(self, owed: Int, held: Int) -> Int {
   gap = max(0, owed - (@threshold else panic("the sheet gives no threshold"))) - held
   (lower, upper) = (gap.abs() / @step * @step, gap.abs().ceil_div(@step) * @step)
   size = match if gap > 0 { @ways.0 } else { @ways.1 } {
@@ -217,6 +247,26 @@ fn Deal.transfer(self, owed: Int, held: Int) -> Int {
 
   if gap.abs() < @minimum or (@retests_minimum and size < @minimum) { return 0 }
   if gap > 0 { size } else { -size }
+}
+
+fn Deal.transfer(self, owed: Int, held: Int) -> Int {
+  uncut = @uncut(owed, held)
+  cap = @cap else return uncut
+  if uncut < 0 { return uncut }
+  if @told.has(:no_multiple) or (@told.has(:cut_minimum) and @minimum > 0) { return 0 }
+  if uncut <= cap { return uncut }
+
+  expect @told.has(:afresh)
+  if @piles.size > 1 { expect @told.has(:cut_shared) }
+  if @told.has(:later) { expect @told.has(:cut_settles) }
+  if @overridden_from is not none { expect @told.has(:cap_stays) }
+
+  step = @cut_step else panic("the sheet doesn't say how to cut")
+  size = uncut - (uncut - cap).ceil_div(step) * step
+
+  // The sheet has to have warned of a cap that leaves no delivery.
+  expect size >= max(1, @minimum)
+  size
 }
 
 fn Deal.delivery_parts(self, piles: [Pile], amount: Int) -> List<Int> {
@@ -443,11 +493,21 @@ fn read_piles(deal: Deal, held: Figures) -> List<Pile> {
   })
 }
 
+fn expect_cut_as_worded(deal: Deal, working: Working, owed: Int, held: Int) {
+  (uncut, transfer) = (deal.uncut(owed, held), deal.transfer(owed, held))
+  shown =
+    ["Would have been", "Over the cap", "Cut by"].filter_map(label => working.figures(label)?.0)
+  expect shown
+    == if uncut == transfer { [] } else { row([uncut, deal.cap else 0, uncut - transfer]) }
+}
+
 // Takes what's owed and the market values held from the example, and works out all the rest.
 fn expect_transfer_as_worded(deal: Deal, working: Working, day: Int) {
   opening = working.figures("Less what its collateral") else panic("a call has its holdings")
   before = read_piles(deal, opening)
   expect opening == valuation(before.filter(pile => pile.worth > 0))
+
+  expect_cut_as_worded(deal, working, working.steps[0].cents, opening.0)
 
   var books = Books { piles: before }
   parts = deal.call(edit books, day, working.steps[0].cents)
@@ -510,6 +570,8 @@ fn expect_call_as_worded(deal: Deal, edit books: Books, working: Working, day: I
 
   expect working.figures("Less what its collateral") == some((total, lines))
   expect working.noted("Less what its collateral") == [lapsing].filter(it => it > 0)
+
+  expect_cut_as_worded(deal, working, owed, total)
 
   parts = deal.call(edit books, day, owed)
   transfer = parts.sum(part => part.amount)

@@ -99,30 +99,32 @@ test "no terms that a link replaced are lost, whatever is done next" {
 // Balanced with a name, as the page saved it before it allowed time to settle.
 const earlier_terms = `{"names":{"ours":"Elm","theirs":""},"switched_on":["two_way","thresholds","minimum","rounding","downgrade",{"accept":"cash"},{"accept":"government_bonds"},{"accept":"corporate_bonds"},{"tighten":"lower_threshold"},{"tighten":"daily_valuation"}],"our_threshold":200000000,"their_threshold":300000000,"lower_threshold":50000000,"minimum":25000000,"rounding":{"step":5000000,"direction":"protective"},"schedule":{"weekly":"wednesday"},"discounts":[0,200,800,1500]}`
 
+// The same, as the page saved it before there was a cap.
+const uncapped_terms = earlier_terms.replace(`1500]}`, `1500],"times":[1,1,2,2]}`)
+
 type Source = saved | linked | set_aside
 
-test "terms from before there was time to settle open without it, and with no notice" {
+test "terms from before there was time to settle, or a cap, open without them, and with no notice" {
+  terms = each(earlier_terms[..], uncapped_terms[..])
   tab = open_tab("/")
   match each(Source.saved, Source.linked, Source.set_aside) {
     :saved => {
-      tab.store(:local, "choices", earlier_terms, is_heard: false)
+      tab.store(:local, "choices", terms, is_heard: false)
       tab.reload()
     }
-    :linked => tab.visit("/#terms={codec.base64_url(earlier_terms)}")
+    :linked => tab.visit("/#terms={codec.base64_url(terms)}")
     :set_aside => {
-      tab.store(
-        :local,
-        "set-aside",
-        `[{"choices":` + earlier_terms + `,"since":"2027-01-04T09:00:00Z"}]`,
-      )
+      tab.store(:local, "set-aside", `[{"choices":` + terms + `,"since":"2027-01-04T09:00:00Z"}]`)
       tab.click("Bring back terms 1")
     }
   }
 
   expect tab.value("Your firm") == "Elm" and tab.count(css(".alert")) == 0
   expect tab.texts(css(".form [aria-pressed=true]")) == ["Balanced"]
-  expect not sheet(tab).contains("settle")
+  expect not sheet(tab).contains("settle") and not tab.is_checked("Cap each delivery")
   expect tab.texts(css(".score")) == ["$4.29m", "$1.33m", "$4.27m", "81"]
   for label in ["All calls", "Download CSV"] { tab.click(label) }
   expect tab.downloads()[0].text().lines()[0].ends_with(",Needed,Held before")
+  tab.click("Cap each delivery")
+  expect tab.value("Cap amount") == "$1,000,000"
 }

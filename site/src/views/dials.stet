@@ -6,7 +6,7 @@ import ../rules/money { dollar, max_amount, thousand }
 import ../rules/terms { Firm }
 import ../words/figures { days, dollars, percentage, read_amount, read_discount, read_time }
 
-pub type Dial = threshold(Firm) | lower_threshold | minimum | step | discount(Asset) | time(Asset)
+pub type Dial = threshold(Firm) | lower_threshold | minimum | step | cap | discount(Asset) | time(Asset)
 
 pub fn Dial.get(self, choices: Choices) -> Int {
   match self {
@@ -15,6 +15,7 @@ pub fn Dial.get(self, choices: Choices) -> Int {
     :lower_threshold => choices.lower_threshold
     :minimum => choices.minimum
     :step => choices.rounding.step
+    :cap => choices.cap
     :discount(asset) => choices.discount(asset)
     :time(asset) => choices.time(asset)
   }
@@ -28,6 +29,7 @@ pub fn Dial.set(self, edit choices: Choices, figure: Int) {
     :lower_threshold => choices.lower_threshold = figure
     :minimum => choices.minimum = figure
     :step => choices.rounding.step = figure
+    :cap => choices.cap = figure
     :discount(asset) => choices.discounts[Int(asset)] = figure
     :time(asset) => choices.times[Int(asset)] = figure
   }
@@ -49,7 +51,7 @@ pub fn Dial.read(self, typed: Str) -> Int? {
 }
 
 fn Dial.least(self) -> Int {
-  if self == :step { 1 } else { 0 }
+  if self is :step | :cap { 1 } else { 0 }
 }
 
 pub fn Dial.advice(self) -> Text {
@@ -69,6 +71,7 @@ pub fn Dial.stops(self) -> List<Int> {
     :discount(_) => List.filled_by(101, at => at * percent / 2)
     :time(_) => List.filled_by(max_time + 1, at => at)
     :step => usual_steps.map(step => step * dollar)
+    :cap => List.filled_by(40, at => (at + 1) * 250 * thousand)
   }
 }
 

@@ -104,6 +104,16 @@ view Transfers() {
         }
       </select>
     }
+    <SwitchedFigure switch={:cap} switch_label="Cap each delivery" dial={:cap} label="Cap amount"/>
+    if editing.preview.clauses.has(:no_multiple_fits) {
+      <small class="note">
+        "The cap is less than the rounding step, so nothing can be delivered."
+      </small>
+    } else if editing.preview.clauses.has(:cut_under_minimum) {
+      <small class="note">
+        "Nothing within the cap reaches the minimum, so nothing is delivered while that applies."
+      </small>
+    }
   </Group>
 }
 

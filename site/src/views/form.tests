@@ -126,13 +126,14 @@ test "rounding to the nearest is worded and drawn with the same step" {
 
 test "each field shows its own figure, and puts it in its own clause" {
   tab = open_tab("/")
-  tab.click("Listed shares")
+  for label in ["Listed shares", "Cap each delivery"] { tab.click(label) }
   entered = [
     ("Threshold for Birch Trading", "$7,000,000.01", "The threshold for Birch Trading is"),
     ("Threshold for Alder Capital", "$6,000,000.02", "The threshold for Alder Capital is"),
     ("Threshold after a downgrade", "$5,000,000.03", "Its threshold falls to"),
     ("Minimum amount", "$400,000.04", "The minimum transfer is"),
     ("Rounding step", "$0.01", "to a multiple of"),
+    ("Cap amount", "$800,000.05", "The cap on each delivery is"),
     ("Discount on cash", "0.01%", "Cash may be given at a discount of"),
     ("Discount on government bonds", "3.5%", "Government bonds may be given at a discount of"),
     ("Discount on corporate bonds", "12.34%", "Corporate bonds may be given at a discount of"),
@@ -156,6 +157,7 @@ test "each switch takes away its own clause, and brings it back" {
     "No minimum transfer",
     "Deliver only cash",
     "Allow time to settle",
+    "Cap each delivery",
   ] {
     tab.click(label)
   }
@@ -166,6 +168,7 @@ test "each switch takes away its own clause, and brings it back" {
     ("Allow a threshold", "The threshold for"),
     ("Minimum transfer", "The minimum transfer is"),
     ("Round transfers", "a multiple of"),
+    ("Cap each delivery", "The cap on each delivery"),
     ("Cash", "Cash may be given"),
     ("Government bonds", "Government bonds may be given"),
     ("Corporate bonds", "Corporate bonds may be given"),
@@ -292,4 +295,67 @@ test "one day's wait leaves far more uncovered in a shock, and no wait changes n
 
   for field in ["Time for cash", "Time for government bonds"] { enter(tab, field, "0") }
   expect tab.texts(css("[data-score=worst] .score")) == ["$84k"] and tab.texts(shown) == without
+}
+
+test "no preset has a cap, and its sum can be dragged" {
+  tab = open_tab("/")
+  for preset in ["Strict", "Balanced", "Relaxed"] {
+    tab.click(preset)
+    expect not tab.is_checked("Cap each delivery") and not tab.is_visible("Cap amount")
+    tab.click("Cap each delivery")
+    expect tab.value("Cap amount") == "$1,000,000"
+      and tab.count(css(".form [aria-pressed=true]")) == 0
+    for (stop, sum) in [(0, "$250,000"), (39, "$10,000,000")] {
+      tab.type("Cap amount, slider", "{stop}")
+      expect says(tab, "The cap on each delivery is {sum}.")
+    }
+  }
+}
+
+test "a cap outside $0.01 to $1 billion is refused, and one inside is undone, saved and linked" {
+  tab = open_tab("/")
+  tab.click("Cap each delivery")
+  for typed in ["0", "-5", "lots", "0.001", "1,000,000,000.01"] {
+    enter(tab, "Cap amount", typed)
+    expect tab.texts(role(:alert)) == [
+      "“{typed}” won't do, so it's still $1,000,000. Enter $0.01 to $1,000,000,000 in whole cents, as in 250,000 or 1.5m.",
+    ]
+    expect tab.value("Cap amount") == "$1,000,000" and says(tab, "each delivery is $1,000,000.")
+  }
+
+  enter(tab, "Cap amount", "1.5m")
+  expect says(tab, "The cap on each delivery is $1,500,000.")
+  tab.click("Undo")
+  expect tab.value("Cap amount") == "$1,000,000" and says(tab, "each delivery is $1,000,000.")
+
+  tab.click("Redo")
+  tab.reload()
+  tab.click("Copy link")
+  link = tab.copied() else panic("the link was copied")
+  for reader in [tab, open_tab("/#{link.cut('#').1 else ""}", browser: "other")] {
+    expect reader.value("Cap amount") == "$1,500,000"
+      and says(reader, "each delivery is $1,500,000.")
+  }
+}
+
+test "a cap that leaves no delivery is allowed, and the form says what it does" {
+  tab = open_tab("/")
+  tab.click("Cap each delivery")
+  for (cap, note) in [
+    ("0.01", "The cap is less than the rounding step, so nothing can be delivered."),
+    (
+      "249,999.99",
+      "Nothing within the cap reaches the minimum, so nothing is delivered while that applies.",
+    ),
+  ] {
+    enter(tab, "Cap amount", cap)
+    expect tab.texts(css(".note")) == [note]
+      and tab.texts(css("[data-score=calls] .score")) == ["0"]
+  }
+
+  tab.click("No minimum transfer")
+  expect corners(tab, "[data-firm=theirs] .deliveries")[0] == (149, 200)
+  enter(tab, "Cap amount", "250k")
+  expect tab.count(css(".note")) == 0
+  expect corners(tab, "[data-firm=theirs] .deliveries")[0] == (17, 250)
 }

@@ -1,0 +1,134 @@
+// The cap, from its switch through to the example, the chart, the scores and the list of calls. The
+// figures are the owner's, and weren't worked out by this code.
+import test_tabs { BrowserTab, css, open_tab }
+import ./helpers { corners }
+
+with test_tabs
+
+fn open_capped(labels: [Str]) -> BrowserTab {
+  tab = open_tab("/")
+  for label in labels { tab.click(label) }
+  tab.click("Cap each delivery")
+  tab
+}
+
+// The day's date and outcomes, and then each step with its sum.
+fn worked(tab: BrowserTab, day: Int) -> List<Text> {
+  tab.type("Day", "{day}")
+  tab.texts(css(".example :is(h2, .outcome)"))
+    + tab.texts(css(".example li div")).chunks(2).map(pair => pair.join(" "))
+}
+
+fn expect_lines(lines: [Text], wanted: [Str]) {
+  expect lines.filter(line => wanted.has(line)) == wanted.map(line => "{line}")
+}
+
+fn mentions_cap(tab: BrowserTab) -> Bool {
+  [" cap", "Cut", "Would"].any(word => tab.has_text(css(".example"), word))
+}
+
+fn csv_file(tab: BrowserTab) -> Text {
+  for label in ["All calls", "Download CSV"] { tab.click(label) }
+  (tab.downloads().last() else panic("there's a download")).text()
+}
+
+test "the example shows the cap on a day when it cuts a call, and on no other" {
+  tab = open_capped([])
+  expect worked(tab, 17)[..2] == ["Wednesday 27 January 2027", "Birch Trading delivers $600,000."]
+  expect not mentions_cap(tab)
+
+  expect_lines(worked(tab, 22), [
+    "Wednesday 3 February 2027",
+    "Birch Trading delivers $1,000,000.",
+    "Would have been delivered $1,300,000.00",
+    "Over the cap of $1,000,000.00",
+    "Cut by $300,000.00",
+    "Delivered $1,000,000.00",
+    "Left uncovered $3,229,956.93",
+  ])
+  expect mentions_cap(tab)
+  expect tab.texts(css("[data-role=transfer] tbody tr:not(.held)")) == [
+    "Cash $333,333.33 $333,333.33",
+    "Government bonds $340,136.06 $333,333.33",
+    "Corporate bonds $362,318.85 $333,333.34",
+  ]
+
+  expect_lines(worked(tab, 27), [
+    "Wednesday 10 February 2027",
+    "Birch Trading delivers $1,000,000.",
+    "Short by $996,044.31",
+  ])
+  expect not mentions_cap(tab)
+}
+
+test "both firms are capped, even on the day of the downgrade, and a return isn't" {
+  tab = open_capped([])
+  expect_lines(worked(tab, 82), [
+    "Wednesday 28 April 2027",
+    "Alder Capital delivers $1,000,000.",
+    "Would have been delivered $1,600,000.00",
+  ])
+  expect worked(tab, 92)[..2] == ["Wednesday 12 May 2027", "Alder Capital gets back $1,050,000."]
+  expect not mentions_cap(tab)
+  expect_lines(worked(tab, 149), [
+    "Friday 30 July 2027",
+    "Birch Trading delivers $1,000,000.",
+    "Would have been delivered $3,350,000.00",
+    "Left uncovered $2,664,047.41",
+  ])
+
+  scores = tab.texts(css(".score"))
+  expect scores[1] == "$1.39m" and scores[3] == "83"
+  expect corners(tab, "[data-firm=theirs] .deliveries").has((149, 1000))
+
+  lines = csv_file(tab).lines().map(line => "{line}")
+  expect lines.size == 1 + 83
+    and lines[0].ends_with("Date,Firm,Call,Amount,Owed,Needed,Held before")
+  expect lines.any(line => line.starts_with("2027-07-30,Birch Trading,Delivers,1000000.00,"))
+  expect tab.texts(css(".call-list tbody tr")).has("28 Apr Alder Capital Delivers $1,000,000.00")
+}
+
+test "a shock takes days to cover" {
+  tab = open_capped(["Strict", "Sudden shock"])
+  expect worked(tab, 193)[0] == "Thursday 30 September 2027"
+  expect worked(tab, 201)[0] == "Tuesday 12 October 2027"
+  for day in 193..=201 {
+    expect worked(tab, day)[1] == "Birch Trading delivers $1,000,000."
+  }
+
+  expect tab.texts(css("[data-score=worst] dd")) == ["$4.57m", "on 6 Oct"]
+  expect tab.texts(css("[data-score=calls] .score")) == ["207"]
+}
+
+test "with time to settle, only what's really called is on its way" {
+  tab = open_capped(["Strict", "Sudden shock", "Allow time to settle"])
+  lines = worked(tab, 197)
+  expect lines[1].ends_with("Birch Trading is called for $1,000,000, due on 7 October.")
+  expect_lines(lines, [
+    "Wednesday 6 October 2027",
+    "Would have been called $5,660,000.00",
+    "Over the cap of $1,000,000.00",
+    "Cut by $4,660,000.00",
+    "Delivery called $1,000,000.00",
+    "Left uncovered $5,572,856.70",
+  ])
+  expect tab.has_text(css(".example"), "$1,000,000.00 of what is uncovered is on its way.")
+}
+
+test "a cap that no call goes over changes only the sheet" {
+  tab = open_capped([])
+  tab.type("Cap amount", "1,000,000,000")
+  tab.press("enter")
+  expect tab.has_text(css(".paper"), "The cap on each delivery is $1,000,000,000.")
+  expect tab.texts(css(".score")) == ["$4.29m", "$1.33m", "$4.27m", "81"]
+  expect csv_file(tab) == csv_file(open_tab("/", browser: "other"))
+}
+
+test "a pin keeps its cap" {
+  tab = open_capped([])
+  cover = corners(tab, "[data-firm=theirs] .cover")
+  for label in ["Pin to compare", "Cap each delivery", "Changes"] { tab.click(label) }
+  expect corners(tab, "[data-firm=theirs] .pinned") == cover
+  expect tab.texts(css(".change"))[3] == "2 below pinned"
+  expect tab.has_text(css(".redline"), "The cap on each delivery is $1,000,000.")
+}

@@ -43,6 +43,9 @@ pub fn work_out(limits: Limits, owed: Cents, held: Cents) -> Call {
   // Nobody is asked for more than the cap.
   claim if limits.cap is some(cap) { result.transfer <= cap }
 
+  // Even a transfer that's cut is a multiple of the rounding step.
+  claim result.transfer.abs() % (limits.rounding?.step else 1) == 0
+
   // Apart from what's cut, a call leaves less than the minimum and one rounding step to be settled.
   claim (result.gap - result.transfer - result.cut).abs()
     < (limits.minimum else 0) + (limits.rounding?.step else 1)
@@ -138,4 +141,31 @@ pub proof fn only_one_call_follows(
 ) {
   require follows(first, limits, owed, held) and follows(second, limits, owed, held)
   claim first == second
+}
+
+// The cap touches only a delivery that would be over it. Any other call is the one with no cap.
+pub proof fn only_what_is_over_the_cap_is_cut(limits: Limits, owed: Cents, held: Cents) {
+  spec call = work_out(limits, owed, held)
+  spec free = work_out(Limits { ..limits, cap: none }, owed, held)
+
+  claim free.cut == 0 and call.uncut() == free.transfer
+  claim if limits.cap is some(cap) and free.transfer > cap {
+    call.cut > 0 and call.transfer >= 0
+  } else {
+    call == free
+  }
+}
+
+// A cut leaves no more uncovered than it has to. No other delivery that the limits allow is larger.
+pub proof fn a_cut_is_as_small_as_it_can_be(
+  limits: Limits,
+  owed: Cents,
+  held: Cents,
+  other: Cents,
+) {
+  require limits.cap is some(cap) and other <= cap
+  require other >= (limits.minimum else 0) and other % (limits.rounding?.step else 1) == 0
+
+  spec call = work_out(limits, owed, held)
+  claim call.cut == 0 or call.transfer >= other
 }

@@ -204,6 +204,12 @@ pub proof fn times_are_as_chosen(choices: Choices, asset: Asset) {
     == if on.has(:settling) and on.has(:accept(asset)) { choices.times[Int(asset)] } else { 0 }
 }
 
+// The cap is the chosen one while it's on, for both firms, and a downgrade doesn't change it.
+pub proof fn the_cap_is_as_chosen(choices: Choices, firm: Firm, is_after_downgrade: Bool) {
+  claim choices.terms().duties(firm, is_after_downgrade).limits.cap
+    == if choices.switched_on.has(:cap) { some(choices.cap) } else { none }
+}
+
 // The counterparty always gives collateral, and your firm does just when both firms do.
 pub proof fn givers_are_as_chosen(choices: Choices) {
   claim choices.terms().binds(:theirs)

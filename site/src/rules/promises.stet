@@ -2,7 +2,7 @@
 // Preview's clauses straight to its days, so none takes `Terms.duties` or `is_true_of` on trust.
 import ./assets { Accepted, value_of }
 import ./calendar { Day, Schedule, Time }
-import ./calls { Limits, Rounding, follows }
+import ./calls { Cap, Limits, Rounding, follows }
 import ./money { Amount }
 import ./preview { Preview }
 import ./settling { held_value }
@@ -35,7 +35,8 @@ spec fn are_stated(limits: Limits, preview: Preview, firm: Firm, day: Day) -> Bo
     (limits.rounding == rounding) == clauses.has(:rounding(rounding))
   }
 
-  has_threshold and has_minimum and has_rounding
+  has_cap = every cap: Cap { (limits.cap == cap) == clauses.has(:cap(cap)) }
+  has_threshold and has_minimum and has_rounding and has_cap
 }
 
 // A call counts all that has been given, even once new deliveries have to be in cash.
@@ -47,6 +48,30 @@ pub proof fn calls_follow_the_sheet(preview: Preview, firm: Firm, day: Day) {
   claim are_stated(entry.duties.limits, preview, firm, day)
   claim if entry.call is some(call) {
     follows(call, entry.duties.limits, entry.owed, entry.counted.sum(value_of))
+  }
+}
+
+// Neither firm is ever called for more than the sheet's cap, even with all of a call's parts added.
+pub proof fn no_delivery_is_over_the_cap(preview: Preview, firm: Firm, day: Day, cap: Cap) {
+  require day < preview.market.quotes.size and preview.clauses.has(:cap(cap))
+
+  spec entry = preview.entries(firm)[day]
+
+  claim entry.transfer() <= cap and entry.parts.sum(part => part.amount) <= cap
+}
+
+// A whole delivery is cut only if the sheet warns of that, and the warning is true.
+pub proof fn a_cap_that_stops_deliveries_is_on_the_sheet(preview: Preview, firm: Firm, day: Day) {
+  require day < preview.market.quotes.size
+
+  spec entry = preview.entries(firm)[day]
+  spec is_warned = preview.clauses.has(:no_multiple_fits)
+    or (preview.clauses.has(:cut_under_minimum) and entry.duties.limits.minimum is not none)
+
+  claim if is_warned {
+    entry.transfer() <= 0
+  } else {
+    (entry.call?.cut else 0) == 0 or entry.transfer() > 0
   }
 }
 

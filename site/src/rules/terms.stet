@@ -49,7 +49,13 @@ pub fn Terms.threshold_of(self, firm: Firm) -> Amount? {
 }
 
 pub fn Terms.duties(self, firm: Firm, is_after_downgrade: Bool) -> Duties {
-  limits = Limits { threshold: @threshold_of(firm), minimum: @minimum, rounding: @rounding, cap: @cap }
+  limits = Limits {
+    threshold: @threshold_of(firm),
+    minimum: @minimum,
+    rounding: @rounding,
+    cap: @cap,
+  }
+
   var duties = Duties { limits, schedule: @schedule }
   if firm == :ours or not is_after_downgrade { return duties }
 

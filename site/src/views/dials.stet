@@ -6,7 +6,14 @@ import ../rules/money { dollar, max_amount, thousand }
 import ../rules/terms { Firm }
 import ../words/figures { days, dollars, percentage, read_amount, read_discount, read_time }
 
-pub type Dial = threshold(Firm) | lower_threshold | minimum | step | cap | discount(Asset) | time(Asset)
+pub type Dial =
+  | threshold(Firm)
+  | lower_threshold
+  | minimum
+  | step
+  | cap
+  | discount(Asset)
+  | time(Asset)
 
 pub fn Dial.get(self, choices: Choices) -> Int {
   match self {

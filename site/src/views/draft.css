@@ -20,7 +20,7 @@
 
 h3 { margin-top: 1.125rem; padding-bottom: 0.25rem; border-bottom: 1px solid var(--border); font-size: 1.0625rem }
 ol { margin: 0.25rem 0 0; padding: 0 }
-li { display: grid; grid-template-columns: 2.125rem minmax(0, 1fr); margin: 0; padding: 0.2rem 0; border-radius: 0.25rem }
+li { display: grid; grid-template-columns: 2.375rem minmax(0, 1fr); margin: 0; padding: 0.2rem 0; border-radius: 0.25rem }
 .line-number { color: var(--muted-foreground) }
 .caution { margin-top: 1.25rem; font-size: 0.875rem; font-style: italic; color: var(--muted-foreground) }
 

@@ -5,6 +5,7 @@
 
 h3 { color: var(--cover); font-size: 0.75rem; letter-spacing: 0.07em; text-transform: uppercase }
 select { width: 100%; min-width: 0; min-height: 2rem; padding-block: 0; text-overflow: ellipsis }
+.group > select { margin-bottom: 0.375rem }
 .inline { display: flex; align-items: center; gap: 0.75rem; margin-bottom: 0.375rem; white-space: nowrap }
 .name { flex: 0 1 11.5rem; min-width: 0; min-height: 2rem; margin-left: auto }
 

@@ -75,20 +75,21 @@ The proofs stop at a `Preview`, which holds the clauses and the replayed year fo
 **Every call follows the chosen threshold, minimum and rounding exactly, in whole cents.**
 
 - *Proved of the calls:* each is the one amount that fits that day's limits, debt and collateral, counting the parts on their way. Those limits are the chosen ones, and a downgrade brings in just the chosen measures, and never loosens them. One firm owes at a time, and yours is called only if both firms give collateral. No transfer is under the minimum, no return is more than is counted, and a firm within its threshold is never asked for more.
+- *Proved of the cap:* while it's on, it's the chosen sum for both firms, before and after a downgrade, and no call is for more, even with all its parts added up. A delivery that's cut is still a multiple of the rounding step, and is the largest that the cap, the rounding and the minimum allow. Given the same debt and collateral, a return, or a delivery that's within the cap, is just what it would be with no cap. A call's parts add up to what's left after the cut, and the next call goes by the debt and the collateral alone, counting the parts on their way.
 - *Proved of the collateral:* the year starts with none. Each day opens with what the day before closed with, moved only by each asset's price, less any fraction of a cent. Each asset counts for its worth less its discount, in whole cents. A call's parts add up to exactly its amount. A part changes what its holding counts for by exactly its sum, unless it's a return of more than that, which takes all of it. A delivery is all cash if it has to be, and is otherwise shared equally, with its odd cents going to the last assets. Each asset's part of a return is the one that's described above, to the cent, and is within three cents of its exact proportion. An asset that moves is left with the least that counts for its new total.
 - *Proved of settling:* each part is due after its asset's chosen time. It's on its way from its call until then, whatever a downgrade does, and nothing else is. Each call counts it once, oldest first. It settles once, on its day, and before that day's valuation unless its time is 0. While prices hold still nothing lapses, and what's held and on its way comes to just what has been called. If the sheet promises a transfer that day, nothing is ever on its way, and the collateral changes by exactly the call.
-- *Only tested:* which dates a schedule falls on, for every schedule and day of the year, which calendar date a part's due day is, which of a call's parts is last, how much of what's uncovered is on its way, and that the sheet lists the assets in the order that they take their turns.
+- *Only tested:* that a whole year is unchanged by a cap that no call goes over, which dates a schedule falls on, for every schedule and day of the year, which calendar date a part's due day is, which of a call's parts is last, how much of what's uncovered is on its way, and that the sheet lists the assets in the order that they take their turns.
 
 **The wording and the chart always reflect the same choices.**
 
-- *Proved:* a `Preview` has every clause that's true of its terms, with its figures, and no other. Its year keeps to those clauses' thresholds, minimum, rounding, schedule, times and downgrade measures. The assets and discounts in the year are just those in the clauses, which are the chosen ones. If there's no clause on what a discount is taken from, or on odd cents, the year has no need of it. The sums and counts behind the four scores cover both firms' years.
-- *Only tested, for the sentences:* a separate model reads nothing of the terms but the sheet's English, works out the year, and has to match the replay to the cent under generated choices. From what an example says is owed and held, it also has to get every other figure and date of each call, and of each part until it settles. It refuses a sentence that it doesn't know, or a cent that turns on a rule that it wasn't given. That's the only check that the sheet leaves out no rule on settling that the year needs. Whoever rewords a sentence has to judge that the model still does what it says.
-- *Only tested, for the page:* that each control sets its own choice, that each shape of the chart and of the phone's small chart draws the right sum for the right firm, that a threshold beyond the axis is noted, that a worked example adds up, and that the scores and the list of calls are shown faithfully. The chart is drawn in whole thousands of dollars, and the scores are rounded.
+- *Proved:* a `Preview` has every clause that's true of its terms, with its figures, and no other. Its year keeps to those clauses' thresholds, minimum, rounding, cap, schedule, times and downgrade measures. The assets and discounts in the year are just those in the clauses, which are the chosen ones. If there's no clause on what a discount is taken from, or on odd cents, the year has no need of it. The cap takes a whole delivery only if there's a clause that warns of it, and nothing is delivered while that warning applies. The sums and counts behind the four scores cover both firms' years.
+- *Only tested, for the sentences:* a separate model reads nothing of the terms but the sheet's English, works out the year, and has to match the replay to the cent under generated choices. From what an example says is owed and held, it also has to get every other figure and date of each call, and of each part until it settles. It refuses a sentence that it doesn't know, or a cent that turns on a rule that it wasn't given. That's the only check that the sheet leaves out no rule on settling, or other rule on the cap, that the year needs. Whoever rewords a sentence has to judge that the model still does what it says.
+- *Only tested, for the page:* that each control sets its own choice, that each shape of the chart and of the phone's small chart draws the right sum for the right firm, that a threshold beyond the axis is noted, that a worked example adds up and mentions the cap only when it cuts a call, and that the scores and the list of calls are shown faithfully. The chart is drawn in whole thousands of dollars, and the scores are rounded.
 
 **A clause that refers to a switched-off option never reaches the term sheet.**
 
 - *Proved:* no such clause is in a `Preview`, going by a table of the options that each clause refers to.
-- *Only tested:* that the English agrees with that table. A test searches the sheet's words under all 16,384 mixes of switches. Changes is a comparison and not the sheet, so it does show a removed clause, struck out, but it's never copied, downloaded or printed.
+- *Only tested:* that the English agrees with that table. A test searches the sheet's words under all 32,768 mixes of switches. Changes is a comparison and not the sheet, so it does show a removed clause, struck out, but it's never copied, downloaded or printed.
 
 Names, typing and clicking, saving and its notice, undo, pinning, links, setting terms aside, downloads, printing and the layout are only tested.
 

@@ -24,7 +24,7 @@ If the saved terms can't be read, Balanced is shown with a notice, which isn't p
 
 ## How it's worked out
 
-- **The minimum is tested both before and after rounding,** so no transfer is ever smaller than the minimum, and the sheet says so. With a minimum of $555,000, rounding down to $50,000 stops a call for $556,881.89.
+- **The minimum is tested both before and after rounding,** so no call is ever smaller than the minimum, and the sheet says so. With a minimum of $555,000, rounding down to $50,000 stops a call for $556,881.89.
 - **Leftover collateral comes back only as the minimum and rounding allow,** even when nothing is owed. The worked example points out what's left over.
 - **"Uncovered" goes by market value.** It's what is owed, less what the collateral would sell for. Calls go by the discounted value, so a deeper discount leaves less uncovered.
 - **Deliveries are shared equally among the acceptable assets, and returns are in proportion,** by what each counts for. A delivery's odd cents go one each to the last assets on the sheet. A return is worked out in the sheet's order: each asset gives its proportion of what's still to be returned, among itself and those after it, less any fraction of a cent.
@@ -68,28 +68,79 @@ Deliveries have no cap, unless "Cap each delivery" is on. Its sum is at first $1
 
 ## The rules
 
-The proofs hold for all choices and any market, wherever the code returns. That it doesn't overflow or panic is only tested, with generated choices and the largest figures. The ranges of figures that are typed, saved or sent in a link are checked at run time.
+The proofs cover the figures, and which clauses are picked for the sheet, under all choices and any market. They don't cover the English, or anything that's drawn. They also assume that the code doesn't overflow or panic, which is only tested, with generated choices and the largest figures. A figure that's typed, saved or sent in a link has its range checked as it's read.
 
-The proofs stop at a `Preview`, which holds the clauses and the replayed year for one set of terms, and at the scores that are added up from it. No proof covers English or drawing.
+### Every call follows the chosen threshold, minimum and rounding exactly, in whole cents
 
-**Every call follows the chosen threshold, minimum and rounding exactly, in whole cents.**
+A call is a delivery or a return, and its size is what it counts for after discounts. The minimum, the rounding and the cap apply to a whole call. So a delivery's market value can be over the cap. With time to settle, what moves on one day can be under the minimum, off the rounding step or over the cap.
 
-- *Proved of the calls:* each is the one amount that fits that day's limits, debt and collateral, counting the parts on their way. Those limits are the chosen ones, and a downgrade brings in just the chosen measures, and never loosens them. One firm owes at a time, and yours is called only if both firms give collateral. No transfer is under the minimum, no return is more than is counted, and a firm within its threshold is never asked for more.
-- *Proved of the cap:* while it's on, it's the chosen sum for both firms, before and after a downgrade, and no call is for more, even with all its parts added up. A delivery that's cut is still a multiple of the rounding step, and is the largest that the cap, the rounding and the minimum allow. Given the same debt and collateral, a return, or a delivery that's within the cap, is just what it would be with no cap. A call's parts add up to what's left after the cut, and the next call goes by the debt and the collateral alone, counting the parts on their way.
-- *Proved of the collateral:* the year starts with none. Each day opens with what the day before closed with, moved only by each asset's price, less any fraction of a cent. Each asset counts for its worth less its discount, in whole cents. A call's parts add up to exactly its amount. A part changes what its holding counts for by exactly its sum, unless it's a return of more than that, which takes all of it. A delivery is all cash if it has to be, and is otherwise shared equally, with its odd cents going to the last assets. Each asset's part of a return is the one that's described above, to the cent, and is within three cents of its exact proportion. An asset that moves is left with the least that counts for its new total.
-- *Proved of settling:* each part is due after its asset's chosen time. It's on its way from its call until then, whatever a downgrade does, and nothing else is. Each call counts it once, oldest first. It settles once, on its day, and before that day's valuation unless its time is 0. While prices hold still nothing lapses, and what's held and on its way comes to just what has been called. If the sheet promises a transfer that day, nothing is ever on its way, and the collateral changes by exactly the call.
-- *Only tested:* that a whole year is unchanged by a cap that no call goes over, which dates a schedule falls on, for every schedule and day of the year, which calendar date a part's due day is, which of a call's parts is last, how much of what's uncovered is on its way, and that the sheet lists the assets in the order that they take their turns.
+**Proved of the calls**
 
-**The wording and the chart always reflect the same choices.**
+- Each call is the one amount that fits that day's limits, debt and collateral, counting the parts on their way.
+- Those limits are the chosen ones. A downgrade brings in just the chosen measures, and never loosens the terms.
+- One firm owes at a time, and yours is called only if both firms give collateral.
+- No call is under that day's minimum, and no return is for more than the collateral counts for. A firm within its threshold is never asked to deliver.
 
-- *Proved:* a `Preview` has every clause that's true of its terms, with its figures, and no other. Its year keeps to those clauses' thresholds, minimum, rounding, cap, schedule, times and downgrade measures. The assets and discounts in the year are just those in the clauses, which are the chosen ones. If there's no clause on what a discount is taken from, or on odd cents, the year has no need of it. The cap takes a whole delivery only if there's a clause that warns of it, and nothing is delivered while that warning applies. The sums and counts behind the four scores cover both firms' years.
-- *Only tested, for the sentences:* a separate model reads nothing of the terms but the sheet's English, works out the year, and has to match the replay to the cent under generated choices. From what an example says is owed and held, it also has to get every other figure and date of each call, and of each part until it settles. It refuses a sentence that it doesn't know, or a cent that turns on a rule that it wasn't given. That's the only check that the sheet leaves out no rule on settling, or other rule on the cap, that the year needs. Whoever rewords a sentence has to judge that the model still does what it says.
-- *Only tested, for the page:* that each control sets its own choice, that each shape of the chart and of the phone's small chart draws the right sum for the right firm, that a threshold beyond the axis is noted, that a worked example adds up and mentions the cap only when it cuts a call, and that the scores and the list of calls are shown faithfully. The chart is drawn in whole thousands of dollars, and the scores are rounded.
+**Proved of the cap**
 
-**A clause that refers to a switched-off option never reaches the term sheet.**
+- No delivery is called for more than the chosen cap, from either firm, before or after a downgrade. A return can be larger.
+- A delivery that's cut is the largest that the cap, the rounding and the minimum allow, which may be nothing.
+- Given the same debt and collateral, any other call is just what it would be with no cap.
+- What's cut isn't on its way, and isn't carried forward to the next call.
 
-- *Proved:* no such clause is in a `Preview`, going by a table of the options that each clause refers to.
-- *Only tested:* that the English agrees with that table. A test searches the sheet's words under all 32,768 mixes of switches. Changes is a comparison and not the sheet, so it does show a removed clause, struck out, but it's never copied, downloaded or printed.
+**Proved of the collateral**
+
+- The year starts with none. Overnight, only an asset's price changes what it's worth.
+- Each asset counts for its worth less its discount. Here and overnight, a fraction of a cent is dropped.
+- A call's parts add up to exactly its amount.
+- A delivery is all cash if it has to be. Otherwise it's shared equally, with its odd cents going to the last assets.
+- A return is shared as described above, to the cent. Each asset's part is within three cents of its exact proportion.
+- A part changes what its holding counts for by exactly its sum, except that a return of more than is held takes all of it. The holding becomes the least that counts for the new total.
+
+**Proved of settling**
+
+- Each part is due after its asset's chosen time. It's on its way from its call until then, whatever a downgrade does, and nothing else is.
+- Each call counts every part on its way once, oldest first.
+- A part settles once, on its day, and before that day's valuation unless its time is 0.
+- If no price has moved since the year began, nothing lapses, and what's held and on its way comes to just what has been called. Prices do move in all three of the page's years, so part of a return can lapse there.
+- If the sheet promises a transfer that day, nothing is ever on its way, and what the collateral counts for changes by exactly the call.
+
+**Only tested**
+
+- The dates: which ones a schedule falls on, which one a part's due day is, and which of a call's parts is last.
+- That a whole year is unchanged by a cap that no call goes over.
+- That the sheet lists the assets in the order that they take their turns.
+
+### The wording and the chart always reflect the same choices
+
+**Proved**
+
+- The clauses and the replayed year come from one set of terms. The clauses are just those that a table in rules/clauses.stet gives for those terms, with their figures.
+- The year keeps to those clauses' thresholds, minimum, rounding, cap, schedule, times and downgrade measures.
+- The assets and discounts in the year are just those in the clauses, which are the chosen ones.
+- If there's no clause on what a discount is taken from, or on odd cents, the year has no need of it.
+- The cap takes a whole delivery only if a clause warns of that, and nothing is delivered while the warning applies.
+- The sums and counts behind the four scores take in every day, for both firms.
+
+**Only tested**
+
+- That the English says what the year does. A separate model reads only the sheet's words, and has to match the year, and each worked example's figures and dates, to the cent under generated choices. It refuses a sentence that it doesn't know, so whoever rewords one has to judge that the model still does what it says.
+- That the sheet leaves out no rule on settling, or other rule on the cap, that the year needs. The same model checks this.
+- That what's covered, uncovered and tied up goes by market value, in the chart, the scores and the example, and how much of what's uncovered is on its way.
+- That each control sets its own choice.
+- That the chart and the phone's small chart draw the right sums for the right firm, and that a threshold beyond the axis is noted. The chart is drawn in whole thousands of dollars.
+- That a worked example adds up, and mentions the cap only when it cuts a call.
+- That the scores, which are rounded, and the list of calls are shown faithfully.
+
+### A clause that refers to a switched-off option never reaches the term sheet
+
+**Proved:** no such clause is picked for the sheet, going by a table of the options that each clause refers to.
+
+**Only tested:** that the English agrees with that table. A test searches the sheet's words under all 32,768 mixes of switches.
+
+Changes is a comparison and not the sheet, so it does show a removed clause, struck out. It's never copied, downloaded or printed.
+
+### Everything else
 
 Names, typing and clicking, saving and its notice, undo, pinning, links, setting terms aside, downloads, printing and the layout are only tested.
 

@@ -1,4 +1,8 @@
 import test_tabs { BrowserTab, css, open_blank_tab }
+import ./helpers { link_to }
+import ./rules/assets { Asset }
+import ./rules/choices { Choices }
+import ./rules/presets { Preset, all_switches }
 
 with test_tabs
 
@@ -48,4 +52,80 @@ test "a knob can be dragged sideways and undone, and a swipe leaves that to be r
   expect tab.value("Minimum amount") == "$250,000"
   tab.tap("Redo")
   expect tab.value("Minimum amount") == "$2,000,000"
+}
+
+const sliders: List<Text> = [
+  "Threshold for Birch Trading", "Threshold for Alder Capital", "Minimum amount", "Rounding step",
+  "Cap amount", "Threshold after a downgrade",
+].map(label => "{label}, slider")
+  + Asset.all.flat_map(it => ["Discount on {it.noun}, slider", "Time for {it.noun}, slider"])
+  + ["Day"]
+
+// Every slider shows, the minimum is between two stops, and there's a step to undo and one to redo.
+fn open_every_slider() -> BrowserTab {
+  choices = Choices {
+    ..Preset.balanced.choices(),
+    switched_on: Set.of(all_switches()),
+    minimum: 26_000_000,
+  }
+
+  tab = open_on_phone(link_to(choices))
+  for label in ["Relaxed", "Undo"] { tab.click(label) }
+  expect tab.count(css("[type=range]")) == sliders.size
+  tab
+}
+
+// The terms, the day, where each knob rests, what's saved, and which of Undo and Redo are off.
+fn state(tab: BrowserTab) -> List<Text> {
+  tab.texts(css(".paper, .example, .masthead button:disabled"))
+    + sliders.map(slider => tab.value(slider))
+    + [tab.stored(:local, "choices") else panic("the terms are saved")]
+}
+
+// A thumb seldom goes straight. It may slant, or roll sideways as it lands.
+const scrolling_paths: List<List<(F64, F64)>> = [
+  [(0.0, -120.0)],
+  [(0.0, 120.0)],
+  [(-100.0, -110.0)],
+  [(12.0, 1.0), (12.0, -120.0)],
+  [(0.0, -40.0), (-150.0, 0.0)],
+]
+
+test "no swipe that scrolls changes anything, wherever it starts and however it goes" {
+  set_time_limit(120s)
+  kind = each(0..5)
+  tab = open_every_slider()
+  before = state(tab)
+  for at, target in [css(".surface")] + sliders {
+    // The first of these is on some of the knobs.
+    along = [0.14, 0.5, 0.9][(at + kind) % 3]
+    expect swipe(tab, target, along, scrolling_paths[kind])
+    expect (target, state(tab)) == (target, before)
+  }
+
+  tab.click("Redo")
+  expect tab.texts(css(".form [aria-pressed=true]")) == ["Relaxed"]
+  for _ in 0..2 { tab.click("Undo") }
+  expect tab.texts(css(".form [aria-pressed=true]")) == ["Balanced"] and tab.is_disabled("Undo")
+}
+
+test "after a swipe, each slider still follows the keyboard, the mouse and a sideways finger" {
+  set_time_limit(120s)
+  tab = open_every_slider()
+  for slider in sliders {
+    last = tab.attribute(slider, "max") else panic("a slider has an end")
+    width = tab.bounding_box(slider).width
+    expect swipe(tab, slider, 0.5, [(0.0, -120.0)])
+    tab.press_in(slider, "end")
+    expect tab.value(slider) == last
+
+    tab.point_at(slider, width - 8.0, 12.0)
+    tab.pointer_down()
+    tab.point_at(slider, 1.0, 40.0)
+    tab.pointer_up()
+    expect tab.value(slider) == "0"
+
+    expect not swipe(tab, slider, 0.03, [(0.96 * width, 30.0)])
+    expect tab.value(slider) == last
+  }
 }

@@ -12,6 +12,7 @@ It runs in the browser, with no server. It's written in Stet, whose pages are ex
 ## Using it
 
 - **Choose the terms,** or start from a preset. Drag a slider, or type a sum such as `250,000.50`, `250k` or `1.5m` and press Enter or leave the field. If you leave it by a click, the sum takes effect as the button comes up, just before the click does.
+- **On a touch screen,** a slider follows a finger only once that has plainly gone sideways. So a swipe that scrolls changes nothing, and nor does a tap on a slider.
 - **Try three years,** in each of which the counterparty is downgraded.
 - **Read the chart.** Its scale goes by the debt and the collateral, so a threshold that's beyond it is noted at that edge, followed by the lower one if a downgrade brings that in. Stripes mark what's uncovered but on its way. Under it, each firm's calls have a row of their own, with deliveries up and returns down.
 - **Click a day on the chart** for its worked example, or step from call to call, or press Replay. All calls lists them, with long names wrapped so that the amounts stay in sight, and offers a CSV file. While time to settle is allowed, both give the date that a call's last part is due, and the file adds what was counted.
@@ -142,7 +143,7 @@ Changes is a comparison and not the sheet, so it does show a removed clause, str
 
 ### Everything else
 
-Names, typing and clicking, saving and its notice, undo, pinning, links, setting terms aside, downloads, printing and the layout are only tested.
+Names, typing and clicking, scrolling by touch, saving and its notice, undo, pinning, links, setting terms aside, downloads, printing and the layout are only tested.
 
 ## The code
 

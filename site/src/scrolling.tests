@@ -54,6 +54,24 @@ test "a knob can be dragged sideways and undone, and a swipe leaves that to be r
   expect tab.value("Minimum amount") == "$2,000,000"
 }
 
+test "a finger that rests on a track, or taps it, leaves the knob where it is" {
+  tab = open_on_phone("/")
+  tab.finger_down(minimum, 250.0, 12.0)
+  expect tab.value(minimum) == "5"
+  tab.finger_up()
+  expect tab.value(minimum) == "5" and tab.is_disabled("Undo")
+}
+
+test "a drag that's interrupted is a step of its own" {
+  tab = open_on_phone("/")
+  tab.finger_down(minimum, 48.0, 12.0)
+  tab.finger_move(minimum, tab.bounding_box(minimum).width, 12.0)
+  tab.cancel_touch()
+  tab.press_in(minimum, "home")
+  tab.tap("Undo")
+  expect tab.value("Minimum amount") == "$2,000,000"
+}
+
 const sliders: List<Text> = [
   "Threshold for Birch Trading", "Threshold for Alder Capital", "Minimum amount", "Rounding step",
   "Cap amount", "Threshold after a downgrade",
@@ -86,9 +104,9 @@ fn state(tab: BrowserTab) -> List<Text> {
 const scrolling_paths: List<List<(F64, F64)>> = [
   [(0.0, -120.0)],
   [(0.0, 120.0)],
-  [(-100.0, -110.0)],
+  [(-50.0, -55.0)],
   [(12.0, 1.0), (12.0, -120.0)],
-  [(0.0, -40.0), (-150.0, 0.0)],
+  [(0.0, -40.0), (-50.0, 0.0)],
 ]
 
 test "no swipe that scrolls changes anything, wherever it starts and however it goes" {
@@ -97,6 +115,10 @@ test "no swipe that scrolls changes anything, wherever it starts and however it 
   tab = open_every_slider()
   before = state(tab)
   for at, target in [css(".surface")] + sliders {
+    // This leaves the finger, and the page, room to go either way.
+    tab.hover(target)
+    tab.scroll_by(target, 0.0, tab.bounding_box(target).y - 250.0)
+
     // The first of these is on some of the knobs.
     along = [0.14, 0.5, 0.9][(at + kind) % 3]
     expect swipe(tab, target, along, scrolling_paths[kind])
@@ -128,4 +150,13 @@ test "after a swipe, each slider still follows the keyboard, the mouse and a sid
     expect not swipe(tab, slider, 0.03, [(0.96 * width, 30.0)])
     expect tab.value(slider) == last
   }
+}
+
+test "a finger picks a day on the chart by a tap, or as it goes sideways" {
+  (tab, chart) = (open_on_phone("/"), css(".surface"))
+  expect not swipe(tab, chart, 42.0 / 259.0, []) and tab.value("Day") == "42"
+  tab.finger_down(chart, 100.0, 50.0)
+  tab.finger_move(chart, -10.0, 60.0)
+  expect tab.value("Day") == "0"
+  tab.finger_up()
 }

@@ -5,7 +5,7 @@
 .playing { position: absolute; inset: 0 -2px 2.25rem 0; background: var(--paper); opacity: 0.88 }
 
 /* The slider overhangs by half a thumb at each end, so that the thumb sits under its day. */
-input { position: relative; display: block; width: calc(100% + 16px); max-width: none; height: 1.5rem; min-height: 0; margin: 0 -8px }
+.day-slider { position: relative; display: block; width: calc(100% + 16px); max-width: none; height: 1.5rem; min-height: 0; margin: 0 -8px }
 
 .day-buttons { display: flex; flex-wrap: wrap; align-items: center; gap: 0.125rem }
 .day-buttons strong { width: 3.25rem; text-align: center }

@@ -4,10 +4,12 @@ import ../chosen_day
 import ../rules/calendar { last_day }
 import ../words/figures { short_date }
 import ./plot { percent_across }
+import ./slider { Slider, Swipe }
 
 // This lies over the chart.
 pub view DayCursor() {
   var is_dragging = false
+  var swipe = Swipe {}
 
   fn pick_at(event: PointerEvent) {
     chosen_day.pick((event.x / event.width * F64(last_day)).round().to_int_clamped(0, last_day))
@@ -17,12 +19,12 @@ pub view DayCursor() {
     class="surface"
     on.pointerdown={
       @is_dragging = event.button == 0
-
-      // A finger may only be starting to scroll the page.
-      if @is_dragging and not event.touch { pick_at(event) }
+      @swipe = Swipe { may_scroll: event.touch }
+      if @is_dragging and not @swipe.may_scroll { pick_at(event) }
     }
     on.pointermove={
-      if @is_dragging and (not event.touch or event.dx.abs() > event.dy.abs()) { pick_at(event) }
+      @swipe.follow(event)
+      if @is_dragging and not @swipe.may_scroll { pick_at(event) }
     }
     on.pointerup={
       if @is_dragging { pick_at(event) }
@@ -34,13 +36,13 @@ pub view DayCursor() {
       if chosen_day.is_playing { <div class="playing screen-only"></div> }
     </div>
   </div>
-  <input
-    type="range"
+  <Slider
+    class="day-slider"
     aria-label="Day"
     aria-valuetext={chosen_day.worked.date}
     max={last_day}
-    value={chosen_day.day}
-    on.input={chosen_day.pick(value)}
+    at={chosen_day.day}
+    on.slide={chosen_day.pick(value)}
   />
 }
 

@@ -2,8 +2,8 @@
 .toggle input { margin: 0 }
 
 .figure-field { display: grid; grid-template-columns: minmax(0, 1fr) auto; align-items: center; gap: 0 0.5rem }
-.figure-field > :is([type="range"], small) { grid-column: 1 / -1 }
-[type="range"] { width: 100%; height: 1.5rem; min-height: 0; margin: 0 }
+.figure-field > :is(.figure-slider, small) { grid-column: 1 / -1 }
+.figure-slider { width: 100%; height: 1.5rem; min-height: 0; margin: 0 }
 
 .typed {
   width: 8rem;

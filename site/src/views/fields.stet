@@ -3,6 +3,7 @@ import ../clicking
 import ../editing
 import ../rules/choices { Switch }
 import ./dials { Dial }
+import ./slider { Slider }
 
 pub view Toggle(switch: Switch, label: Str) {
   <label class="toggle">
@@ -53,7 +54,13 @@ pub view FigureField(dial: Dial, label: Str, is_shown: Bool = true, children: vi
     editing.change(choices => dial.set(edit choices, chosen), is_slide)
   }
 
-  <div class="figure-field">
+  // There's no change event if a drag ends where it began, or is interrupted.
+  <div
+    class="figure-field"
+    on.change={editing.end_slide()}
+    on.pointerup={editing.end_slide()}
+    on.pointercancel={editing.end_slide()}
+  >
     <div>children()</div>
     if is_shown {
       // The slider starts the field afresh, or what was half typed would be entered over it.
@@ -65,19 +72,16 @@ pub view FigureField(dial: Dial, label: Str, is_shown: Bool = true, children: vi
         text={dial.write(@figure)}
         on.enter={if dial.read(value) is some(chosen) { set(chosen) } else { @refused = value }}
       />
-      // There's no change event if a drag ends where it began.
-      <input
-        type="range"
+      <Slider
+        class="figure-slider"
         aria-label="{label}, slider"
         aria-valuetext={dial.write(@figure)}
         max={dial.stops().size - 1}
-        value={dial.nearest_stop(@figure)}
-        on.input={
+        at={dial.nearest_stop(@figure)}
+        on.slide={
           @slides += 1
           set(dial.stops()[value], is_slide: true)
         }
-        on.change={editing.end_slide()}
-        on.pointerup={editing.end_slide()}
       />
     }
     if @refused is some(typed) {

@@ -1,5 +1,6 @@
 import test_tabs { BrowserTab, css, open_tab, wait }
 import ../helpers { link_to }
+import ../rules/choices { Choices, Names }
 import ../rules/presets { Preset }
 
 with test_tabs
@@ -48,4 +49,36 @@ test "a link that's opened while storage is full still sets terms aside, and war
   tab.visit(link_to(Preset.relaxed.choices()))
   expect rows(tab).size == 2
   expect tab.has_text(css("body"), "Your changes couldn't be saved on this device.")
+}
+
+// Sets aside terms for each of these firms but the last, whose terms are then showing.
+fn set_aside_firms(tab: BrowserTab, firms: [Str]) {
+  tab.type("Your firm", firms[0])
+  tab.press("enter")
+  for firm in firms[1..] {
+    tab.visit(link_to(Choices { ..Preset.balanced.choices(), names: Names { ours: firm } }))
+  }
+}
+
+fn firms_listed(tab: BrowserTab) -> List<Text> { rows(tab).map(row => row.cut(' ').0) }
+
+fn click_twice(tab: BrowserTab, control: Str, gap: Duration) {
+  tab.hover(control)
+  for pause in [gap, 0s] {
+    tab.pointer_down()
+    tab.pointer_up()
+    wait(pause)
+  }
+}
+
+test "a double click on Discard takes one set of terms, and a later click takes the next" {
+  cases: List<(Duration, List<Text>)> = [(150ms, ["Elm"]), (2s, [])]
+  for (gap, left) in cases {
+    tab = open_tab("/", browser: "{gap}")
+    set_aside_firms(tab, ["Own", "Elm", "Oak"])
+    click_twice(tab, "Discard terms 1", gap)
+    expect firms_listed(tab) == left and tab.count("Keep them") == 2 - left.size
+    tab.reload()
+    expect firms_listed(tab) == left
+  }
 }

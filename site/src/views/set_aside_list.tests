@@ -1,4 +1,4 @@
-import test_tabs { BrowserTab, css, open_tab, wait }
+import test_tabs { BrowserTab, css, in_row, open_tab, wait }
 import ../helpers { link_to }
 import ../rules/choices { Choices, Names }
 import ../rules/presets { Preset }
@@ -81,4 +81,43 @@ test "a double click on Discard takes one set of terms, and a later click takes 
     tab.reload()
     expect firms_listed(tab) == left
   }
+}
+
+type Press = double_click | double_tap | enter_twice | space_twice | enter_as_rows_move
+
+test "however Discard is pressed, on any row, just that row's terms go" {
+  set_time_limit(120s)
+  (press, row) = (Press.all[each(0..5)], each(0..3))
+  tab = open_tab("/")
+  set_aside_firms(tab, ["Ash", "Elm", "Fir", "Oak", "Yew"])
+  if press != :enter_as_rows_move { tab.click("Discard terms 1") }
+  wait(1m)
+
+  var left: List<Text> = ["Elm", "Fir", "Oak"]
+  discard = in_row("{left.remove(row)} and Birch Trading", css("[data-tip=Discard]"))
+  match press {
+    :double_click => click_twice(tab, discard, 400ms)
+    :double_tap => {
+      (button, form) = (tab.bounding_box(discard), tab.bounding_box(css(".form")))
+      for _ in 0..2 {
+        tab.finger_down(css(".form"), button.x - form.x + 10.0, button.y - form.y + 10.0)
+        tab.finger_up()
+        wait(150ms)
+      }
+    }
+    :enter_twice | :space_twice => {
+      tab.focus(discard)
+      for _ in 0..2 {
+        tab.press(if press == :enter_twice { "enter" } else { "space" })
+      }
+    }
+    :enter_as_rows_move => {
+      tab.focus(discard)
+      open_tab("/").click("Discard terms 1")
+      tab.press("enter")
+    }
+  }
+
+  expect firms_listed(tab) == left and tab.count("Keep them") == 1
+  expect tab.value("Your firm") == "Yew" and tab.texts(css(".score"))[3] == "81"
 }

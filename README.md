@@ -19,7 +19,7 @@ It runs in the browser, with no server. It's written in Stet, whose pages are ex
 - **Pin to compare,** and then change something. The chart and the scores show the difference, and Changes marks up the wording.
 - **Copy, download or print** the sheet with its example, whichever tabs are showing, or send someone a link to the terms.
 
-The terms are kept in the browser, are the same in all its tabs, and can be undone. Opening a link sets aside the terms that it replaces, and so does bringing those back. They're listed at the top of the form until you discard them. The year, the day, the pin and the undo history last until a reload.
+The terms are kept in the browser, are the same in all its tabs, and can be undone. Opening a link sets aside the terms that it replaces, and so does bringing those back. They're listed at the top of the form until you discard them. After a Discard, another is ignored for half a second, so a double click takes just one set. The year, the day, the pin and the undo history last until a reload.
 
 If the saved terms can't be read, Balanced is shown with a notice, which isn't printed. It stays until you change the terms or dismiss it. The old text is then kept in the browser's storage as `choices.unread`, if there's room.
 

@@ -1,4 +1,4 @@
-import test_tabs { BrowserTab, css, in_row, open_tab, wait }
+import test_tabs { BrowserTab, css, open_tab, wait }
 import ../helpers { link_to }
 import ../rules/choices { Choices, Names }
 import ../rules/presets { Preset }
@@ -62,13 +62,11 @@ fn set_aside_firms(tab: BrowserTab, firms: [Str]) {
 
 fn firms_listed(tab: BrowserTab) -> List<Text> { rows(tab).map(row => row.cut(' ').0) }
 
+// The row that moves up has its button in the same place, under the same label.
 fn click_twice(tab: BrowserTab, control: Str, gap: Duration) {
-  tab.hover(control)
-  for pause in [gap, 0s] {
-    tab.pointer_down()
-    tab.pointer_up()
-    wait(pause)
-  }
+  tab.click(control)
+  wait(gap)
+  if tab.count(control) > 0 { tab.click(control) }
 }
 
 test "a double click on Discard takes one set of terms, and a later click takes the next" {
@@ -83,24 +81,26 @@ test "a double click on Discard takes one set of terms, and a later click takes 
   }
 }
 
-type Press = double_click | double_tap | enter_twice | space_twice | enter_as_rows_move
+type Press = double_click | two_clicks | double_tap | enter_twice | space_twice | enter_as_rows_move
 
 test "however Discard is pressed, on any row, just that row's terms go" {
   set_time_limit(120s)
-  (press, row) = (Press.all[each(0..5)], each(0..3))
+  (press, row) = (Press.all[each(0..6)], each(0..3))
   tab = open_tab("/")
   set_aside_firms(tab, ["Ash", "Elm", "Fir", "Oak", "Yew"])
-  if press != :enter_as_rows_move { tab.click("Discard terms 1") }
-  wait(1m)
 
-  var left: List<Text> = ["Elm", "Fir", "Oak"]
-  discard = in_row("{left.remove(row)} and Birch Trading", css("[data-tip=Discard]"))
+  // Ash's terms are only there for another tab to discard.
+  var left: List<Text> = ["Ash", "Elm", "Fir", "Oak"]
+  _ = left.remove(row + 1)
+  discard = "Discard terms {row + 2}"
   match press {
-    :double_click => click_twice(tab, discard, 400ms)
+    :double_click => tab.double_click(discard)
+    :two_clicks => click_twice(tab, discard, 400ms)
     :double_tap => {
-      (button, form) = (tab.bounding_box(discard), tab.bounding_box(css(".form")))
+      tab.hover(discard)
+      (button, page) = (tab.bounding_box(discard), tab.bounding_box(css(".page")))
       for _ in 0..2 {
-        tab.finger_down(css(".form"), button.x - form.x + 10.0, button.y - form.y + 10.0)
+        tab.finger_down(css(".page"), button.x - page.x + 10.0, button.y - page.y + 10.0)
         tab.finger_up()
         wait(150ms)
       }
@@ -114,6 +114,7 @@ test "however Discard is pressed, on any row, just that row's terms go" {
     :enter_as_rows_move => {
       tab.focus(discard)
       open_tab("/").click("Discard terms 1")
+      _ = left.remove(0)
       tab.press("enter")
     }
   }

@@ -1,4 +1,4 @@
-import test_tabs { css, open_tab }
+import test_tabs { BrowserTab, css, open_tab, wait }
 import ../helpers { corners, likely_choices, link_to }
 
 with test_tabs
@@ -102,4 +102,18 @@ test "time to settle is pinned with the terms, and its clauses are struck out on
   }
 
   expect tab.texts(css(".change"))[1].ends_with("below pinned")
+}
+
+test "a printout says nothing of the pin, which stays on the screen" {
+  tab = open_tab("/")
+  tab.click("Pin to compare")
+  tab.type("Threshold for Birch Trading", "4m")
+  tab.press("enter")
+
+  tab.set_printing(true)
+  expect tab.texts(css(".score")) == ["$4.96m", "$1.55m", "$4.07m", "77"]
+  expect not tab.screen().lower_ascii().contains("pinned") and tab.count(css(".pinned")) == 0
+
+  tab.set_printing(false)
+  expect tab.is_visible("$669k above pinned") and tab.count(css(".pinned")) == 2
 }

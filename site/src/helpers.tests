@@ -1,7 +1,7 @@
 import codec
 import json
 import random
-import test_tabs { BrowserTab, css }
+import test_tabs { BoundingBox, BrowserTab, css }
 import ./rules/assets { Asset, percent }
 import ./rules/calendar { Schedule, Weekday }
 import ./rules/calls { Direction, Rounding }
@@ -61,3 +61,9 @@ pub fn corners(tab: BrowserTab, selector: Str) -> List<(Int, Int)> {
 }
 
 fn number(text: Str) -> Int { text.to_int() else panic("a corner has whole numbers") }
+
+// Measures from the top of the page, since a click may have scrolled it.
+pub fn places(tab: BrowserTab, parts: Str) -> List<BoundingBox> {
+  page_top = tab.bounding_box(css("html")).y
+  tab.bounding_boxes(parts).map(box => BoundingBox { ..box, y: box.y - page_top })
+}

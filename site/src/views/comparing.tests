@@ -1,5 +1,7 @@
-import test_tabs { BrowserTab, css, open_tab, wait }
-import ../helpers { corners, likely_choices, link_to }
+import test_tabs { BoundingBox, BrowserTab, css, open_tab, wait }
+import ../helpers { corners, likely_choices, link_to, places }
+import ../rules/choices { Choices }
+import ../rules/market { Story }
 
 with test_tabs
 
@@ -116,4 +118,39 @@ test "a printout says nothing of the pin, which stays on the screen" {
 
   tab.set_printing(false)
   expect tab.is_visible("$669k above pinned") and tab.count(css(".pinned")) == 2
+}
+
+// All the words that are printed, and the place and size of every element, shapes included.
+fn printout(tab: BrowserTab) -> (Text, List<BoundingBox>) {
+  // The chart's lines glide to their places.
+  wait(1s)
+  tab.set_printing(true)
+  printed = (tab.screen(), places(tab, css(".page :not(thead, tbody, tr)")))
+  tab.set_printing(false)
+  printed
+}
+
+fn taken_away(tab: BrowserTab) -> (Text?, Text) {
+  for label in ["Copy the text", "Download the text"] { tab.click(label) }
+  (tab.copied(), tab.downloads().last()?.text() else panic("the text was downloaded"))
+}
+
+test "what's printed, copied or downloaded is just what it would be with nothing pinned" {
+  set_time_limit(120s)
+  seed = each(0..8)
+
+  // Deep discounts call for so much collateral that the screen's axis has to grow to fit it.
+  var pinned = likely_choices(seed)
+  if seed >= 4 { pinned.discounts = [9000; 4] }
+  tab = open_tab(link_to(pinned))
+  tab.click("Pin to compare")
+  tab.visit(link_to(Choices { ..likely_choices(seed + 8), our_threshold: 1_200_000_000 }))
+  tab.click(Story.all[seed % 3].label)
+  tab.click(["Term sheet", "Changes"][seed % 2])
+  tab.click(["Worked example", "All calls"][seed / 2 % 2])
+
+  with_pin = (printout(tab), taken_away(tab))
+  expect tab.count(css(".pinned")) == 2 and tab.count(css(".change")) == 4
+  tab.click("Stop comparing")
+  expect (printout(tab), taken_away(tab)) == with_pin
 }

@@ -1,5 +1,5 @@
-import test_tabs { BoundingBox, BrowserTab, css, open_tab, wait }
-import ../helpers { link_to, with_time }
+import test_tabs { css, open_tab, wait }
+import ../helpers { link_to, places, with_time }
 import ../rules/choices { Choices, Names }
 import ../rules/presets { Preset }
 
@@ -113,12 +113,6 @@ test "a printout has the whole year, even during a replay" {
   expect tab.is_visible(css(".playing"))
   tab.set_printing(true)
   expect tab.is_visible(css(".cursor")) and not tab.is_visible(css(".playing"))
-}
-
-// Measures from the top of the page, since a click may have scrolled it.
-fn places(tab: BrowserTab, parts: Str) -> List<BoundingBox> {
-  page_top = tab.bounding_box(css("html")).y
-  tab.bounding_boxes(parts).map(box => BoundingBox { ..box, y: box.y - page_top })
 }
 
 test "nothing that's only passing on the screen is printed" {

@@ -16,7 +16,7 @@ It runs in the browser, with no server. It's written in Stet, whose pages are ex
 - **Try three years,** in each of which the counterparty is downgraded.
 - **Read the chart.** Its scale goes by the debt and the collateral, so a threshold that's beyond it is noted at that edge, followed by the lower one if a downgrade brings that in. Stripes mark what's uncovered but on its way. Under it, each firm's calls have a row of their own, with deliveries up and returns down.
 - **Click a day on the chart** for its worked example, or step from call to call, or press Replay. All calls lists them, with long names wrapped so that the amounts stay in sight, and offers a CSV file. While time to settle is allowed, both give the date that a call's last part is due, and the file adds what was counted.
-- **Pin to compare,** and then change something. The chart and the scores show the difference, and Changes marks up the wording.
+- **Pin to compare,** and then change something. The chart and the scores show the difference, and Changes marks up the wording. That's only on the screen: nothing that's printed, copied or downloaded depends on the pin.
 - **Copy, download or print** the sheet with its example, whichever tabs are showing, or send someone a link to the terms.
 
 The terms are kept in the browser, are the same in all its tabs, and can be undone. Opening a link sets aside the terms that it replaces, and so does bringing those back. They're listed at the top of the form until you discard them. After a Discard, another is ignored for half a second, so a double click takes just one set. The year, the day, the pin and the undo history last until a reload.

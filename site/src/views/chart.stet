@@ -2,24 +2,29 @@
 import ../editing
 import ../rules/calendar { days_in_year, last_day, starts_month }
 import ../rules/money { thousand }
+import ../rules/preview { Preview }
 import ../rules/terms { Firm }
 import ../words/figures { month_name, short, short_date }
 import ../words/firms { name_of }
 import ./day_picker { DayCursor }
 import ./plot { Scale, percent_across }
 
-live scale = if editing.pinned_preview is some(pinned) {
-  Scale([editing.preview, pinned])
-} else {
-  Scale([editing.preview])
+live own_scale = Scale([editing.preview])
+
+live screen_scale =
+  editing.pinned_preview.map(pinned => Scale([editing.preview, pinned])) else @own_scale
+
+fn frame(scale: Scale) -> Text {
+  "0 {-scale.above / thousand} {last_day} {(scale.above + scale.below) / thousand}"
 }
 
-live top = -@scale.above / thousand
-live height = (@scale.above + @scale.below) / thousand
-
 pub view Chart() {
+  live is_pinned = editing.pinned is not none
+
   <div class="chart">
-    <Levels/>
+    // A printout mustn't show what's pinned, even by its axis, so it gets a drawing of its own.
+    <Levels class.screen-only={@is_pinned} scale={@screen_scale} pinned={editing.pinned_preview}/>
+    if @is_pinned { <Levels class="print-only" scale={@own_scale}/> }
     <Calls/>
     <div class="months" aria-hidden="true">
       for day in 0..days_in_year if starts_month(day) {
@@ -44,32 +49,29 @@ pub view Legend() {
     if editing.preview.terms.their_threshold is not none {
       <li><i class="key-threshold"></i>"Threshold"</li>
     }
-    if editing.pinned is not none { <li><i class="key-pinned"></i>"Pinned collateral"</li> }
+    if editing.pinned is not none {
+      <li class="screen-only"><i class="key-pinned"></i>"Pinned collateral"</li>
+    }
   </ul>
 }
 
 // On a narrow screen, this stays above the form while the chart itself is out of sight.
 pub view Thumbnail() {
   <div class="thumbnail" aria-hidden="true">
-    <svg viewBox="0 {@top} {last_day} {@height}" preserveAspectRatio="none">
+    <svg viewBox={frame(@screen_scale)} preserveAspectRatio="none">
       for firm in Firm.all {
         <path class="cover" d={plot.cover_area(editing.preview.entries(firm), firm)}/>
         <path class="uncovered" d={plot.uncovered_area(editing.preview.entries(firm), firm)}/>
       }
     </svg>
-    <Awaited/>
+    <Awaited scale={@screen_scale}/>
   </div>
 }
 
 // A pattern would stretch with the drawing, so this is a layer of its own, masked into stripes.
-view Awaited() {
+view Awaited(scale: Scale) {
   if editing.preview.terms.has_wait() {
-    <svg
-      class="stripes"
-      viewBox="0 {@top} {last_day} {@height}"
-      preserveAspectRatio="none"
-      aria-hidden="true"
-    >
+    <svg class="stripes" viewBox={frame(scale)} preserveAspectRatio="none" aria-hidden="true">
       for firm in Firm.all {
         <path
           class="awaited"
@@ -81,27 +83,27 @@ view Awaited() {
   }
 }
 
-view Levels() {
-  <div class="levels">
-    for level in @scale.ticks() {
-      <div class="tick" class.zero={level == 0} style.top="{@scale.percent_down(level)}%">
+view Levels(scale: Scale, pinned: Preview? = none, ...div) {
+  <div ... class="levels">
+    for level in scale.ticks() {
+      <div class="tick" class.zero={level == 0} style.top="{scale.percent_down(level)}%">
         <span>{short(level.abs())}</span>
       </div>
     }
     <svg
-      viewBox="0 {@top} {last_day} {@height}"
+      viewBox={frame(scale)}
       preserveAspectRatio="none"
       role="img"
       aria-label="What is owed through the year, and how much of it is covered"
     >
-      for firm in Firm.all { <Side firm={firm}/> }
+      for firm in Firm.all { <Side firm={firm} pinned={pinned}/> }
       <path class="debt" d={plot.debt_line(editing.preview)}/>
     </svg>
-    <Awaited/>
+    <Awaited scale={scale}/>
     for firm in Firm.all {
       <div class="edge" data-firm={firm}>
         <span class="owes" data-firm={firm}>"{name_of(firm, editing.choices.names)} owes"</span>
-        if plot.off_scale_note(@scale, editing.preview.terms, firm) is some(note) {
+        if plot.off_scale_note(scale, editing.preview.terms, firm) is some(note) {
           <span class="off-scale">{note}</span>
         }
       </div>
@@ -109,7 +111,7 @@ view Levels() {
   </div>
 }
 
-view Side(firm: Firm) {
+view Side(firm: Firm, pinned: Preview?) {
   entries = editing.preview.entries(firm)
 
   <g data-firm={firm}>
@@ -119,8 +121,8 @@ view Side(firm: Firm) {
     if editing.preview.terms.threshold_of(firm) is not none {
       <path class="threshold" d={plot.threshold_line(entries, firm)}/>
     }
-    if editing.pinned_preview is some(pinned) {
-      <path class="pinned" d={plot.cover_line(pinned.entries(firm), firm)}/>
+    if pinned is some(earlier) {
+      <path class="pinned" d={plot.cover_line(earlier.entries(firm), firm)}/>
     }
   </g>
 }

@@ -136,16 +136,19 @@ fn deliveries_on_their_way(entry: Entry) -> Int {
   entry.after.flat_map(it => it.on_its_way).filter(part => part.amount > 0).sum(part => part.amount)
 }
 
+// While terms are pinned, there's a second drawing for paper.
+const on_screen = ".levels:not(.print-only)"
+
 fn expect_levels(tab: BrowserTab, firm: Firm, preview: Preview, pinned: Preview) {
   side = "[data-firm={firm.name}]"
   cover = line(preview, firm, entry => entry.cover())
   shade = line(preview, firm, entry => entry.owed)
     + line(preview, firm, entry => min(entry.owed, entry.cover())).reversed()
 
-  expect_shape(tab, ".levels", "{side} .cover", cover)
-  expect_shape(tab, ".levels", "{side} .cover-edge", cover)
-  expect_shape(tab, ".levels", "{side} .uncovered", shade)
-  expect_shape(tab, ".levels", "{side} .pinned", line(pinned, firm, entry => entry.cover()))
+  expect_shape(tab, on_screen, "{side} .cover", cover)
+  expect_shape(tab, on_screen, "{side} .cover-edge", cover)
+  expect_shape(tab, on_screen, "{side} .uncovered", shade)
+  expect_shape(tab, on_screen, "{side} .pinned", line(pinned, firm, entry => entry.cover()))
 
   // The small chart has just two shapes for each firm, in turn.
   expect_shape(tab, ".thumbnail", ".cover:nth-child({2 * Int(firm) + 1})", cover)
@@ -157,7 +160,7 @@ fn expect_levels(tab: BrowserTab, firm: Firm, preview: Preview, pinned: Preview)
       firm,
       entry => min(entry.owed, entry.cover() + deliveries_on_their_way(entry)),
     ) + line(preview, firm, entry => min(entry.owed, entry.cover())).reversed()
-    for chart in [".levels", ".thumbnail"] { expect_shape(tab, chart, ".awaited{side}", stripes) }
+    for chart in [on_screen, ".thumbnail"] { expect_shape(tab, chart, ".awaited{side}", stripes) }
   } else {
     expect tab.count(css(".awaited, .key-awaited")) == 0
   }
@@ -166,7 +169,7 @@ fn expect_levels(tab: BrowserTab, firm: Firm, preview: Preview, pinned: Preview)
   if preview.terms.threshold_of(firm) is none {
     expect tab.count(css("{side} .threshold")) == 0
   } else {
-    expect corners(tab, "{side} .threshold")
+    expect corners(tab, "{on_screen} {side} .threshold")
       == line(preview, firm, entry => entry.duties.limits.threshold else 0)
   }
 }
@@ -190,7 +193,8 @@ fn expect_drawn(tab: BrowserTab, story: Story, choices: Choices, pinned: Choices
   }
 
   // The collateral is filled in as far as the axis, and no other shape is.
-  expect tab.count(css(".cover[d$=' V0 H0 Z']")) == 4 and tab.count(css("[d$=' V0 H0 Z']")) == 4
+  filled = "[d$=' V0 H0 Z']:not(.print-only *)"
+  expect tab.count(css(".cover{filled}")) == 4 and tab.count(css(filled)) == 4
 }
 
 test "each shape of both charts draws its own sum for its own firm, under a spread of terms" {
@@ -222,7 +226,7 @@ test "what's uncovered but on its way is striped, and the legend names it" {
   expect_drawn(tab, :storm, with_time(:balanced), with_time(:balanced))
 
   // On 27 January nothing is held yet, and on 2 August $1,616,666.67 is on its way.
-  stripes = corners(tab, ".levels .awaited[data-firm=theirs]")
+  stripes = corners(tab, "{on_screen} .awaited[data-firm=theirs]")
   expect [17, 150].map(day => (stripes[519 - day].1, stripes[day].1)) == [(0, 600), (6086, 7703)]
   [drawing, layer] = tab.bounding_boxes(css(".levels svg")) else panic("there are two layers")
   expect layer == drawing

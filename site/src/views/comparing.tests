@@ -114,15 +114,16 @@ test "a printout says nothing of the pin, which stays on the screen" {
 
   tab.set_printing(true)
   expect tab.texts(css(".score")) == ["$4.96m", "$1.55m", "$4.07m", "77"]
-  expect not tab.screen().lower_ascii().contains("pinned") and tab.count(css(".pinned")) == 0
+  expect not tab.screen().lower_ascii().contains("pinned") and not tab.is_visible(css(".pinned"))
 
   tab.set_printing(false)
-  expect tab.is_visible("$669k above pinned") and tab.count(css(".pinned")) == 2
+  expect tab.is_visible("$669k above pinned") and tab.is_visible(css(".pinned"))
 }
 
 // All the words that are printed, and the place and size of every element, shapes included.
 fn printout(tab: BrowserTab) -> (Text, List<BoundingBox>) {
-  // The chart's lines glide to their places.
+  // A box's last digits depend on how far the page has scrolled, and the chart's lines glide.
+  tab.scroll_by(css("h1"), 0.0, -1000.0)
   wait(1s)
   tab.set_printing(true)
   printed = (tab.screen(), places(tab, css(".page :not(thead, tbody, tr)")))
@@ -150,7 +151,7 @@ test "what's printed, copied or downloaded is just what it would be with nothing
   tab.click(["Worked example", "All calls"][seed / 2 % 2])
 
   with_pin = (printout(tab), taken_away(tab))
-  expect tab.count(css(".pinned")) == 2 and tab.count(css(".change")) == 4
+  expect tab.is_visible(css(".pinned")) and tab.texts(css(".change")).size == 4
   tab.click("Stop comparing")
   expect (printout(tab), taken_away(tab)) == with_pin
 }

@@ -1,7 +1,8 @@
 import test_tabs { BoundingBox, BrowserTab, css, open_tab, wait }
 import ../helpers { corners, likely_choices, link_to, places }
-import ../rules/choices { Choices }
+import ../rules/choices { Choices, Names }
 import ../rules/market { Story }
+import ../rules/presets { Preset }
 
 with test_tabs
 
@@ -154,4 +155,49 @@ test "what's printed, copied or downloaded is just what it would be with nothing
   expect tab.is_visible(css(".pinned")) and tab.texts(css(".change")).size == 4
   tab.click("Stop comparing")
   expect (printout(tab), taken_away(tab)) == with_pin
+}
+
+fn open_one_way(names: Names) -> BrowserTab {
+  tab = open_tab(link_to(Choices { ..Preset.balanced.choices(), names }))
+  tab.resize(1760, 1400)
+  for label in ["Both firms give collateral", "Pin to compare", "Changes"] { tab.click(label) }
+  tab
+}
+
+// The word that's drawn this far along a paragraph's first line. A test can only measure elements,
+// so this selects the word, and pastes it in a field to read it.
+fn word_at(tab: BrowserTab, paragraph: Str, x: F64) -> Text {
+  tab.point_at(paragraph, x, 10.0)
+  tab.double_click(paragraph)
+  tab.press("ctrl+c")
+  tab.focus("Rounding step")
+  for key in ["ctrl+a", "ctrl+v"] { tab.press(key) }
+  tab.value("Rounding step").trim()
+}
+
+const first_clause = css(".redline [data-kind=Clause]", showing: "gives collateral to")
+
+test "Changes has the counterparty giving collateral, when both names are in Hebrew" {
+  set_time_limit(120s)
+  tab = open_one_way(Names { ours: "בנק הפועלים", theirs: "בנק לאומי" })
+  tab.type("Minimum amount", "300k")
+  tab.press("enter")
+  tab.click("Show the whole text")
+
+  in_order: List<Text> = ["לאומי", "gives", "collateral", "הפועלים", "security"]
+  var seen = List<Text>()
+  for x in 10..570 by 20 {
+    word = word_at(tab, first_clause, F64(x))
+    if in_order.has(word) and not seen.has(word) { seen.push(word) }
+  }
+
+  expect seen == in_order
+}
+
+test "a clause in Changes starts at the left, when it starts with an Arabic name that's struck out" {
+  tab = open_one_way(Names { theirs: "بنك دبي" })
+  tab.click("Both firms give collateral")
+  name = tab.bounding_box(css(".redline del", text: "بنك دبي"))
+  clause = tab.bounding_box(first_clause)
+  expect name.x == clause.x and name.y < clause.y + 10.0
 }

@@ -201,3 +201,43 @@ test "a clause in Changes starts at the left, when it starts with an Arabic name
   clause = tab.bounding_box(first_clause)
   expect name.x == clause.x and name.y < clause.y + 10.0
 }
+
+// Some of these share words, and a digit would join the end of any right-to-left word before it.
+const right_to_left_names: List<Text> = [
+  "בנק לאומי", "בנק דיסקונט", "بنك دبي", "قطر 2000", "ABC בנק",
+]
+
+const any_names = right_to_left_names + ["3i Group", "Oak"]
+
+// Of any two marks that are within one line, the earlier has to be on the left.
+fn expect_marks_in_order(tab: BrowserTab) {
+  marks = tab.bounding_boxes(css(".redline :is(del, ins)")).filter(box => box.height < 30.0)
+  for at in 1..marks.size {
+    (earlier, later) = (marks[at - 1], marks[at])
+    is_same_line = (earlier.y - later.y).abs() < 10.0
+    if is_same_line { expect earlier.x + earlier.width <= later.x }
+  }
+}
+
+test "each line of Changes runs from the left, and keeps its names whole, whatever their scripts" {
+  set_time_limit(120s)
+  pinned_name = any_names[each(0..7)]
+  tab = open_one_way(Names { ours: "בנק הפועלים", theirs: pinned_name })
+  for name in any_names.filter(it => it != pinned_name) {
+    tab.type("Counterparty", name)
+    tab.press("enter")
+    for _ in 0..2 {
+      tab.click("Both firms give collateral")
+      expect_marks_in_order(tab)
+      first_mark = tab.bounding_boxes(css(".redline [data-kind=Clause] :is(del, ins)"))[0]
+      expect first_mark.x == tab.bounding_box(first_clause).x
+    }
+
+    // A name that runs from the right would be read out of order if a mark were to split it.
+    // The sheet names the counterparty five times.
+    for (mark, whole) in [("del", pinned_name), ("ins", name)] {
+      if not right_to_left_names.has(whole) { continue }
+      expect tab.texts(css(".redline {mark}")).filter(it => it.contains(whole)).size == 5
+    }
+  }
+}

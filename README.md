@@ -33,7 +33,7 @@ If the saved terms can't be read, Balanced is shown with a notice, which isn't p
 - **The sheet gives those rules only where they can matter:** the one on discounts if there is a discount, and those on odd cents if there are several assets. It leaves out a delivery's odd cents if the rounding step divides equally among the assets, as under Strict.
 - **All tabs share one set of terms,** so a link that's opened in one tab shows in the others too. To compare two sets, pin one, and then open the other in the same tab.
 
-A firm's name is put on one line, with single spaces. If the two names match, apart from case and invisible characters, they're marked Party A and Party B.
+A firm's name is put on one line, with single spaces. If the two names match, apart from case and invisible characters, they're marked Party A and Party B. Changes reads from left to right, as the sheet does, whatever script the names are in. It marks a right-to-left name as a whole, and not word by word.
 
 There are no holidays, interest or disputes. Sums go up to $1 billion, and discounts to 99%.
 

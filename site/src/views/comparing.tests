@@ -241,3 +241,14 @@ test "each line of Changes runs from the left, and keeps its names whole, whatev
     }
   }
 }
+
+test "only the changed words of a left-to-right name are marked" {
+  tab = open_one_way(Names { ours: "בנק הפועלים" })
+  tab.type("Counterparty", "Élan Trading")
+  tab.press("enter")
+  expect tab.texts(css(".redline :is(del, ins)"))[..2] == ["Birch", "Élan"]
+  expect tab.has_text(
+    first_clause,
+    "to בנק הפועלים, as security for what it owes. בנק הפועלים gives none.",
+  )
+}

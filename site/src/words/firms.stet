@@ -26,6 +26,15 @@ fn key_of(name: Str) -> Text { unicode.name_key(tidied(name, unicode.is_default_
 // These would set the direction of the rest of a clause, and of its sums.
 fn turns_text_round(c: Char) -> Bool { c is '\u{202a}'..='\u{202e}' | '\u{2066}'..='\u{2069}' }
 
+// Whether any of a name is in a script that's written from right to left, as Hebrew and Arabic are.
+pub fn runs_leftward(name: Str) -> Bool { name.chars.any(is_right_to_left) }
+
+// Unicode sets these blocks aside for such scripts. The last character is its mark for them.
+fn is_right_to_left(c: Char) -> Bool {
+  c is '\u{590}'..='\u{8ff}' | '\u{fb1d}'..='\u{fdff}' | '\u{fe70}'..='\u{fefc}'
+    or c is '\u{10800}'..='\u{10fff}' | '\u{1e800}'..='\u{1efff}' | '\u{200f}'
+}
+
 // Puts text on one line, with single spaces between its words.
 fn tidied(text: Str, is_unwanted: fn(Char) -> Bool) -> Text {
   var kept = ""

@@ -51,3 +51,51 @@ test "a time is 0 to 5 whole days" (time: Time) {
     expect read_time(typed) is none
   }
 }
+
+// Every way of writing up to four digits after a point, from these three.
+fn all_decimals() -> List<Text> {
+  var all: List<Text> = [""]
+  for at in 0..40 { all += ["0", "1", "5"].map(digit => "{all[at]}{digit}") }
+  all
+}
+
+// What a number comes to in hundredths of a unit, unless it leaves a fraction of one.
+fn in_hundredths(whole: Int, decimals: Str, unit: Int = 1) -> Int? {
+  parts = 10.pow(decimals.size)
+  scaled = (whole * parts + (decimals.to_int() else 0)) * 100 * unit
+  if scaled % parts == 0 { scaled / parts } else { none }
+}
+
+test "a sum is read as its digits say, but needs a k or an m for more than two decimals" {
+  whole = each(0, 1, 250, 999, 1000, 250_000)
+  for (suffix, unit) in [("", 1), ("k", 1000), (" M", 1_000_000)] {
+    for decimals in all_decimals() {
+      cents = in_hundredths(whole, decimals, unit)
+      is_allowed = (unit > 1 or decimals.size <= 2) and (cents else 0) <= 1000 * million
+      for start in ["{whole}", " $ {whole.with_commas()}", "+{whole}"] {
+        typed = "{start}.{decimals}{suffix} "
+        expect (typed, read_amount(typed).map(it => Int(it)))
+          == (typed, if is_allowed { cents } else { none })
+      }
+    }
+  }
+}
+
+test "a discount is read as its digits say, and no figure is read if it has an exponent" {
+  whole = each(0, 1, 10, 98)
+  for decimals in all_decimals() {
+    for suffix in ["", "%", " % "] {
+      expect read_discount("{whole}.{decimals}{suffix}").map(it => Int(it))
+        == in_hundredths(whole, decimals)
+    }
+
+    for number in ["{whole}", "{whole}.{decimals}"] {
+      for exponent in ["e0", "e1", "E1", "e+1", "e-1", "E-01"] {
+        typed = "{number}{exponent}"
+        expect read_discount(typed) is none and read_discount("{typed}%") is none
+        expect read_amount(typed) is none and read_amount("{typed}k") is none
+        expect read_time(typed) is none
+      }
+    }
+  }
+}

@@ -12,6 +12,7 @@ It runs in the browser, with no server. It's written in Stet, whose pages are ex
 ## Using it
 
 - **Choose the terms,** or start from a preset. Drag a slider, or type a sum such as `250,000.50`, `250k` or `1.5m` and press Enter or leave the field. If you leave it by a click, the sum takes effect as the button comes up, just before the click does.
+- **A sum without `k` or `m` is refused if it has more than two digits after its point,** since `250.000` may mean $250 or $250,000. `1.500m` is $1,500,000. A sum or a discount with an exponent, such as `1e1`, is refused too.
 - **On a touch screen,** a slider follows a finger only once that has plainly gone sideways. So a swipe that scrolls changes nothing, and nor does a tap on a slider.
 - **Try three years,** in each of which the counterparty is downgraded.
 - **Read the chart.** Its scale goes by the debt and the collateral, so a threshold that's beyond it is noted at that edge, followed by the lower one if a downgrade brings that in. Stripes mark what's uncovered but on its way. Under it, each firm's calls have a row of their own, with deliveries up and returns down.

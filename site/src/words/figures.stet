@@ -65,6 +65,9 @@ pub fn read_amount(typed: Str) -> Amount? {
     (number[..], 0)
   }
 
+  // Someone who types "250.000" may be marking thousands with the point.
+  if exponent == 0 and digits.cut('.').1 is some(decimals) and decimals.size > 2 { return none }
+
   Amount.of((try Hundredths.read("{digits.trim()}e{exponent}")).units)
 }
 
@@ -81,8 +84,10 @@ fn without_commas(number: Str) -> Text? {
 
 const digit_set = ascii_set("0123456789")
 
-// Reads a percentage such as "2.5" or "2.5%".
+// Reads a percentage such as "2.5" or "2.5%". One with an exponent is refused.
 pub fn read_discount(typed: Str) -> Discount? {
+  if typed.lower_ascii().has('e') { return none }
+
   number = typed.trim().strip_suffix("%") else typed
   Discount.of((try Hundredths.read(number.trim())).units)
 }

@@ -2,7 +2,7 @@
 
 Two trading firms agree to hand over collateral when one owes the other too much. On this page you choose their terms, and it redraws a made-up year of calls, shades what's left uncovered, and writes the matching term sheet in plain language.
 
-It runs in the browser, with no server. It's written in Stet, whose pages are experimental, and has been tried only in Chromium. The sheet is a draft, and isn't legal advice.
+It runs in the browser, with no server. It's written in Stet, whose pages are experimental, and has been tried only in Chromium, where touch was emulated. The sheet is a draft, and isn't legal advice.
 
     stet run --watch    # serves the page, and needs Node 22.15 or later
     stet prove          # proves the claims
@@ -21,6 +21,8 @@ It runs in the browser, with no server. It's written in Stet, whose pages are ex
 - **Copy, download or print** the sheet with its example, whichever tabs are showing, or send someone a link to the terms.
 
 The terms are kept in the browser, are the same in all its tabs, and can be undone. Opening a link sets aside the terms that it replaces, and so does bringing those back. They're listed at the top of the form until you discard them. After a Discard, another is ignored for half a second, so a double click takes just one set. The year, the day, the pin and the undo history last until a reload.
+
+There are two limits to that. Links that open at the same moment can replace each other's terms without setting them aside. Terms that a preset replaces come back only by Undo, before a reload.
 
 If the saved terms can't be read, Balanced is shown with a notice, which isn't printed. It stays until you change the terms or dismiss it. The old text is then kept in the browser's storage as `choices.unread`, if there's room.
 
@@ -150,4 +152,4 @@ Names, typing and clicking, scrolling by touch, saving and its notice, undo, pin
 
 In site/src, rules/ has the rules and their claims, words/ turns their answers into English, and views/ draws them. The files at the top hold the page's state. rules/promises.stet claims what the sheet promises of the year, rules/journeys.stet claims what becomes of each part of a call, and words/wording.tests has the model that reads the sheet.
 
-The page uses Stet's look, icons, tabs, toasts, tooltips, shortcuts, data table, diff view, relative times and undo. It leaves widgets/menus, since its selects have plain options, and the data table's toolbar, since four or five sortable columns need no search. The worked example is a list of steps in a fixed order, and the terms that are set aside are a short list of buttons, so neither is a data table. Nor are the example's lines for assets, which have to stay in columns on a phone, where a data table turns into cards or scrolls sideways. Stet has no part for charts, so the chart is SVG.
+The page uses Stet's look, icons, tabs, toasts, tooltips, shortcuts, data table, diff view, relative times and undo. It leaves widgets/menus, since its selects have plain options, and the data table's toolbar, since four or five sortable columns need no search. The worked example is a list of steps in a fixed order, and the terms that are set aside are a short list of buttons, so neither is a data table. Nor are the example's lines for assets, which have to stay in columns on a phone, where a data table turns into cards or scrolls sideways. A slider has one knob, so it's the browser's own and not widgets/range_slider. Stet has no part for charts, so the chart is SVG.

@@ -52,7 +52,9 @@ pub view Scores() {
         <dt>{score.label}</dt>
         <dd class="score">{score.write(score.of(@summary))}</dd>
         <dd class="detail">{score.detail(@summary)}</dd>
-        if @pinned is some(pinned) { <dd class="change screen-only">{score.compare(@summary, pinned)}</dd> }
+        if @pinned is some(pinned) {
+          <dd class="change screen-only">{score.compare(@summary, pinned)}</dd>
+        }
       </div>
     }
   </dl>

@@ -1,7 +1,7 @@
 // The cap, from its switch through to the example, the chart, the scores and the list of calls. The
 // figures are the owner's, and weren't worked out by this code.
 import test_tabs { BrowserTab, css, open_tab }
-import ./helpers { corners }
+import ./helpers { corners, enter }
 
 with test_tabs
 
@@ -117,8 +117,7 @@ test "with time to settle, only what's really called is on its way" {
 
 test "a cap that no call goes over changes only the sheet" {
   tab = open_capped([])
-  tab.type("Cap amount", "1,000,000,000")
-  tab.press("enter")
+  enter(tab, "Cap amount", "1,000,000,000")
   expect tab.has_text(css(".paper"), "The cap on each delivery is $1,000,000,000.")
   expect tab.texts(css(".score")) == ["$4.29m", "$1.33m", "$4.27m", "81"]
   expect csv_file(tab) == csv_file(open_tab("/", browser: "other"))

@@ -1,19 +1,14 @@
 import json
 import test_tabs { BrowserTab, css, open_tab, role, wait }
-import ./helpers { corners }
+import ./helpers { corners, enter }
 
 with test_tabs
-
-fn enter_minimum(tab: BrowserTab, typed: Str) {
-  tab.type("Minimum amount", typed)
-  tab.press("enter")
-}
 
 test "the choices outlast a reload" {
   tab = open_tab("/")
   tab.click("Relaxed")
   tab.type("Your firm", "Élan & Co")
-  enter_minimum(tab, "123,456.78")
+  enter(tab, "Minimum amount", "123,456.78")
   (wording, cover) = (tab.texts(css(".paper")), corners(tab, "[data-firm=theirs] .cover"))
   tab.reload()
   expect tab.value("Minimum amount") == "$123,456.78"
@@ -50,7 +45,7 @@ test "the notice outlasts all that leaves the terms alone, until it's dismissed 
   tab = open_with_saved("oops")
   other = open_tab("/")
   for label in ["Seesaw", "Pin to compare", "Balanced"] { tab.click(label) }
-  enter_minimum(tab, "plenty")
+  enter(tab, "Minimum amount", "plenty")
   tab.reload()
   tab.visit("/#terms=damaged")
   expect has_notice(tab) and has_notice(other)
@@ -105,9 +100,9 @@ test "whatever is saved, the page either shows those terms or says that it can't
 
 test "changes can be undone and redone, and one that changes nothing isn't a step" {
   tab = open_tab("/")
-  enter_minimum(tab, "250k")
+  enter(tab, "Minimum amount", "250k")
   expect tab.is_disabled("Undo")
-  enter_minimum(tab, "300k")
+  enter(tab, "Minimum amount", "300k")
   for label in ["Strict", "Strict", "Undo"] { tab.click(label) }
   expect tab.value("Minimum amount") == "$300,000"
   tab.press("ctrl+z")
@@ -155,8 +150,7 @@ fn drag_through(tab: BrowserTab, slider: Str, stops: [Int]) {
 
 test "a drag that ends where it began isn't undone along with the next one" {
   tab = open_tab("/")
-  tab.type("Threshold for Birch Trading", "3.1m")
-  tab.press("enter")
+  enter(tab, "Threshold for Birch Trading", "3.1m")
   drag_through(tab, "Threshold for Birch Trading, slider", [12, 20, 12])
   drag_through(tab, "Minimum amount, slider", [5, 20])
   expect tab.value("Threshold for Birch Trading") == "$3,000,000"
@@ -182,7 +176,7 @@ test "Undo goes back through just the gestures that changed something, in any or
       :drag_on => drag_through(tab, slider, [stop, stop + 5, stop + 2])
       :drag_and_return => drag_through(tab, slider, [stop, stop + 5, stop])
       :arrow_key => tab.press_in(slider, "right")
-      :type_between_stops => enter_minimum(tab, "{50 * stop + 1}k")
+      :type_between_stops => enter(tab, "Minimum amount", "{50 * stop + 1}k")
     }
 
     if figures(tab) != before { earlier.push(before) }

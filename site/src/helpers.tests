@@ -1,3 +1,4 @@
+// What the tests of several files have in common.
 import codec
 import json
 import random
@@ -47,6 +48,11 @@ pub fn with_time(preset: Preset) -> Choices {
 }
 
 pub fn link_to(choices: Choices) -> Text { "/#terms={codec.base64_url(json.encode(choices))}" }
+
+pub fn enter(tab: BrowserTab, field: Str, typed: Str) {
+  tab.type(field, typed)
+  tab.press("enter")
+}
 
 // The day and the level of each corner of a shape in the chart, in thousands of dollars upward.
 pub fn corners(tab: BrowserTab, selector: Str) -> List<(Int, Int)> {

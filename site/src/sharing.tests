@@ -1,6 +1,6 @@
 import random
 import test_tabs { BrowserTab, css, open_tab }
-import ./helpers { likely_choices, link_to }
+import ./helpers { enter, likely_choices, link_to }
 import ./rules/presets { Preset }
 
 with test_tabs
@@ -57,8 +57,7 @@ fn sheets_within_reach() -> List<Text> {
 
 test "your own terms can be brought back after two links have been opened in other tabs" {
   tab = open_tab("/")
-  tab.type("Minimum amount", "123,456.78")
-  tab.press("enter")
+  enter(tab, "Minimum amount", "123,456.78")
   own = sheet(tab)
   for preset in [Preset.strict, Preset.relaxed] { open_tab(link_to(preset.choices())).close() }
   expect sheets_within_reach().has(own)
@@ -77,10 +76,7 @@ test "no terms that a link replaced are lost, whatever is done next" {
     (deed, link) = (Deed.all[rng.below(5)], link_to(likely_choices(rng.below(3))))
     before = sheet(tab)
     match deed {
-      :rename => {
-        tab.type("Your firm", "Fund {step}")
-        tab.press("enter")
-      }
+      :rename => { enter(tab, "Your firm", "Fund {step}") }
       :open_here => tab.visit(link)
       :open_elsewhere => open_tab(link).close()
       :undo => if tab.is_enabled("Undo") { tab.click("Undo") }

@@ -1,5 +1,5 @@
 import test_tabs { BrowserTab, css, open_tab }
-import ../helpers { corners, likely_choices, link_to, with_time }
+import ../helpers { corners, enter, likely_choices, link_to, with_time }
 import ../rules/choices { Choices }
 import ../rules/market { Story }
 import ../rules/presets { Preset }
@@ -86,8 +86,7 @@ test "each firm's calls have a named row of their own, under the same days as th
 test "a threshold beyond the axis is noted at that edge, and the scale stays" {
   tab = open_tab("/")
   expect tab.count(css(".off-scale")) == 0
-  tab.type("Threshold for Birch Trading", "20m")
-  tab.press("enter")
+  enter(tab, "Threshold for Birch Trading", "20m")
   expect tab.texts(css(".off-scale")) == ["↑ Threshold $20m, then $500k"]
   tab.type("Threshold for Alder Capital", "5,000,000.01")
   tab.click("Tighten its terms")
@@ -107,12 +106,10 @@ test "a threshold beyond the axis is noted at that edge, and the scale stays" {
 
 test "a threshold at the axis's end is drawn, and one that stays beyond it is noted all year" {
   tab = open_tab("/")
-  tab.type("Threshold for Birch Trading", "15m")
-  tab.press("enter")
+  enter(tab, "Threshold for Birch Trading", "15m")
   expect tab.count(css(".off-scale")) == 0
   tab.type("Threshold for Birch Trading", "1000m")
-  tab.type("Threshold after a downgrade", "18.25m")
-  tab.press("enter")
+  enter(tab, "Threshold after a downgrade", "18.25m")
   expect tab.texts(css(".off-scale")) == ["↑ Threshold $1000m, then $18.25m"]
 }
 

@@ -1,5 +1,5 @@
 import test_tabs { BoundingBox, BrowserTab, css, open_tab, wait }
-import ../helpers { corners, likely_choices, link_to, places }
+import ../helpers { corners, enter, likely_choices, link_to, places }
 import ../rules/choices { Choices, Names }
 import ../rules/market { Story }
 import ../rules/presets { Preset }
@@ -110,8 +110,7 @@ test "time to settle is pinned with the terms, and its clauses are struck out on
 test "a printout says nothing of the pin, which stays on the screen" {
   tab = open_tab("/")
   tab.click("Pin to compare")
-  tab.type("Threshold for Birch Trading", "4m")
-  tab.press("enter")
+  enter(tab, "Threshold for Birch Trading", "4m")
 
   tab.set_printing(true)
   expect tab.texts(css(".score")) == ["$4.96m", "$1.55m", "$4.07m", "77"]
@@ -180,8 +179,7 @@ const first_clause = css(".redline [data-kind=Clause]", showing: "gives collater
 test "Changes has the counterparty giving collateral, when both names are in Hebrew" {
   set_time_limit(120s)
   tab = open_one_way(Names { ours: "בנק הפועלים", theirs: "בנק לאומי" })
-  tab.type("Minimum amount", "300k")
-  tab.press("enter")
+  enter(tab, "Minimum amount", "300k")
   tab.click("Show the whole text")
 
   in_order: List<Text> = ["לאומי", "gives", "collateral", "הפועלים", "security"]
@@ -224,8 +222,7 @@ test "each line of Changes runs from the left, and keeps its names whole, whatev
   pinned_name = any_names[each(0..7)]
   tab = open_one_way(Names { ours: "בנק הפועלים", theirs: pinned_name })
   for name in any_names.filter(it => it != pinned_name) {
-    tab.type("Counterparty", name)
-    tab.press("enter")
+    enter(tab, "Counterparty", name)
     for _ in 0..2 {
       tab.click("Both firms give collateral")
       expect_marks_in_order(tab)
@@ -244,8 +241,7 @@ test "each line of Changes runs from the left, and keeps its names whole, whatev
 
 test "only the changed words of a left-to-right name are marked" {
   tab = open_one_way(Names { ours: "בנק הפועלים" })
-  tab.type("Counterparty", "Élan Trading")
-  tab.press("enter")
+  enter(tab, "Counterparty", "Élan Trading")
   expect tab.texts(css(".redline :is(del, ins)"))[..2] == ["Birch", "Élan"]
   expect tab.has_text(
     first_clause,

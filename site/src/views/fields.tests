@@ -1,4 +1,5 @@
 import test_tabs { BrowserTab, css, open_blank_tab, open_tab, role, wait }
+import ../helpers { enter }
 
 with test_tabs
 
@@ -34,8 +35,7 @@ fn open_and_type(leaving: Leaving, has_touch: Bool, browser: Str) -> BrowserTab 
   if has_touch { tab.add_touch_screen() }
   tab.resize(if has_touch { 390 } else { 1280 }, 900)
   tab.visit("/")
-  tab.type(leaving.field, leaving.earlier)
-  tab.press("enter")
+  enter(tab, leaving.field, leaving.earlier)
   tab.type(leaving.field, leaving.typed)
   tab
 }
@@ -89,11 +89,6 @@ test "the click that leaves a new name still opens that firm's call" {
   tab.type("Counterparty", "Oak")
   click_slowly(tab, "27 Jan")
   expect tab.texts(css(".outcome")) == ["Oak delivers $600,000."]
-}
-
-fn enter(tab: BrowserTab, field: Str, typed: Str) {
-  tab.type(field, typed)
-  tab.press("enter")
 }
 
 fn expect_refused(tab: BrowserTab, field: Str, typed: Str, figure: Str) {

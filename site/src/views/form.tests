@@ -1,5 +1,5 @@
 import test_tabs { BrowserTab, css, open_tab, role }
-import ../helpers { corners }
+import ../helpers { corners, enter }
 import ../rules/assets { Asset }
 import ../rules/market { Story }
 
@@ -24,8 +24,7 @@ test "a threshold changes the sheet and the chart together, by typing or by its 
 test "a figure that can't be used is explained, and changes nothing" {
   tab = open_tab("/")
   for typed in ["0", "plenty", "0.001"] {
-    tab.type("Rounding step", typed)
-    tab.press("enter")
+    enter(tab, "Rounding step", typed)
     expect tab.has_text(role(:alert), "“{typed}” won't do, so it's still $50,000.")
     expect tab.value("Rounding step") == "$50,000" and says(tab, "a multiple of $50,000.")
   }
@@ -79,8 +78,7 @@ test "a discount is written in the sheet, and brings in more of the asset" {
 
   (day, size) = corners(tab, "[data-firm=theirs] .deliveries")[0]
   expect corners(tab, "[data-firm=theirs] .cover")[day].1 == size
-  tab.type("Discount on cash", "75")
-  tab.press("enter")
+  enter(tab, "Discount on cash", "75")
   expect says(tab, "at a discount of 75%, and will count for 25% of market value.")
   expect corners(tab, "[data-firm=theirs] .cover")[day].1 == 4 * size
 }
@@ -99,8 +97,7 @@ test "a measure that rests on a switched-off option is left out, and the form sa
 
 test "a downgrade can't raise the threshold" {
   tab = open_tab("/")
-  tab.type("Threshold after a downgrade", "9m")
-  tab.press("enter")
+  enter(tab, "Threshold after a downgrade", "9m")
   expect not says(tab, "falls to") and tab.count(css(".note")) == 1
   expect corners(tab, "[data-firm=theirs] .threshold").all(corner => corner.1 == 3000)
 }
@@ -140,10 +137,7 @@ test "each field shows its own figure, and puts it in its own clause" {
     ("Discount on listed shares", "99%", "Listed shares may be given at a discount of"),
   ]
 
-  for (label, figure, _) in entered {
-    tab.type(label, figure)
-    tab.press("enter")
-  }
+  for (label, figure, _) in entered { enter(tab, label, figure) }
 
   for (label, figure, words) in entered {
     expect tab.value(label) == figure and says(tab, "{words} {figure}")
@@ -216,8 +210,7 @@ test "the sheet says what a discount is taken from, and where odd cents go, only
   sharing = ["odd cents", "shared", "proportion"]
   expect not says(tab, "discount") and not sharing.any(words => says(tab, words))
 
-  tab.type("Discount on cash", "1")
-  tab.press("enter")
+  enter(tab, "Discount on cash", "1")
   expect says(tab, "taken from all that is held") and not sharing.any(words => says(tab, words))
 
   // Any multiple of $10,000 divides between two assets, but a return can still leave a fraction.
@@ -225,11 +218,6 @@ test "the sheet says what a discount is taken from, and where odd cents go, only
   expect not says(tab, "odd cents") and says(tab, "A return is worked out asset by asset")
   tab.click("Round transfers")
   expect says(tab, "odd cents")
-}
-
-fn enter(tab: BrowserTab, field: Str, typed: Str) {
-  tab.type(field, typed)
-  tab.press("enter")
 }
 
 test "each acceptable asset has its own time, while time is allowed" {

@@ -1,5 +1,5 @@
 import test_tabs { BrowserTab, css, open_tab, wait }
-import ../helpers { link_to }
+import ../helpers { enter, link_to }
 import ../rules/choices { Choices, Names }
 import ../rules/presets { Preset }
 
@@ -9,8 +9,7 @@ fn rows(tab: BrowserTab) -> List<Text> { tab.texts(css(".set-aside li > div")) }
 
 fn open_over_own_terms() -> BrowserTab {
   tab = open_tab("/")
-  tab.type("Your firm", "Elm")
-  tab.press("enter")
+  enter(tab, "Your firm", "Elm")
   tab.visit(link_to(Preset.strict.choices()))
   tab
 }
@@ -53,8 +52,7 @@ test "a link that's opened while storage is full still sets terms aside, and war
 
 // Sets aside terms for each of these firms but the last, whose terms are then showing.
 fn set_aside_firms(tab: BrowserTab, firms: [Str]) {
-  tab.type("Your firm", firms[0])
-  tab.press("enter")
+  enter(tab, "Your firm", firms[0])
   for firm in firms[1..] {
     tab.visit(link_to(Choices { ..Preset.balanced.choices(), names: Names { ours: firm } }))
   }

@@ -1,5 +1,5 @@
 import test_tabs { BrowserTab, css, open_tab, wait }
-import ../helpers { link_to }
+import ../helpers { enter, link_to }
 import ../rules/assets { max_discount }
 import ../rules/money { max_amount }
 import ../rules/presets { Preset }
@@ -109,8 +109,7 @@ test "one cent on the minimum decides whether a call is made" {
   tab.click("Round transfers")
   expect tab.texts(css(".outcome")) == ["Birch Trading delivers $556,881.89."]
 
-  tab.type("Minimum amount", "556,881.90")
-  tab.press("enter")
+  enter(tab, "Minimum amount", "556,881.90")
   expect tab.texts(css(".example li"))[4..] == [
     "Short by $556,881.89",
     "Under the minimum of $556,881.90",

@@ -1,7 +1,7 @@
 // The cap, from its switch through to the example, the chart, the scores and the list of calls. The
 // figures are the owner's, and weren't worked out by this code.
 import test_tabs { BrowserTab, css, open_tab }
-import ./helpers { corners, enter }
+import ./helpers { corners, csv_file, enter, expect_in_order, says, steps_shown }
 
 with test_tabs
 
@@ -15,21 +15,11 @@ fn open_capped(labels: [Str]) -> BrowserTab {
 // The day's date and outcomes, and then each step with its sum.
 fn worked(tab: BrowserTab, day: Int) -> List<Text> {
   tab.type("Day", "{day}")
-  tab.texts(css(".example :is(h2, .outcome)"))
-    + tab.texts(css(".example li div")).chunks(2).map(pair => pair.join(" "))
-}
-
-fn expect_lines(lines: [Text], wanted: [Str]) {
-  expect lines.filter(line => wanted.has(line)) == wanted.map(line => "{line}")
+  tab.texts(css(".example :is(h2, .outcome)")) + steps_shown(tab)
 }
 
 fn mentions_cap(tab: BrowserTab) -> Bool {
   [" cap", "Cut", "Would"].any(word => tab.has_text(css(".example"), word))
-}
-
-fn csv_file(tab: BrowserTab) -> Text {
-  for label in ["All calls", "Download CSV"] { tab.click(label) }
-  (tab.downloads().last() else panic("there's a download")).text()
 }
 
 test "the example shows the cap on a day when it cuts a call, and on no other" {
@@ -37,7 +27,7 @@ test "the example shows the cap on a day when it cuts a call, and on no other" {
   expect worked(tab, 17)[..2] == ["Wednesday 27 January 2027", "Birch Trading delivers $600,000."]
   expect not mentions_cap(tab)
 
-  expect_lines(worked(tab, 22), [
+  expect_in_order(worked(tab, 22), [
     "Wednesday 3 February 2027",
     "Birch Trading delivers $1,000,000.",
     "Would have been delivered $1,300,000.00",
@@ -53,7 +43,7 @@ test "the example shows the cap on a day when it cuts a call, and on no other" {
     "Corporate bonds $362,318.85 $333,333.34",
   ]
 
-  expect_lines(worked(tab, 27), [
+  expect_in_order(worked(tab, 27), [
     "Wednesday 10 February 2027",
     "Birch Trading delivers $1,000,000.",
     "Short by $996,044.31",
@@ -63,14 +53,14 @@ test "the example shows the cap on a day when it cuts a call, and on no other" {
 
 test "both firms are capped, even on the day of the downgrade, and a return isn't" {
   tab = open_capped([])
-  expect_lines(worked(tab, 82), [
+  expect_in_order(worked(tab, 82), [
     "Wednesday 28 April 2027",
     "Alder Capital delivers $1,000,000.",
     "Would have been delivered $1,600,000.00",
   ])
   expect worked(tab, 92)[..2] == ["Wednesday 12 May 2027", "Alder Capital gets back $1,050,000."]
   expect not mentions_cap(tab)
-  expect_lines(worked(tab, 149), [
+  expect_in_order(worked(tab, 149), [
     "Friday 30 July 2027",
     "Birch Trading delivers $1,000,000.",
     "Would have been delivered $3,350,000.00",
@@ -104,7 +94,7 @@ test "with time to settle, only what's really called is on its way" {
   tab = open_capped(["Strict", "Sudden shock", "Allow time to settle"])
   lines = worked(tab, 197)
   expect lines[1].ends_with("Birch Trading is called for $1,000,000, due on 7 October.")
-  expect_lines(lines, [
+  expect_in_order(lines, [
     "Wednesday 6 October 2027",
     "Would have been called $5,660,000.00",
     "Over the cap of $1,000,000.00",
@@ -118,7 +108,7 @@ test "with time to settle, only what's really called is on its way" {
 test "a cap that no call goes over changes only the sheet" {
   tab = open_capped([])
   enter(tab, "Cap amount", "1,000,000,000")
-  expect tab.has_text(css(".paper"), "The cap on each delivery is $1,000,000,000.")
+  expect says(tab, "The cap on each delivery is $1,000,000,000.")
   expect tab.texts(css(".score")) == ["$4.29m", "$1.33m", "$4.27m", "81"]
   expect csv_file(tab) == csv_file(open_tab("/", browser: "other"))
 }

@@ -1,6 +1,6 @@
 import json
 import test_tabs { BrowserTab, css, open_tab, role, wait }
-import ./helpers { corners, enter }
+import ./helpers { corners, enter, preset_shown, sheet_shown }
 
 with test_tabs
 
@@ -9,10 +9,10 @@ test "the choices outlast a reload" {
   tab.click("Relaxed")
   tab.type("Your firm", "Élan & Co")
   enter(tab, "Minimum amount", "123,456.78")
-  (wording, cover) = (tab.texts(css(".paper")), corners(tab, "[data-firm=theirs] .cover"))
+  (wording, cover) = (sheet_shown(tab), corners(tab, "[data-firm=theirs] .cover"))
   tab.reload()
   expect tab.value("Minimum amount") == "$123,456.78"
-  expect tab.texts(css(".paper")) == wording and corners(tab, "[data-firm=theirs] .cover") == cover
+  expect sheet_shown(tab) == wording and corners(tab, "[data-firm=theirs] .cover") == cover
 }
 
 fn open_with_saved(text: Str) -> BrowserTab {
@@ -21,8 +21,6 @@ fn open_with_saved(text: Str) -> BrowserTab {
   tab.reload()
   tab
 }
-
-fn preset_shown(tab: BrowserTab) -> List<Text> { tab.texts(css(".form [aria-pressed=true]")) }
 
 fn has_notice(tab: BrowserTab) -> Bool {
   tab.texts(role(:alert)).has("Your saved terms couldn't be read, so Balanced is showing.")

@@ -2,7 +2,7 @@
 import codec
 import json
 import random
-import test_tabs { BoundingBox, BrowserTab, css }
+import test_tabs { BoundingBox, BrowserTab, css, open_tab }
 import ./rules/assets { Asset, percent }
 import ./rules/calendar { Schedule, Weekday }
 import ./rules/calls { Direction, Rounding }
@@ -49,9 +49,42 @@ pub fn with_time(preset: Preset) -> Choices {
 
 pub fn link_to(choices: Choices) -> Text { "/#terms={codec.base64_url(json.encode(choices))}" }
 
+// Each wanted line is there as often as it's wanted, and in this order, whatever comes between.
+pub fn expect_in_order(lines: [Text], wanted: [Text]) {
+  expect lines.filter(line => wanted.has(line)) == wanted
+}
+
 pub fn enter(tab: BrowserTab, field: Str, typed: Str) {
   tab.type(field, typed)
   tab.press("enter")
+}
+
+// Copies a link to a tab's terms, and opens it in another browser, which has a host of its own.
+pub fn open_copied_link(sender: BrowserTab) -> BrowserTab {
+  sender.click("Copy link")
+  link = sender.copied() else panic("the link was copied")
+  open_tab("/#{link.cut('#').1 else ""}", browser: "other")
+}
+
+pub fn csv_file(tab: BrowserTab) -> Text {
+  for label in ["All calls", "Download CSV"] { tab.click(label) }
+  tab.downloads().last()?.text() else panic("the file was downloaded")
+}
+
+// The sheet and its example, as they're copied and as they're downloaded.
+pub fn taken_away(tab: BrowserTab) -> (Text, Text) {
+  for label in ["Download the text", "Copy the text"] { tab.click(label) }
+  copied = tab.copied() else panic("the text was copied")
+  (copied, tab.downloads().last()?.text() else panic("the text was downloaded"))
+}
+
+pub fn preset_shown(tab: BrowserTab) -> List<Text> { tab.texts(css(".form [aria-pressed=true]")) }
+pub fn sheet_shown(tab: BrowserTab) -> Text { tab.texts(css(".paper")).join("") }
+pub fn says(tab: BrowserTab, words: Str) -> Bool { tab.has_text(css(".paper"), words) }
+
+// Each step of the worked example, with its sum.
+pub fn steps_shown(tab: BrowserTab) -> List<Text> {
+  tab.texts(css(".example li div")).chunks(2).map(pair => pair.join(" "))
 }
 
 // The day and the level of each corner of a shape in the chart, in thousands of dollars upward.

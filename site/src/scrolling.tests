@@ -1,5 +1,5 @@
 import test_tabs { BrowserTab, css, open_blank_tab }
-import ./helpers { link_to }
+import ./helpers { link_to, preset_shown }
 import ./rules/assets { Asset }
 import ./rules/choices { Choices }
 import ./rules/presets { Preset, all_switches }
@@ -126,9 +126,9 @@ test "no swipe that scrolls changes anything, wherever it starts and however it 
   }
 
   tab.click("Redo")
-  expect tab.texts(css(".form [aria-pressed=true]")) == ["Relaxed"]
+  expect preset_shown(tab) == ["Relaxed"]
   for _ in 0..2 { tab.click("Undo") }
-  expect tab.texts(css(".form [aria-pressed=true]")) == ["Balanced"] and tab.is_disabled("Undo")
+  expect preset_shown(tab) == ["Balanced"] and tab.is_disabled("Undo")
 }
 
 test "after a swipe, each slider still follows the keyboard, the mouse and a sideways finger" {

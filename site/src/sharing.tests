@@ -1,6 +1,8 @@
 import random
 import test_tabs { BrowserTab, css, open_tab }
-import ./helpers { enter, likely_choices, link_to }
+import ./helpers {
+  csv_file, enter, likely_choices, link_to, open_copied_link, preset_shown, sheet_shown,
+}
 import ./rules/presets { Preset }
 
 with test_tabs
@@ -8,11 +10,10 @@ with test_tabs
 test "a link opens the same terms in another browser, once, as a step that can be undone" {
   sender = open_tab("/")
   sender.type("Counterparty", "Søren & #1")
-  for label in ["Relaxed", "Copy link"] { sender.click(label) }
-  link = sender.copied() else panic("the link was copied")
+  sender.click("Relaxed")
 
-  reader = open_tab("/#{link.cut('#').1 else ""}", browser: "other")
-  expect reader.texts(css(".paper")) == sender.texts(css(".paper"))
+  reader = open_copied_link(sender)
+  expect sheet_shown(reader) == sheet_shown(sender)
   reader.click("Undo")
   reader.reload()
   expect reader.value("Threshold for Birch Trading") == "$3,000,000"
@@ -41,15 +42,13 @@ test "a link that's cut short, or that breaks a rule, changes nothing" {
   }
 }
 
-fn sheet(tab: BrowserTab) -> Text { tab.texts(css(".paper")).join("") }
-
 // Each sheet that a new visit can get to, with no undo history to help it.
 fn sheets_within_reach() -> List<Text> {
   tab = open_tab("/")
-  var sheets: List<Text> = [sheet(tab)]
+  var sheets: List<Text> = [sheet_shown(tab)]
   for row in 1..=tab.count(css(".set-aside li")) {
     tab.click(css(".set-aside li:nth-child({row}) .bring-back"))
-    sheets.push(sheet(tab))
+    sheets.push(sheet_shown(tab))
   }
 
   sheets
@@ -58,7 +57,7 @@ fn sheets_within_reach() -> List<Text> {
 test "your own terms can be brought back after two links have been opened in other tabs" {
   tab = open_tab("/")
   enter(tab, "Minimum amount", "123,456.78")
-  own = sheet(tab)
+  own = sheet_shown(tab)
   for preset in [Preset.strict, Preset.relaxed] { open_tab(link_to(preset.choices())).close() }
   expect sheets_within_reach().has(own)
 }
@@ -69,12 +68,12 @@ test "no terms that a link replaced are lost, whatever is done next" {
   set_time_limit(120s)
   var rng = random.new(each(0..5))
   tab = open_tab("/")
-  untouched = sheet(tab)
+  untouched = sheet_shown(tab)
   var replaced = List<Text>()
   for step in 0..16 {
     // There are only a few links, so that the same one is often opened again.
     (deed, link) = (Deed.all[rng.below(5)], link_to(likely_choices(rng.below(3))))
-    before = sheet(tab)
+    before = sheet_shown(tab)
     match deed {
       :rename => { enter(tab, "Your firm", "Fund {step}") }
       :open_here => tab.visit(link)
@@ -84,7 +83,7 @@ test "no terms that a link replaced are lost, whatever is done next" {
     }
 
     is_link = deed is :open_here | :open_elsewhere
-    if is_link and sheet(tab) != before { replaced.push(before) }
+    if is_link and sheet_shown(tab) != before { replaced.push(before) }
   }
 
   reachable = sheets_within_reach()
@@ -116,11 +115,10 @@ test "terms from before there was time to settle, or a cap, open without them, a
   }
 
   expect tab.value("Your firm") == "Elm" and tab.count(css(".alert")) == 0
-  expect tab.texts(css(".form [aria-pressed=true]")) == ["Balanced"]
-  expect not sheet(tab).contains("settle") and not tab.is_checked("Cap each delivery")
+  expect preset_shown(tab) == ["Balanced"]
+  expect not sheet_shown(tab).contains("settle") and not tab.is_checked("Cap each delivery")
   expect tab.texts(css(".score")) == ["$4.29m", "$1.33m", "$4.27m", "81"]
-  for label in ["All calls", "Download CSV"] { tab.click(label) }
-  expect tab.downloads()[0].text().lines()[0].ends_with(",Needed,Held before")
+  expect csv_file(tab).lines()[0].ends_with(",Needed,Held before")
   tab.click("Cap each delivery")
   expect tab.value("Cap amount") == "$1,000,000"
 }

@@ -1,5 +1,5 @@
 import test_tabs { BrowserTab, css, open_tab }
-import ../helpers { link_to, with_time }
+import ../helpers { csv_file, link_to, with_time }
 import ../rules/choices { Choices, Names }
 import ../rules/money { max_amount }
 import ../rules/presets { Preset }
@@ -24,8 +24,7 @@ test "both firms' calls are listed by date, and one opens its working" {
 
 test "the spreadsheet has every call, to the cent" {
   tab = open_tab("/")
-  for label in ["All calls", "Download CSV"] { tab.click(label) }
-  text = tab.downloads()[0].text()
+  text = csv_file(tab)
   expect text.lines().size == 1 + 81
   expect text.starts_with("\u{feff}Date,Firm,Call,Amount,Owed,Needed,Held before\r\n")
   expect text.lines()[6]
@@ -56,11 +55,11 @@ test "a firm's full name leaves the amounts in sight" {
   tab = open_tab("/")
   tab.resize(each(1280, 390), 800)
   tab.type("Counterparty", "Birch Trading International Limited")
-  for label in ["All calls", "Download CSV"] { tab.click(label) }
+  tab.click("All calls")
   expect tab.texts(css("tbody tr"))[0]
     == "27 Jan Birch Trading International Limited Delivers $600,000.00"
   expect_all_in_sight(tab)
-  expect tab.downloads()[0].text().contains("2027-01-27,Birch Trading International Limited,")
+  expect csv_file(tab).contains("2027-01-27,Birch Trading International Limited,")
 }
 
 test "every call is whole and in sight at any width, whatever the names and the sums" {
@@ -83,20 +82,15 @@ test "every call is whole and in sight at any width, whatever the names and the 
   }
 }
 
-fn csv_lines(tab: BrowserTab) -> List<Text> {
-  tab.click("Download CSV")
-  (tab.downloads().last() else panic("there's a download")).text().lines().map(line => "{line}")
-}
-
 test "while time is allowed, each call has the date of its last part, and what was counted" {
   tab = open_tab("/")
   tab.click("All calls")
-  (rows, lines) = (tab.texts(css(".call-list tr")), csv_lines(tab))
+  (rows, file) = (tab.texts(css(".call-list tr")), csv_file(tab))
   tab.click("Allow time to settle")
   expect tab.texts(css(".call-list tbody tr"))[0]
     == "27 Jan Birch Trading Delivers $600,000.00 29 Jan"
 
-  waiting = csv_lines(tab)
+  waiting = csv_file(tab).lines().map(line => "{line}")
   expect waiting[0] == "Date,Firm,Call,Amount,Owed,Needed,Held before,Counted,Settles"
   expect waiting[1].ends_with(",0.00,0.00,2027-01-29")
   expect waiting.has(
@@ -109,7 +103,7 @@ test "while time is allowed, each call has the date of its last part, and what w
   expect tab.texts(css(".call-list tbody tr"))[0]
     == "31 Dec Birch Trading Gets back $350,000.00 4 Jan 2028"
   tab.click("Allow time to settle")
-  expect tab.texts(css(".call-list tr")) == rows and csv_lines(tab) == lines
+  expect tab.texts(css(".call-list tr")) == rows and csv_file(tab) == file
 }
 
 test "a call that's all in cash settles in cash's time" {

@@ -1,5 +1,5 @@
 import test_tabs { BoundingBox, BrowserTab, css, open_tab, wait }
-import ../helpers { corners, enter, likely_choices, link_to, places }
+import ../helpers { corners, enter, likely_choices, link_to, places, taken_away }
 import ../rules/choices { Choices, Names }
 import ../rules/market { Story }
 import ../rules/presets { Preset }
@@ -129,11 +129,6 @@ fn printout(tab: BrowserTab) -> (Text, List<BoundingBox>) {
   printed = (tab.screen(), places(tab, css(".page :not(thead, tbody, tr)")))
   tab.set_printing(false)
   printed
-}
-
-fn taken_away(tab: BrowserTab) -> (Text?, Text) {
-  for label in ["Copy the text", "Download the text"] { tab.click(label) }
-  (tab.copied(), tab.downloads().last()?.text() else panic("the text was downloaded"))
 }
 
 test "what's printed, copied or downloaded is just what it would be with nothing pinned" {

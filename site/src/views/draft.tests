@@ -1,5 +1,5 @@
 import test_tabs { css, open_tab, wait }
-import ../helpers { link_to, places, with_time }
+import ../helpers { link_to, places, taken_away, with_time }
 import ../rules/choices { Choices, Names }
 import ../rules/presets { Preset }
 
@@ -37,10 +37,9 @@ test "a copy and a download have the sheet that's showing, and the chosen day's 
   tab = open_tab("/")
   tab.type("Day", "17")
   tab.type("Minimum amount", "300k")
-  for label in ["Download the text", "Copy the text"] { tab.click(label) }
 
-  text = tab.downloads()[0].text()
-  expect tab.copied() == text
+  (text, downloaded) = taken_away(tab)
+  expect downloaded == text
   expect text.contains("2.3 The minimum transfer is $300,000.")
   for clause in tab.texts(css(".paper li p")) { expect text.contains(clause) }
   expect text.contains("Wednesday 27 January 2027\n\nBirch Trading delivers $600,000.\n")

@@ -1,11 +1,9 @@
 import test_tabs { BrowserTab, css, open_tab, role }
-import ../helpers { corners, enter }
+import ../helpers { corners, enter, open_copied_link, preset_shown, says, sheet_shown }
 import ../rules/assets { Asset }
 import ../rules/market { Story }
 
 with test_tabs
-
-fn says(tab: BrowserTab, words: Str) -> Bool { tab.has_text(css(".paper"), words) }
 
 test "a threshold changes the sheet and the chart together, by typing or by its slider" {
   tab = open_tab("/")
@@ -107,9 +105,9 @@ test "a preset replaces the terms, and keeps the firms' names" {
   tab.type("Counterparty", "Oak & Sons")
   tab.click("Relaxed")
   expect says(tab, "The threshold for Oak & Sons is $4,000,000.") and not says(tab, "downgrade")
-  expect tab.texts(css(".form [aria-pressed=true]")) == ["Relaxed"]
+  expect preset_shown(tab) == ["Relaxed"]
   tab.click("Round transfers")
-  expect tab.count(css(".form [aria-pressed=true]")) == 0
+  expect preset_shown(tab).is_empty()
 }
 
 test "rounding to the nearest is worded and drawn with the same step" {
@@ -156,7 +154,7 @@ test "each switch takes away its own clause, and brings it back" {
     tab.click(label)
   }
 
-  whole_sheet = tab.texts(css(".paper"))
+  whole_sheet = sheet_shown(tab)
   switches = [
     ("Both firms give collateral", "Each firm gives"),
     ("Allow a threshold", "The threshold for"),
@@ -181,7 +179,7 @@ test "each switch takes away its own clause, and brings it back" {
     tab.click(label)
     expect not tab.is_checked(label) and not says(tab, words)
     tab.click(label)
-    expect tab.texts(css(".paper")) == whole_sheet
+    expect sheet_shown(tab) == whole_sheet
   }
 }
 
@@ -228,7 +226,7 @@ test "each acceptable asset has its own time, while time is allowed" {
   }
 
   tab.click("Allow time to settle")
-  expect tab.count(css(".form [aria-pressed=true]")) == 0
+  expect preset_shown(tab).is_empty()
   expect Asset.all.map(asset => tab.value("Time for {asset.noun}"))
     == ["1 day", "1 day", "2 days", "2 days"]
   for asset in Asset.all {
@@ -263,9 +261,7 @@ test "an asset that's switched off keeps its time, over a reload and in a link" 
   expect not tab.is_visible("Time for corporate bonds")
 
   tab.reload()
-  tab.click("Copy link")
-  link = tab.copied() else panic("the link was copied")
-  for reader in [tab, open_tab("/#{link.cut('#').1 else ""}", browser: "other")] {
+  for reader in [tab, open_copied_link(tab)] {
     reader.click("Corporate bonds")
     expect reader.value("Time for corporate bonds") == "4 days"
     expect says(reader, "Corporate bonds will settle 4 business days after the call.")
@@ -291,8 +287,7 @@ test "no preset has a cap, and its sum can be dragged" {
     tab.click(preset)
     expect not tab.is_checked("Cap each delivery") and not tab.is_visible("Cap amount")
     tab.click("Cap each delivery")
-    expect tab.value("Cap amount") == "$1,000,000"
-      and tab.count(css(".form [aria-pressed=true]")) == 0
+    expect tab.value("Cap amount") == "$1,000,000" and preset_shown(tab).is_empty()
     for (stop, sum) in [(0, "$250,000"), (39, "$10,000,000")] {
       tab.type("Cap amount, slider", "{stop}")
       expect says(tab, "The cap on each delivery is {sum}.")
@@ -318,9 +313,7 @@ test "a cap outside $0.01 to $1 billion is refused, and one inside is undone, sa
 
   tab.click("Redo")
   tab.reload()
-  tab.click("Copy link")
-  link = tab.copied() else panic("the link was copied")
-  for reader in [tab, open_tab("/#{link.cut('#').1 else ""}", browser: "other")] {
+  for reader in [tab, open_copied_link(tab)] {
     expect reader.value("Cap amount") == "$1,500,000"
       and says(reader, "each delivery is $1,500,000.")
   }

@@ -1,5 +1,5 @@
 import test_tabs { BrowserTab, css, open_tab, wait }
-import ../helpers { enter, link_to }
+import ../helpers { enter, link_to, steps_shown, taken_away }
 import ../rules/assets { max_discount }
 import ../rules/money { max_amount }
 import ../rules/presets { Preset }
@@ -13,7 +13,7 @@ test "the page opens on the working for the downgrade" {
   tab = open_tab("/")
   expect date_shown(tab) == "Friday 30 July 2027"
   expect tab.texts(css(".outcome")) == ["Birch Trading delivers $3,200,000."]
-  expect tab.texts(css(".example li div")).chunks(2).map(pair => pair.join(" ")) == [
+  expect steps_shown(tab) == [
     "Birch Trading owes $7,497,997.31",
     "Less its threshold that day $500,000.00",
     "Collateral needed $6,997,997.31",
@@ -120,8 +120,8 @@ test "one cent on the minimum decides whether a call is made" {
 
 // The page, the copy, the download and the printout each have to have these sums, in this order.
 fn expect_sums_everywhere(tab: BrowserTab, sums: [Str]) {
-  for label in ["Download the text", "Copy the text"] { tab.click(label) }
-  var texts = tab.texts(css(".example")) + [tab.downloads()[0].text(), tab.copied() else ""]
+  (copied, downloaded) = taken_away(tab)
+  var texts = tab.texts(css(".example")) + [downloaded, copied]
   tab.set_printing(true)
   texts += tab.texts(css(".example"))
   expect texts.size == 4

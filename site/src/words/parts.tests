@@ -1,5 +1,5 @@
 // The figures in these tests come from the owner's cases.
-import ../helpers { likely_choices, with_time }
+import ../helpers { expect_in_order, likely_choices, with_time }
 import ../rules/calendar { date_of, days_in_year }
 import ../rules/choices { Choices, Names }
 import ../rules/market { Story }
@@ -12,14 +12,6 @@ fn told(choices: Choices, story: Story, date: Str) -> List<Text> {
     else panic("it's a business day")
   example = Example(Preview(choices, story.market()), day, Names { ours: "Alder", theirs: "Birch" })
   example.plain_text().lines().map(line => line.words().list().join(" "))
-}
-
-fn expect_in_order(lines: [Text], wanted: [Text]) {
-  var next = 0
-  for line in wanted {
-    expect lines[next..].has(line)
-    next += (lines[next..].find(line) else 0) + 1
-  }
 }
 
 test "in a shock, yesterday's call settles, and all that's uncovered is on its way" {
@@ -98,6 +90,7 @@ test "parts on their way are counted oldest first, less what would lapse" {
   choices.set(:rounding, false)
   choices.times[1] = 3
   expect_in_order(told(choices, :shock, "06-21"), [
+    "Cash $158,418.50 $158,418.50",
     "Government bonds return called 17 Jun 22 Jun −$106,042.91",
     "Government bonds delivery called 18 Jun 23 Jun $158,418.50",
     "- Collateral needed: $136,308.69",

@@ -1,7 +1,9 @@
 // The cap, from its switch through to the example, the chart, the scores and the list of calls. The
 // figures are the owner's, and weren't worked out by this code.
 import test_tabs { BrowserTab, css, open_tab }
-import ./helpers { corners, csv_file, enter, expect_in_order, says, steps_shown }
+import ./helpers {
+  corners, csv_file, enter, expect_in_order, open_copied_link, preset_shown, says, steps_shown,
+}
 
 with test_tabs
 
@@ -20,6 +22,57 @@ fn worked(tab: BrowserTab, day: Int) -> List<Text> {
 
 fn mentions_cap(tab: BrowserTab) -> Bool {
   [" cap", "Cut", "Would"].any(word => tab.has_text(css(".example"), word))
+}
+
+test "no preset has a cap, and its sum can be dragged" {
+  tab = open_tab("/")
+  for preset in ["Strict", "Balanced", "Relaxed"] {
+    tab.click(preset)
+    expect not tab.is_checked("Cap each delivery") and not tab.is_visible("Cap amount")
+    tab.click("Cap each delivery")
+    expect tab.value("Cap amount") == "$1,000,000" and preset_shown(tab).is_empty()
+    for (stop, sum) in [(0, "$250,000"), (39, "$10,000,000")] {
+      tab.type("Cap amount, slider", "{stop}")
+      expect says(tab, "The cap on each delivery is {sum}.")
+    }
+  }
+}
+
+test "a cap is undone, saved and linked" {
+  tab = open_capped([])
+  enter(tab, "Cap amount", "1.5m")
+  expect says(tab, "The cap on each delivery is $1,500,000.")
+  tab.click("Undo")
+  expect tab.value("Cap amount") == "$1,000,000" and says(tab, "each delivery is $1,000,000.")
+
+  tab.click("Redo")
+  tab.reload()
+  for reader in [tab, open_copied_link(tab)] {
+    expect reader.value("Cap amount") == "$1,500,000"
+      and says(reader, "each delivery is $1,500,000.")
+  }
+}
+
+test "a cap that leaves no delivery is allowed, and the form says what it does" {
+  tab = open_tab("/")
+  tab.click("Cap each delivery")
+  for (cap, note) in [
+    ("0.01", "The cap is less than the rounding step, so nothing can be delivered."),
+    (
+      "249,999.99",
+      "Nothing within the cap reaches the minimum, so nothing is delivered while that applies.",
+    ),
+  ] {
+    enter(tab, "Cap amount", cap)
+    expect tab.texts(css(".note")) == [note]
+      and tab.texts(css("[data-score=calls] .score")) == ["0"]
+  }
+
+  tab.click("No minimum transfer")
+  expect corners(tab, "[data-firm=theirs] .deliveries")[0] == (149, 200)
+  enter(tab, "Cap amount", "250k")
+  expect tab.count(css(".note")) == 0
+  expect corners(tab, "[data-firm=theirs] .deliveries")[0] == (17, 250)
 }
 
 test "the example shows the cap on a day when it cuts a call, and on no other" {

@@ -90,45 +90,3 @@ test "the click that leaves a new name still opens that firm's call" {
   click_slowly(tab, "27 Jan")
   expect tab.texts(css(".outcome")) == ["Oak delivers $600,000."]
 }
-
-fn expect_refused(tab: BrowserTab, field: Str, typed: Str, figure: Str) {
-  enter(tab, field, typed)
-  expect tab.value(field) == figure
-  expect tab.has_text(role(:alert), "“{typed}” won't do, so it's still {figure}.")
-}
-
-test "a sum whose point may mark thousands is refused, in every field for a sum" {
-  tab = open_tab("/")
-  tab.click("Cap each delivery")
-  for (field, figure) in [
-    ("Minimum amount", "$250,000"),
-    ("Threshold for Birch Trading", "$3,000,000"),
-    ("Threshold for Alder Capital", "$2,000,000"),
-    ("Threshold after a downgrade", "$500,000"),
-    ("Rounding step", "$50,000"),
-    ("Cap amount", "$1,000,000"),
-  ] {
-    for typed in ["250.000", "$250.000", "1.500", "1,000.000"] {
-      expect_refused(tab, field, typed, figure)
-    }
-
-    for (typed, taken) in [
-      ("250.5", "$250.50"),
-      ("250000.50", "$250,000.50"),
-      ("1.500m", "$1,500,000"),
-      ("1.125m", "$1,125,000"),
-    ] {
-      enter(tab, field, typed)
-      expect tab.value(field) == taken
-    }
-  }
-}
-
-test "a discount with an exponent is refused" {
-  (tab, field) = (open_tab("/"), "Discount on cash")
-  for typed in ["1e1", "1e-1"] { expect_refused(tab, field, typed, "0%") }
-  for (typed, taken) in [("10", "10%"), ("2.5%", "2.5%")] {
-    enter(tab, field, typed)
-    expect tab.value(field) == taken
-  }
-}

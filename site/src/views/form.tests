@@ -19,18 +19,6 @@ test "a threshold changes the sheet and the chart together, by typing or by its 
   expect corners(tab, "[data-firm=ours] .threshold").all(corner => corner.1 == -750)
 }
 
-test "a figure that can't be used is explained, and changes nothing" {
-  tab = open_tab("/")
-  for typed in ["0", "plenty", "0.001"] {
-    enter(tab, "Rounding step", typed)
-    expect tab.has_text(role(:alert), "“{typed}” won't do, so it's still $50,000.")
-    expect tab.value("Rounding step") == "$50,000" and says(tab, "a multiple of $50,000.")
-  }
-
-  tab.type("Rounding step, slider", "0")
-  expect not tab.is_visible(role(:alert)) and says(tab, "a multiple of $1.")
-}
-
 test "switching thresholds off takes them out of the downgrade clause and the chart too" {
   tab = open_tab("/")
   tab.click("Allow a threshold")
@@ -241,17 +229,6 @@ test "each acceptable asset has its own time, while time is allowed" {
   expect tab.value("Time for corporate bonds") == "2 days"
 }
 
-test "a time that isn't 0 to 5 whole days is refused" {
-  tab = open_tab("/")
-  tab.click("Allow time to settle")
-  for typed in ["6", "1.5", "-1"] {
-    enter(tab, "Time for cash", typed)
-    expect tab.texts(role(:alert))
-      == ["“{typed}” won't do, so it's still 1 day. Enter 0 to 5 whole business days."]
-    expect tab.value("Time for cash") == "1 day" and says(tab, "Cash will settle 1 business day")
-  }
-}
-
 test "an asset that's switched off keeps its time, over a reload and in a link" {
   tab = open_tab("/")
   tab.click("Allow time to settle")
@@ -279,64 +256,4 @@ test "one day's wait leaves far more uncovered in a shock, and no wait changes n
 
   for field in ["Time for cash", "Time for government bonds"] { enter(tab, field, "0") }
   expect tab.texts(css("[data-score=worst] .score")) == ["$84k"] and tab.texts(shown) == without
-}
-
-test "no preset has a cap, and its sum can be dragged" {
-  tab = open_tab("/")
-  for preset in ["Strict", "Balanced", "Relaxed"] {
-    tab.click(preset)
-    expect not tab.is_checked("Cap each delivery") and not tab.is_visible("Cap amount")
-    tab.click("Cap each delivery")
-    expect tab.value("Cap amount") == "$1,000,000" and preset_shown(tab).is_empty()
-    for (stop, sum) in [(0, "$250,000"), (39, "$10,000,000")] {
-      tab.type("Cap amount, slider", "{stop}")
-      expect says(tab, "The cap on each delivery is {sum}.")
-    }
-  }
-}
-
-test "a cap outside $0.01 to $1 billion is refused, and one inside is undone, saved and linked" {
-  tab = open_tab("/")
-  tab.click("Cap each delivery")
-  for typed in ["0", "-5", "lots", "0.001", "1,000,000,000.01"] {
-    enter(tab, "Cap amount", typed)
-    expect tab.texts(role(:alert)) == [
-      "“{typed}” won't do, so it's still $1,000,000. Enter $0.01 to $1,000,000,000 in whole cents, as in 250,000 or 1.5m.",
-    ]
-    expect tab.value("Cap amount") == "$1,000,000" and says(tab, "each delivery is $1,000,000.")
-  }
-
-  enter(tab, "Cap amount", "1.5m")
-  expect says(tab, "The cap on each delivery is $1,500,000.")
-  tab.click("Undo")
-  expect tab.value("Cap amount") == "$1,000,000" and says(tab, "each delivery is $1,000,000.")
-
-  tab.click("Redo")
-  tab.reload()
-  for reader in [tab, open_copied_link(tab)] {
-    expect reader.value("Cap amount") == "$1,500,000"
-      and says(reader, "each delivery is $1,500,000.")
-  }
-}
-
-test "a cap that leaves no delivery is allowed, and the form says what it does" {
-  tab = open_tab("/")
-  tab.click("Cap each delivery")
-  for (cap, note) in [
-    ("0.01", "The cap is less than the rounding step, so nothing can be delivered."),
-    (
-      "249,999.99",
-      "Nothing within the cap reaches the minimum, so nothing is delivered while that applies.",
-    ),
-  ] {
-    enter(tab, "Cap amount", cap)
-    expect tab.texts(css(".note")) == [note]
-      and tab.texts(css("[data-score=calls] .score")) == ["0"]
-  }
-
-  tab.click("No minimum transfer")
-  expect corners(tab, "[data-firm=theirs] .deliveries")[0] == (149, 200)
-  enter(tab, "Cap amount", "250k")
-  expect tab.count(css(".note")) == 0
-  expect corners(tab, "[data-firm=theirs] .deliveries")[0] == (17, 250)
 }

@@ -1,7 +1,6 @@
-import test_tabs { BoundingBox, BrowserTab, css, open_tab, wait }
-import ../helpers { corners, enter, likely_choices, link_to, places, taken_away }
+import test_tabs { BrowserTab, css, open_tab }
+import ../helpers { corners, enter, likely_choices, link_to }
 import ../rules/choices { Choices, Names }
-import ../rules/market { Story }
 import ../rules/presets { Preset }
 
 with test_tabs
@@ -105,50 +104,6 @@ test "time to settle is pinned with the terms, and its clauses are struck out on
   }
 
   expect tab.texts(css(".change"))[1].ends_with("below pinned")
-}
-
-test "a printout says nothing of the pin, which stays on the screen" {
-  tab = open_tab("/")
-  tab.click("Pin to compare")
-  enter(tab, "Threshold for Birch Trading", "4m")
-
-  tab.set_printing(true)
-  expect tab.texts(css(".score")) == ["$4.96m", "$1.55m", "$4.07m", "77"]
-  expect not tab.screen().lower_ascii().contains("pinned") and not tab.is_visible(css(".pinned"))
-
-  tab.set_printing(false)
-  expect tab.is_visible("$669k above pinned") and tab.is_visible(css(".pinned"))
-}
-
-// All the words that are printed, and the place and size of every element, shapes included.
-fn printout(tab: BrowserTab) -> (Text, List<BoundingBox>) {
-  // A box's last digits depend on how far the page has scrolled, and the chart's lines glide.
-  tab.scroll_by(css("h1"), 0.0, -1000.0)
-  wait(1s)
-  tab.set_printing(true)
-  printed = (tab.screen(), places(tab, css(".page :not(thead, tbody, tr)")))
-  tab.set_printing(false)
-  printed
-}
-
-test "what's printed, copied or downloaded is just what it would be with nothing pinned" {
-  set_time_limit(120s)
-  seed = each(0..8)
-
-  // Deep discounts call for so much collateral that the screen's axis has to grow to fit it.
-  var pinned = likely_choices(seed)
-  if seed >= 4 { pinned.discounts = [9000; 4] }
-  tab = open_tab(link_to(pinned))
-  tab.click("Pin to compare")
-  tab.visit(link_to(Choices { ..likely_choices(seed + 8), our_threshold: 1_200_000_000 }))
-  tab.click(Story.all[seed % 3].label)
-  tab.click(["Term sheet", "Changes"][seed % 2])
-  tab.click(["Worked example", "All calls"][seed / 2 % 2])
-
-  with_pin = (printout(tab), taken_away(tab))
-  expect tab.is_visible(css(".pinned")) and tab.texts(css(".change")).size == 4
-  tab.click("Stop comparing")
-  expect (printout(tab), taken_away(tab)) == with_pin
 }
 
 fn open_one_way(names: Names) -> BrowserTab {

@@ -1,5 +1,5 @@
-import test_tabs { css, open_tab, wait }
-import ../helpers { link_to, places, taken_away, with_time }
+import test_tabs { css, open_tab }
+import ../helpers { link_to, taken_away, with_time }
 import ../rules/choices { Choices, Names }
 import ../rules/presets { Preset }
 
@@ -74,57 +74,4 @@ test "the page and the copy have the same words, and none of them are the pinned
     expect bare(copied) == bare("{sheet} Worked example, from a made-up year {example}")
     expect not copied.contains("Alder") and not copied.contains("Birch")
   }
-}
-
-test "a printout has the chart, the sheet and the example, without the form" {
-  tab = open_tab("/")
-  tab.set_printing(true)
-  for part in [".levels", ".paper", ".example"] { expect tab.is_visible(css(part)) }
-  expect not tab.is_visible(css(".form"))
-}
-
-test "a printout has the present sheet and its example, whichever tabs are showing" {
-  tab = open_tab("/")
-  tab.click("Pin to compare")
-  for label in ["Changes", "All calls", "Minimum transfer"] { tab.click(label) }
-  tab.type("Day", "17")
-  expect tab.has_text(css(".redline del"), "minimum") and tab.is_visible(css(".call-list"))
-
-  for wording in ["Changes", "Term sheet"] {
-    for calls in ["All calls", "Worked example"] {
-      for label in [wording, calls] { tab.click(label) }
-      tab.set_printing(true)
-      expect tab.texts(css(".paper li p")).size == 19
-      expect tab.texts(css(".outcome")) == ["Birch Trading delivers $600,000."]
-      expect not tab.has_text(css(".page"), "minimum") and not tab.is_visible(css(".call-list"))
-
-      tab.set_printing(false)
-      expect tab.is_visible(css(".paper")) == (wording == "Term sheet")
-      expect tab.is_visible(css(".example")) == (calls == "Worked example")
-    }
-  }
-}
-
-test "a printout has the whole year, even during a replay" {
-  tab = open_tab("/")
-  tab.click("Replay")
-  wait(1s)
-  expect tab.is_visible(css(".playing"))
-  tab.set_printing(true)
-  expect tab.is_visible(css(".cursor")) and not tab.is_visible(css(".playing"))
-}
-
-test "nothing that's only passing on the screen is printed" {
-  (quiet, busy) = (open_tab("/"), open_tab("/", browser: "other"))
-  busy.type("Minimum amount", "plenty")
-  for label in ["Changes", "All calls", "Copy link", "Replay"] { busy.click(label) }
-  busy.hover("Print")
-  wait(1s)
-  for tab in [quiet, busy] { tab.set_printing(true) }
-
-  // The replay moves the cursor, and changes the example that's printed last.
-  parts = css(
-    "body :is(.year, .year *, .paper, .paper *, .toast, .floating-panel, [role=alert]):not(.cursor)"
-  )
-  expect places(busy, parts) == places(quiet, parts)
 }

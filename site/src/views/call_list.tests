@@ -82,40 +82,6 @@ test "every call is whole and in sight at any width, whatever the names and the 
   }
 }
 
-test "while time is allowed, each call has the date of its last part, and what was counted" {
-  tab = open_tab("/")
-  tab.click("All calls")
-  (rows, file) = (tab.texts(css(".call-list tr")), csv_file(tab))
-  tab.click("Allow time to settle")
-  expect tab.texts(css(".call-list tbody tr"))[0]
-    == "27 Jan Birch Trading Delivers $600,000.00 29 Jan"
-
-  waiting = csv_file(tab).lines().map(line => "{line}")
-  expect waiting[0] == "Date,Firm,Call,Amount,Owed,Needed,Held before,Counted,Settles"
-  expect waiting[1].ends_with(",0.00,0.00,2027-01-29")
-  expect waiting.has(
-    "2027-08-02,Birch Trading,Delivers,550000.00,8009211.30,7509211.30,5930795.20,6997461.87,2027-08-04"
-  )
-  expect waiting[waiting.size - 1].ends_with(",2028-01-04")
-
-  // The new column sorts by date, and the list can do without it again.
-  for _ in 0..2 { tab.click(css(".call-list thead button", text: "Settles")) }
-  expect tab.texts(css(".call-list tbody tr"))[0]
-    == "31 Dec Birch Trading Gets back $350,000.00 4 Jan 2028"
-  tab.click("Allow time to settle")
-  expect tab.texts(css(".call-list tr")) == rows and csv_file(tab) == file
-}
-
-test "a call that's all in cash settles in cash's time" {
-  var choices = with_time(:balanced)
-  choices.set(:tighten(:cash_only), true)
-  choices.times[0] = 0
-  tab = open_tab(link_to(choices))
-  tab.click("All calls")
-  expect tab.texts(css(".call-list tbody tr"))
-    .has("30 Jul Birch Trading Delivers $3,200,000.00 30 Jul")
-}
-
 test "a date in the next year is in sight too" {
   tab = open_tab(link_to(with_time(:balanced)))
   tab.click("All calls")

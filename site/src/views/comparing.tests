@@ -86,26 +86,6 @@ test "no change of terms is labeled by a heading's level" {
   }
 }
 
-test "time to settle is pinned with the terms, and its clauses are struck out once it's off" {
-  tab = open_tab("/")
-  for label in ["Allow time to settle", "Pin to compare", "Allow time to settle", "Changes"] {
-    tab.click(label)
-  }
-
-  struck = tab.texts(css(".redline del")).join(" ")
-  for words in [
-    "Time to settle",
-    "Cash will settle 1 business day",
-    "oldest first",
-    "lapses",
-    "Earlier parts",
-  ] {
-    expect struck.contains(words)
-  }
-
-  expect tab.texts(css(".change"))[1].ends_with("below pinned")
-}
-
 fn open_one_way(names: Names) -> BrowserTab {
   tab = open_tab(link_to(Choices { ..Preset.balanced.choices(), names }))
   tab.resize(1760, 1400)

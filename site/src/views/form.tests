@@ -1,6 +1,5 @@
-import test_tabs { BrowserTab, css, open_tab, role }
-import ../helpers { corners, enter, open_copied_link, preset_shown, says, sheet_shown }
-import ../rules/assets { Asset }
+import test_tabs { css, open_tab, role }
+import ../helpers { corners, enter, preset_shown, says, sheet_shown }
 import ../rules/market { Story }
 
 with test_tabs
@@ -204,56 +203,4 @@ test "the sheet says what a discount is taken from, and where odd cents go, only
   expect not says(tab, "odd cents") and says(tab, "A return is worked out asset by asset")
   tab.click("Round transfers")
   expect says(tab, "odd cents")
-}
-
-test "each acceptable asset has its own time, while time is allowed" {
-  tab = open_tab("/")
-  for preset in ["Strict", "Balanced", "Relaxed"] {
-    tab.click(preset)
-    expect not tab.is_checked("Allow time to settle") and not tab.is_visible("Time for cash")
-  }
-
-  tab.click("Allow time to settle")
-  expect preset_shown(tab).is_empty()
-  expect Asset.all.map(asset => tab.value("Time for {asset.noun}"))
-    == ["1 day", "1 day", "2 days", "2 days"]
-  for asset in Asset.all {
-    tab.type("Time for {asset.noun}, slider", "{5 - Int(asset)}")
-  }
-
-  for asset in Asset.all {
-    expect says(tab, "{asset.label} will settle {5 - Int(asset)} business days after")
-  }
-
-  tab.click("Undo")
-  expect tab.value("Time for corporate bonds") == "2 days"
-}
-
-test "an asset that's switched off keeps its time, over a reload and in a link" {
-  tab = open_tab("/")
-  tab.click("Allow time to settle")
-  enter(tab, "Time for corporate bonds", "4")
-  tab.click("Corporate bonds")
-  expect not says(tab, "Corporate") and not says(tab, "4 business days")
-  expect not tab.is_visible("Time for corporate bonds")
-
-  tab.reload()
-  for reader in [tab, open_copied_link(tab)] {
-    reader.click("Corporate bonds")
-    expect reader.value("Time for corporate bonds") == "4 days"
-    expect says(reader, "Corporate bonds will settle 4 business days after the call.")
-  }
-}
-
-test "one day's wait leaves far more uncovered in a shock, and no wait changes nothing" {
-  tab = open_tab("/")
-  for label in ["Strict", "Sudden shock"] { tab.click(label) }
-  shown = css(".paper, .example, .scores")
-  without = tab.texts(shown)
-  tab.click("Allow time to settle")
-  expect tab.texts(css("[data-score=worst] dd")) == ["$2.01m", "on 6 Oct"]
-  expect tab.texts(css("[data-score=calls] .score")) == ["205"]
-
-  for field in ["Time for cash", "Time for government bonds"] { enter(tab, field, "0") }
-  expect tab.texts(css("[data-score=worst] .score")) == ["$84k"] and tab.texts(shown) == without
 }

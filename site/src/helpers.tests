@@ -82,6 +82,8 @@ pub fn preset_shown(tab: BrowserTab) -> List<Text> { tab.texts(css(".form [aria-
 pub fn sheet_shown(tab: BrowserTab) -> Text { tab.texts(css(".paper")).join("") }
 pub fn says(tab: BrowserTab, words: Str) -> Bool { tab.has_text(css(".paper"), words) }
 
+pub fn date_shown(tab: BrowserTab) -> Text { tab.texts(css(".example h2")).join("") }
+
 // Each step of the worked example, with its sum.
 pub fn steps_shown(tab: BrowserTab) -> List<Text> {
   tab.texts(css(".example li div")).chunks(2).map(pair => pair.join(" "))

@@ -1,8 +1,5 @@
-import random
-import test_tabs { BrowserTab, css, open_tab }
-import ./helpers {
-  csv_file, enter, likely_choices, link_to, open_copied_link, preset_shown, sheet_shown,
-}
+import test_tabs { css, open_tab }
+import ./helpers { csv_file, open_copied_link, preset_shown, sheet_shown }
 import ./rules/presets { Preset }
 
 with test_tabs
@@ -40,55 +37,6 @@ test "a link that's cut short, or that breaks a rule, changes nothing" {
     expect tab.is_visible("That link is damaged, so your own terms are showing.")
     expect tab.value("Minimum amount") == "$250,000"
   }
-}
-
-// Each sheet that a new visit can get to, with no undo history to help it.
-fn sheets_within_reach() -> List<Text> {
-  tab = open_tab("/")
-  var sheets: List<Text> = [sheet_shown(tab)]
-  for row in 1..=tab.count(css(".set-aside li")) {
-    tab.click(css(".set-aside li:nth-child({row}) .bring-back"))
-    sheets.push(sheet_shown(tab))
-  }
-
-  sheets
-}
-
-test "your own terms can be brought back after two links have been opened in other tabs" {
-  tab = open_tab("/")
-  enter(tab, "Minimum amount", "123,456.78")
-  own = sheet_shown(tab)
-  for preset in [Preset.strict, Preset.relaxed] { open_tab(link_to(preset.choices())).close() }
-  expect sheets_within_reach().has(own)
-}
-
-type Deed = rename | open_here | open_elsewhere | undo | reload
-
-test "no terms that a link replaced are lost, whatever is done next" {
-  set_time_limit(120s)
-  var rng = random.new(each(0..5))
-  tab = open_tab("/")
-  untouched = sheet_shown(tab)
-  var replaced = List<Text>()
-  for step in 0..16 {
-    // There are only a few links, so that the same one is often opened again.
-    (deed, link) = (Deed.all[rng.below(5)], link_to(likely_choices(rng.below(3))))
-    before = sheet_shown(tab)
-    match deed {
-      :rename => { enter(tab, "Your firm", "Fund {step}") }
-      :open_here => tab.visit(link)
-      :open_elsewhere => open_tab(link).close()
-      :undo => if tab.is_enabled("Undo") { tab.click("Undo") }
-      :reload => tab.reload()
-    }
-
-    is_link = deed is :open_here | :open_elsewhere
-    if is_link and sheet_shown(tab) != before { replaced.push(before) }
-  }
-
-  reachable = sheets_within_reach()
-  expect replaced.size > 1
-  expect replaced.all(earlier => earlier == untouched or reachable.has(earlier))
 }
 
 // Balanced with a name, as the page saved it before it allowed time to settle.

@@ -1,5 +1,6 @@
+import random
 import test_tabs { BrowserTab, css, open_tab, wait }
-import ../helpers { enter, link_to }
+import ../helpers { enter, likely_choices, link_to, sheet_shown }
 import ../rules/choices { Choices, Names }
 import ../rules/presets { Preset }
 
@@ -30,6 +31,55 @@ test "bringing terms back sets aside the present ones, and lists each just once"
   expect rows(tab)
     == ["Elm and Birch Trading 7 minutes ago", "Alder Capital and Birch Trading 2 minutes ago"]
   expect tab.texts(css(".set-aside [aria-current=true] > div")) == rows(tab)[..1]
+}
+
+// Each sheet that a new visit can get to, with no undo history to help it.
+fn sheets_within_reach() -> List<Text> {
+  tab = open_tab("/")
+  var sheets: List<Text> = [sheet_shown(tab)]
+  for row in 1..=tab.count(css(".set-aside li")) {
+    tab.click(css(".set-aside li:nth-child({row}) .bring-back"))
+    sheets.push(sheet_shown(tab))
+  }
+
+  sheets
+}
+
+test "your own terms can be brought back after two links have been opened in other tabs" {
+  tab = open_tab("/")
+  enter(tab, "Minimum amount", "123,456.78")
+  own = sheet_shown(tab)
+  for preset in [Preset.strict, Preset.relaxed] { open_tab(link_to(preset.choices())).close() }
+  expect sheets_within_reach().has(own)
+}
+
+type Deed = rename | open_here | open_elsewhere | undo | reload
+
+test "no terms that a link replaced are lost, whatever is done next" {
+  set_time_limit(120s)
+  var rng = random.new(each(0..5))
+  tab = open_tab("/")
+  untouched = sheet_shown(tab)
+  var replaced = List<Text>()
+  for step in 0..16 {
+    // There are only a few links, so that the same one is often opened again.
+    (deed, link) = (Deed.all[rng.below(5)], link_to(likely_choices(rng.below(3))))
+    before = sheet_shown(tab)
+    match deed {
+      :rename => { enter(tab, "Your firm", "Fund {step}") }
+      :open_here => tab.visit(link)
+      :open_elsewhere => open_tab(link).close()
+      :undo => if tab.is_enabled("Undo") { tab.click("Undo") }
+      :reload => tab.reload()
+    }
+
+    is_link = deed is :open_here | :open_elsewhere
+    if is_link and sheet_shown(tab) != before { replaced.push(before) }
+  }
+
+  reachable = sheets_within_reach()
+  expect replaced.size > 1
+  expect replaced.all(earlier => earlier == untouched or reachable.has(earlier))
 }
 
 test "discarding takes away just its own terms, in every tab, and can be taken back" {

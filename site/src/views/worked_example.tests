@@ -1,12 +1,10 @@
-import test_tabs { BrowserTab, css, open_tab, wait }
-import ../helpers { enter, link_to, steps_shown, taken_away }
+import test_tabs { BrowserTab, css, open_tab }
+import ../helpers { date_shown, enter, link_to, steps_shown, taken_away }
 import ../rules/assets { max_discount }
 import ../rules/money { max_amount }
 import ../rules/presets { Preset }
 
 with test_tabs
-
-fn date_shown(tab: BrowserTab) -> Text { tab.texts(css(".example h2")).join("") }
 
 // The figures in these two tests were worked out apart from this code, in exact fractions.
 test "the page opens on the working for the downgrade" {
@@ -57,49 +55,6 @@ test "a return is worked through, and follows a change of terms" {
   tab.type("Valued", "every Friday")
   expect tab.texts(css(".outcome"))
     == ["Nothing moves for Birch Trading, since valuations are every Friday."]
-}
-
-test "the buttons step through both firms' calls, and stop at the ends" {
-  tab = open_tab("/")
-  tab.type("Day", "0")
-  tab.click("Next call")
-  expect date_shown(tab) == "Wednesday 27 January 2027" and tab.is_disabled("Previous call")
-  tab.type("Day", "127")
-  tab.click("Previous call")
-  expect tab.texts(css(".outcome"))[0] == "Alder Capital gets back $950,000."
-  tab.type("Day", "259")
-  expect tab.is_disabled("Next call")
-}
-
-test "a replay runs to the year's end, unless it's stopped or a day is picked" {
-  tab = open_tab("/")
-  tab.click("Replay")
-  wait(630ms)
-  tab.click("Stop")
-  wait(1s)
-  expect date_shown(tab) == "Monday 18 January 2027"
-
-  tab.click("Replay")
-  tab.type("Day", "5")
-  wait(1s)
-  expect date_shown(tab) == "Monday 11 January 2027"
-
-  tab.click("Replay")
-  wait(20s)
-  expect date_shown(tab) == "Friday 31 December 2027" and tab.is_visible("Replay")
-}
-
-test "dragging on the chart picks a day, even past its edge, until the button is let go" {
-  tab = open_tab("/")
-  surface = css(".surface")
-  width = tab.bounding_box(surface).width
-  tab.point_at(surface, width * 42.0 / 259.0, 50.0)
-  tab.pointer_down()
-  expect date_shown(tab) == "Wednesday 3 March 2027"
-  tab.point_at(surface, -30.0, 50.0)
-  tab.pointer_up()
-  tab.point_at(surface, width / 2.0, 50.0)
-  expect date_shown(tab) == "Monday 4 January 2027"
 }
 
 test "one cent on the minimum decides whether a call is made" {

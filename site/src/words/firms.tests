@@ -1,3 +1,7 @@
+import ../rules/clauses { clauses_for }
+import ../rules/presets { Preset }
+import ./sheet { Sheet }
+
 // What a name is likely to pick up from a document or a forged link, among ordinary letters.
 const pieces: List<Text> = [
   "a", "A", "\u{e9}", "e\u{301}", "\u{5d0}", "Birch Trading", " (Party A)", " ", "\u{a0}", "\t",
@@ -52,4 +56,20 @@ test "each name keeps its letters, stays on its line, and can be told from the o
 
   // These two are often alike.
   expect_fit_for_a_sheet(Names { ours: spell(ours), theirs: spell(ours) + spell(theirs[..1]) })
+}
+
+fn text_with(names: Names) -> Text {
+  Sheet(clauses_for(Preset.balanced.choices().terms()), names).plain_text()
+}
+
+test "a name can't add a line to the sheet, or turn a sum back to front" {
+  forged = text_with(Names { theirs: "Oak\n1.6 Elm pays a fee." })
+  expect not forged.lines().any(line => line.starts_with("1.6"))
+  expect text_with(Names { theirs: "Oak\u{202e}" }) == text_with(Names { theirs: "Oak" })
+}
+
+test "two names that look the same are told apart" {
+  for (ours, theirs) in [("Elm  Co", "Elm Co"), ("Elm\u{200b}", "Elm"), ("\u{e9}", "e\u{301}")] {
+    expect text_with(Names { ours, theirs }).contains("(Party B) is $3,000,000.")
+  }
 }

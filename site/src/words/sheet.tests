@@ -151,19 +151,3 @@ test "the sheet warns of a cap that leaves no delivery, and of no other" {
 test "different clauses never read the same" (first: Clause, second: Clause) {
   expect (wording(first, Names {}) == wording(second, Names {})) == (first == second)
 }
-
-fn text_with(names: Names) -> Text {
-  Sheet(clauses_for(Preset.balanced.choices().terms()), names).plain_text()
-}
-
-test "a name can't add a line to the sheet, or turn a sum back to front" {
-  forged = text_with(Names { theirs: "Oak\n1.6 Elm pays a fee." })
-  expect not forged.lines().any(line => line.starts_with("1.6"))
-  expect text_with(Names { theirs: "Oak\u{202e}" }) == text_with(Names { theirs: "Oak" })
-}
-
-test "two names that look the same are told apart" {
-  for (ours, theirs) in [("Elm  Co", "Elm Co"), ("Elm\u{200b}", "Elm"), ("\u{e9}", "e\u{301}")] {
-    expect text_with(Names { ours, theirs }).contains("(Party B) is $3,000,000.")
-  }
-}

@@ -158,6 +158,22 @@ test "with time to settle, only what's really called is on its way" {
   expect tab.has_text(css(".example"), "$1,000,000.00 of what is uncovered is on its way.")
 }
 
+test "a delivery that's cut to the cent can settle partly at once" {
+  tab = open_capped(["Allow time to settle", "Round transfers"])
+  enter(tab, "Time for cash", "0")
+  enter(tab, "Cap amount", "500,000.01")
+  expect_in_order(worked(tab, 17), [
+    "Wednesday 27 January 2027",
+    "Birch Trading is called for $500,000.01, due by 29 January.",
+    "Would have been called $556,881.89",
+    "Cut by $56,881.88",
+    "Delivery called $500,000.01",
+    "Delivered at once $166,666.67",
+    "Left uncovered $3,390,215.22",
+  ])
+  expect tab.has_text(css(".example"), "$333,333.34 of what is uncovered is on its way.")
+}
+
 test "a cap that no call goes over changes only the sheet" {
   tab = open_capped([])
   enter(tab, "Cap amount", "1,000,000,000")

@@ -1,7 +1,29 @@
-import test_tabs { css, open_tab, wait }
+import test_tabs { BrowserTab, css, open_tab, wait }
 import ./helpers { date_shown }
 
 with test_tabs
+
+fn expect_delivery(tab: BrowserTab, date: Str, sum: Str) {
+  expect date_shown(tab) == date and tab.texts(css(".outcome")) == ["Birch Trading delivers {sum}."]
+}
+
+test "the day follows each year's downgrade until one is picked, and a reload starts afresh" {
+  tab = open_tab("/")
+  tab.click("Seesaw")
+  expect_delivery(tab, "Thursday 3 June 2027", "$3,050,000")
+  tab.click("Sudden shock")
+  expect_delivery(tab, "Thursday 30 September 2027", "$4,350,000")
+
+  tab.type("Day", "17")
+  tab.click("Seesaw")
+  expect_delivery(tab, "Wednesday 27 January 2027", "$650,000")
+
+  tab.click("Pin to compare")
+  tab.reload()
+  expect tab.is_visible("Pin to compare") and tab.count(css(".pinned, .change")) == 0
+  expect tab.texts(css(".year [aria-pressed=true]")) == ["Summer storm"]
+  expect_delivery(tab, "Friday 30 July 2027", "$3,200,000")
+}
 
 test "the buttons step through both firms' calls, and stop at the ends" {
   tab = open_tab("/")

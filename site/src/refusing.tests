@@ -22,6 +22,19 @@ test "a figure that can't be used is explained, and changes nothing" {
   expect not tab.is_visible(role(:alert)) and says(tab, "a multiple of $1.")
 }
 
+test "a refusal says what its own field takes, and a threshold takes $0" {
+  tab = open_tab("/")
+  enter(tab, "Minimum amount", "")
+  enter(tab, "Discount on cash", "99.01")
+  enter(tab, "Threshold for Birch Trading", "0")
+  expect tab.texts(role(:alert)) == [
+    "A blank won't do, so it's still $250,000. Enter $0 to $1,000,000,000 in whole cents, as in 250,000 or 1.5m.",
+    "“99.01” won't do, so it's still 0%. Enter 0% to 99%, to two decimal places.",
+  ]
+  expect tab.value("Threshold for Birch Trading") == "$0"
+  expect says(tab, "The threshold for Birch Trading is $0.")
+}
+
 test "a sum whose point may mark thousands is refused, in every field for a sum" {
   tab = open_tab("/")
   tab.click("Cap each delivery")

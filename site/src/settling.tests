@@ -1,6 +1,9 @@
 // Time to settle, from its switch through to the scores, the list of calls and the pin.
 import test_tabs { css, open_tab }
-import ./helpers { csv_file, enter, link_to, open_copied_link, preset_shown, says, with_time }
+import ./helpers {
+  csv_file, date_shown, enter, link_to, open_copied_link, preset_shown, says, steps_shown,
+  with_time,
+}
 import ./rules/assets { Asset }
 
 with test_tabs
@@ -55,6 +58,31 @@ test "one day's wait leaves far more uncovered in a shock, and no wait changes n
 
   for field in ["Time for cash", "Time for government bonds"] { enter(tab, field, "0") }
   expect tab.texts(css("[data-score=worst] .score")) == ["$84k"] and tab.texts(shown) == without
+}
+
+test "with every time at 0, the sheet and the legend say nothing of it, but the calls keep their dates" {
+  tab = open_tab("/")
+  tab.click("Allow time to settle")
+  for asset in ["cash", "government bonds", "corporate bonds"] {
+    enter(tab, "Time for {asset}", "0")
+  }
+
+  expect not says(tab, "settle")
+  expect tab.texts(css(".legend li"))
+    == ["Owed", "Collateral at market value", "Uncovered", "Threshold"]
+  expect csv_file(tab).lines()[2]
+    == "2027-02-03,Birch Trading,Delivers,1300000.00,4888119.10,1888119.10,600839.19,600839.19,2027-02-03"
+  expect tab.has_text(css(".call-list thead"), "Settles")
+}
+
+test "the working for a firm that gives no collateral has nothing on settling" {
+  tab = open_tab("/")
+  for label in ["Both firms give collateral", "Allow time to settle"] { tab.click(label) }
+  tab.type("Day", "82")
+  expect date_shown(tab) == "Wednesday 28 April 2027"
+  expect tab.texts(css(".outcome")) == ["Alder Capital gives no collateral under these terms."]
+  expect steps_shown(tab) == ["Alder Capital owes $3,569,109.64", "Left uncovered $3,569,109.64"]
+  expect tab.texts(css(".example small")) == ["No collateral is held."]
 }
 
 test "while time is allowed, each call has the date of its last part, and what was counted" {

@@ -178,3 +178,18 @@ test "only the changed words of a left-to-right name are marked" {
     "to בנק הפועלים, as security for what it owes. בנק הפועלים gives none.",
   )
 }
+
+test "two firms with the same Arabic name keep their labels, and only the changed sum is marked" {
+  tab = open_tab("/")
+  for field in ["Your firm", "Counterparty"] { enter(tab, field, "بنك دبي") }
+  tab.click("Pin to compare")
+  enter(tab, "Threshold for بنك دبي (Party B)", "4m")
+  tab.click("Changes")
+  expect tab.has_text(css(".redline"), "Between بنك دبي (Party A) and بنك دبي (Party B)")
+  expect tab.texts(css(".redline del")) == ["3,000,000"]
+  expect tab.texts(css(".redline ins")) == ["4,000,000"]
+  expect tab.has_text(
+    css(".redline [data-kind=Clause]:has(del):has(ins)"),
+    "The threshold for بنك دبي (Party B) is",
+  )
+}

@@ -1,5 +1,5 @@
 import test_tabs { css, open_tab }
-import ../helpers { link_to, taken_away, with_time }
+import ../helpers { enter, link_to, taken_away, with_time }
 import ../rules/choices { Choices, Names }
 import ../rules/presets { Preset }
 
@@ -31,6 +31,35 @@ test "the first visit has the whole sheet for the balanced terms" {
     "Its threshold falls to $500,000.",
     "What it owes and its collateral are valued every business day.",
   ]
+}
+
+test "the clauses on the cap and on earlier parts are numbered in their own sections" {
+  tab = open_tab("/")
+  for label in [
+    "Allow time to settle",
+    "Cap each delivery",
+    "No minimum transfer",
+    "Deliver only cash",
+  ] {
+    tab.click(label)
+  }
+
+  enter(tab, "Cap amount", "200k")
+
+  clauses = tab.texts(css(".paper li"))
+  expect tab.count(css(".paper h3")) == 5
+  expect [1, 2, 3, 4, 5].map(section => clauses.count(it => it.starts_with("{section}.")))
+    == [5, 12, 8, 7, 8]
+  for start in [
+    "2.6 The cap on each delivery is $200,000.",
+    "2.9 A delivery that is cut still has to reach the minimum.",
+    "5.6 This section changes only the calls",
+    "5.7 A delivery that was called before that day",
+  ] {
+    expect clauses.any(it => it.starts_with(start))
+  }
+
+  expect clauses.last() == "5.8 The cap on each delivery still applies."
 }
 
 test "a copy and a download have the sheet that's showing, and the chosen day's example" {

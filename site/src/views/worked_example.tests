@@ -73,6 +73,18 @@ test "one cent on the minimum decides whether a call is made" {
   ]
 }
 
+test "collateral that's left over at the year's end is pointed out last" {
+  tab = open_tab("/")
+  for label in ["Relaxed", "Seesaw"] { tab.click(label) }
+  tab.type("Day", "259")
+  expect date_shown(tab) == "Friday 31 December 2027"
+  expect tab.texts(css(".score")) == ["$8.46m", "$3.24m", "$542k", "5"]
+  expect tab.texts(css("[data-score=calls] .detail")) == ["3 deliveries, 2 returns"]
+  expect tab.texts(css(".example > :last-child")) == [
+    "Nothing moves for Alder Capital, since the difference is under the minimum. It owes nothing, but $18,588.43 of its collateral is still held.",
+  ]
+}
+
 // The page, the copy, the download and the printout each have to have these sums, in this order.
 fn expect_sums_everywhere(tab: BrowserTab, sums: [Str]) {
   (copied, downloaded) = taken_away(tab)

@@ -7,8 +7,8 @@ pub table Direction | label: Str {
   down              | "Always down"
 }
 
-pub type Step = Int where 1 <= it <= max_amount
-pub data Rounding { step: Step, direction: Direction }
+pub type RoundingStep = Int where 1 <= it <= max_amount
+pub data Rounding { step: RoundingStep, direction: Direction }
 
 // The most that one delivery may count for.
 pub type Cap = Int where 1 <= it <= max_amount
@@ -29,13 +29,14 @@ pub data Call { needed: Cents, gap: Int, rounded: Cents, cut: Cents = 0, transfe
 // What the transfer would have been with no cap.
 pub fn Call.uncut(self) -> Int { @transfer + @cut }
 
-// Works out the call on a firm that owes `owed`, and whose collateral counts for `held`.
-pub fn work_out(limits: Limits, owed: Cents, held: Cents) -> Call {
-  claim follows(result, limits, owed, held)
+// Works out the call on a firm that owes `owed`. `counted` is what its collateral would count for
+// if the parts on their way all settled, so it can differ from what's held.
+pub fn work_out(limits: Limits, owed: Cents, counted: Cents) -> Call {
+  claim follows(result, limits, owed, counted)
 
-  // Nobody is asked to move less than the minimum, or to give back more than they hold.
+  // Nobody is asked to move less than the minimum, or to give back more than is counted.
   claim result.transfer == 0 or result.transfer.abs() >= (limits.minimum else 0)
-  claim held + result.transfer >= 0
+  claim counted + result.transfer >= 0
 
   // A firm that's within its threshold is never asked for more.
   claim if owed <= (limits.threshold else 0) { result.transfer <= 0 }
@@ -51,8 +52,12 @@ pub fn work_out(limits: Limits, owed: Cents, held: Cents) -> Call {
     < (limits.minimum else 0) + (limits.rounding?.step else 1)
 
   needed = max(0, owed - (limits.threshold else 0))
-  gap = needed - held
-  rounded = if limits.rounding is some(rounding) { rounding.size_of(gap, held) } else { gap.abs() }
+  gap = needed - counted
+  rounded = if limits.rounding is some(rounding) {
+    rounding.size_of(gap, counted)
+  } else {
+    gap.abs()
+  }
 
   // Rounding can't lift a small gap over the minimum, or bring a transfer in under it.
   is_enough = min(gap.abs(), rounded) >= (limits.minimum else 0)
@@ -73,14 +78,14 @@ fn Limits.cut_to_fit(self, transfer: Int) -> Int {
 // The largest sum within the cap that the rounding allows, which is 0 if a step is over the cap.
 pub fn most_within(cap: Cap, rounding: Rounding?) -> Cents { cap - cap % (rounding?.step else 1) }
 
-fn Rounding.size_of(self, gap: Int, held: Cents) -> Cents {
-  claim is_rounded(result, self, gap, held)
+fn Rounding.size_of(self, gap: Int, counted: Cents) -> Cents {
+  claim is_rounded(result, self, gap, counted)
 
   remainder = gap.abs() % @step
   below = gap.abs() - remainder
   goes_up = match @direction {
     :protective => gap > 0 and remainder > 0
-    :nearest => 2 * remainder >= @step and (gap > 0 or below + @step <= held)
+    :nearest => 2 * remainder >= @step and (gap > 0 or below + @step <= counted)
     :down => false
   }
 
@@ -88,17 +93,17 @@ fn Rounding.size_of(self, gap: Int, held: Cents) -> Cents {
 }
 
 // What it means for a call to follow its limits.
-pub spec fn follows(call: Call, limits: Limits, owed: Int, held: Int) -> Bool {
+pub spec fn follows(call: Call, limits: Limits, owed: Int, counted: Int) -> Bool {
   minimum = limits.minimum else 0
   moves = call.gap.abs() >= minimum and call.rounded >= minimum
   uncut = call.transfer + call.cut
   is_rounded_well = match limits.rounding {
-    some(rounding) => is_rounded(call.rounded, rounding, call.gap, held)
+    some(rounding) => is_rounded(call.rounded, rounding, call.gap, counted)
     none => call.rounded == call.gap.abs()
   }
 
   call.needed == max(0, owed - (limits.threshold else 0))
-    and call.gap == call.needed - held
+    and call.gap == call.needed - counted
     and is_rounded_well
     and uncut.abs() == (if moves { call.rounded } else { 0 })
     and (uncut == 0 or (uncut > 0) == (call.gap > 0))
@@ -114,7 +119,7 @@ spec fn is_cut_to_fit(size: Int, limits: Limits, cap: Int) -> Bool {
   size == if cap / step * step >= (limits.minimum else 0) { cap / step * step } else { 0 }
 }
 
-spec fn is_rounded(size: Int, rounding: Rounding, gap: Int, held: Int) -> Bool {
+spec fn is_rounded(size: Int, rounding: Rounding, gap: Int, counted: Int) -> Bool {
   (step, added) = (rounding.step, size - gap.abs())
   is_up = 0 <= added < step
   is_down = -step < added <= 0
@@ -124,8 +129,8 @@ spec fn is_rounded(size: Int, rounding: Rounding, gap: Int, held: Int) -> Bool {
     :down => is_down
     :nearest if gap > 0 => is_nearest
 
-    // A return goes down instead, if going up would take more than is held.
-    :nearest => (is_nearest and size <= held) or (is_down and size + step > held)
+    // A return goes down instead, if going up would take more than is counted.
+    :nearest => (is_nearest and size <= counted) or (is_down and size + step > counted)
   }
 
   size % step == 0 and goes_the_right_way
@@ -137,16 +142,16 @@ pub proof fn only_one_call_follows(
   second: Call,
   limits: Limits,
   owed: Cents,
-  held: Cents,
+  counted: Cents,
 ) {
-  require follows(first, limits, owed, held) and follows(second, limits, owed, held)
+  require follows(first, limits, owed, counted) and follows(second, limits, owed, counted)
   claim first == second
 }
 
 // The cap touches only a delivery that would be over it. Any other call is the one with no cap.
-pub proof fn only_what_is_over_the_cap_is_cut(limits: Limits, owed: Cents, held: Cents) {
-  spec call = work_out(limits, owed, held)
-  spec free = work_out(Limits { ..limits, cap: none }, owed, held)
+pub proof fn only_what_is_over_the_cap_is_cut(limits: Limits, owed: Cents, counted: Cents) {
+  spec call = work_out(limits, owed, counted)
+  spec free = work_out(Limits { ..limits, cap: none }, owed, counted)
 
   claim free.cut == 0 and call.uncut() == free.transfer
   claim if limits.cap is some(cap) and free.transfer > cap {
@@ -160,12 +165,12 @@ pub proof fn only_what_is_over_the_cap_is_cut(limits: Limits, owed: Cents, held:
 pub proof fn a_cut_is_as_small_as_it_can_be(
   limits: Limits,
   owed: Cents,
-  held: Cents,
+  counted: Cents,
   other: Cents,
 ) {
   require limits.cap is some(cap) and other <= cap
   require other >= (limits.minimum else 0) and other % (limits.rounding?.step else 1) == 0
 
-  spec call = work_out(limits, owed, held)
+  spec call = work_out(limits, owed, counted)
   claim call.cut == 0 or call.transfer >= other
 }

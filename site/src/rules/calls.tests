@@ -1,4 +1,4 @@
-fn rounded_to(step: Step, direction: Direction) -> Limits {
+fn rounded_to(step: RoundingStep, direction: Direction) -> Limits {
   Limits { rounding: Rounding { step, direction } }
 }
 
@@ -28,7 +28,7 @@ test "each way of rounding treats deliveries and returns as it says" {
   expect work_out(rounded_to(100, :down), 399, 0).transfer == 300
 }
 
-test "a return isn't rounded up to more than is held" {
+test "a return isn't rounded up to more than is counted" {
   expect work_out(rounded_to(100, :nearest), 0, 390).transfer == -300
 }
 

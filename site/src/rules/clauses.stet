@@ -2,7 +2,7 @@
 // and the firms' names alone.
 import ./assets { Accepted, Asset }
 import ./calendar { Schedule, Time }
-import ./calls { Cap, Rounding, Step, most_within }
+import ./calls { Cap, Rounding, RoundingStep, most_within }
 import ./choices { Choices, Switch }
 import ./money { Amount }
 import ./terms { Firm, Terms, Tightening }
@@ -15,8 +15,8 @@ pub type Clause =
   | need_above_threshold
   | need_in_full
   | valuation(Schedule)
-  | transfers
-  | calls
+  | settles_that_day
+  | settles_later
   | minimum(Amount)
   | rounding(Rounding)
   | to_the_cent
@@ -24,7 +24,7 @@ pub type Clause =
   | cap(Cap)
   | cap_for_both
   | cut_to_cap
-  | cut_to_multiple(Step)
+  | cut_to_multiple(RoundingStep)
   | no_multiple_fits
   | cut_under_minimum
   | cut_is_shared
@@ -74,7 +74,7 @@ fn on_need(terms: Terms) -> List<Clause> {
 fn on_transfers(terms: Terms) -> List<Clause> {
   var clauses: List<Clause> = [
     :valuation(terms.schedule),
-    if terms.has_wait() { :calls } else { :transfers },
+    if terms.has_wait() { :settles_later } else { :settles_that_day },
   ]
   if terms.minimum is some(amount) { clauses.push(:minimum(amount)) }
   clauses.push(if terms.rounding is some(rounding) { :rounding(rounding) } else { :to_the_cent })
@@ -169,8 +169,8 @@ pub spec fn is_true_of(clause: Clause, terms: Terms) -> Bool {
     :both_give => terms.is_two_way
     :one_gives => not terms.is_two_way
     :amount_owed => true
-    :transfers => not has_wait
-    :calls | :fixed_parts => has_wait
+    :settles_that_day => not has_wait
+    :settles_later | :fixed_parts => has_wait
     :threshold(firm, amount) => terms.threshold_of(firm) == amount
     :need_above_threshold => terms.their_threshold is not none
     :need_in_full => terms.their_threshold is none
@@ -239,9 +239,10 @@ pub spec fn refers_to(clause: Clause, switch: Switch) -> Bool {
     :time(asset, _) => switch is :settling or switch == :accept(asset)
     :earlier_parts => switch is :settling | :downgrade
     :earlier_assets => switch is :settling | :downgrade | :tighten(:cash_only) | :accept(:cash)
-    :calls | :fixed_parts | :due_parts_first | :counted_parts | :lapse => switch is :settling
+    :settles_later | :fixed_parts | :due_parts_first | :counted_parts | :lapse =>
+      switch is :settling
     :one_gives | :amount_owed | :need_in_full | :valuation(_) => false
-    :transfers | :to_the_cent | :whole_holding | :fractions => false
+    :settles_that_day | :to_the_cent | :whole_holding | :fractions => false
     :mix | :odd_delivery | :odd_return => false
   }
 }

@@ -6,7 +6,7 @@ test "the clauses come once each, in reading order" {
     :amount_owed,
     :need_in_full,
     :valuation(:daily),
-    :transfers,
+    :settles_that_day,
     :minimum(10_000_000),
     :rounding(Rounding { step: 1_000_000, direction: :protective }),
     :minimum_after_rounding,

@@ -152,7 +152,7 @@ pub proof fn parts_take_the_sheets_time(
   require day < preview.market.quotes.size and 0 <= at < preview.entries(firm)[day].parts.size
 
   spec entry = preview.entries(firm)[day]
-  spec is_stated = if preview.clauses.has(:transfers) {
+  spec is_stated = if preview.clauses.has(:settles_that_day) {
     time == 0
   } else {
     preview.clauses.has(:time(entry.before[at].holding.asset, time))
@@ -164,7 +164,7 @@ pub proof fn parts_take_the_sheets_time(
 // Where the sheet promises a transfer that day, nothing is ever on its way. A call goes by what's
 // held, and changes what that counts for by exactly its transfer.
 pub proof fn a_transfer_that_day_is_kept(preview: Preview, firm: Firm, day: Day) {
-  require day < preview.market.quotes.size and preview.clauses.has(:transfers)
+  require day < preview.market.quotes.size and preview.clauses.has(:settles_that_day)
 
   spec entry = preview.entries(firm)[day]
 

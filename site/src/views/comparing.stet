@@ -71,7 +71,7 @@ fn paragraphs(clauses: [Clause], names: Names) -> List<Paragraph> {
   draft = Sheet(clauses, Names { ours, theirs })
   var all: List<Paragraph> = [Paragraph { spans: [Span { text: draft.parties }] }]
   for section in draft.sections {
-    all.push(Paragraph { kind: :heading(3), spans: [Span { text: section.part.title }] })
+    all.push(Paragraph { kind: :heading(3), spans: [Span { text: section.topic.title }] })
     for line in section.lines {
       all.push(Paragraph { kind: :other("Clause"), spans: [Span { text: line.text }] })
     }

@@ -10,7 +10,7 @@ pub type Dial =
   | threshold(Firm)
   | lower_threshold
   | minimum
-  | step
+  | rounding_step
   | cap
   | discount(Asset)
   | time(Asset)
@@ -21,7 +21,7 @@ pub fn Dial.get(self, choices: Choices) -> Int {
     :threshold(:theirs) => choices.their_threshold
     :lower_threshold => choices.lower_threshold
     :minimum => choices.minimum
-    :step => choices.rounding.step
+    :rounding_step => choices.rounding.step
     :cap => choices.cap
     :discount(asset) => choices.discount(asset)
     :time(asset) => choices.time(asset)
@@ -35,7 +35,7 @@ pub fn Dial.set(self, edit choices: Choices, figure: Int) {
     :threshold(:theirs) => choices.their_threshold = figure
     :lower_threshold => choices.lower_threshold = figure
     :minimum => choices.minimum = figure
-    :step => choices.rounding.step = figure
+    :rounding_step => choices.rounding.step = figure
     :cap => choices.cap = figure
     :discount(asset) => choices.discounts[Int(asset)] = figure
     :time(asset) => choices.times[Int(asset)] = figure
@@ -58,7 +58,7 @@ pub fn Dial.read(self, typed: Str) -> Int? {
 }
 
 fn Dial.least(self) -> Int {
-  if self is :step | :cap { 1 } else { 0 }
+  if self is :rounding_step | :cap { 1 } else { 0 }
 }
 
 pub fn Dial.advice(self) -> Text {
@@ -77,7 +77,7 @@ pub fn Dial.stops(self) -> List<Int> {
     :minimum => List.filled_by(41, at => at * 50 * thousand)
     :discount(_) => List.filled_by(101, at => at * percent / 2)
     :time(_) => List.filled_by(max_time + 1, at => at)
-    :step => usual_steps.map(step => step * dollar)
+    :rounding_step => usual_steps.map(step => step * dollar)
     :cap => List.filled_by(40, at => (at + 1) * 250 * thousand)
   }
 }

@@ -69,8 +69,8 @@ view Paper() {
     <span class="stamp">"Draft"</span>
     <h2>{title}</h2>
     <p class="parties">{editing.sheet.parties}</p>
-    for section in editing.sheet.sections key section.part {
-      <h3>"{section.number}. {section.part.title}"</h3>
+    for section in editing.sheet.sections key section.topic {
+      <h3>"{section.number}. {section.topic.title}"</h3>
       <ol>
         // A clause whose words change becomes a new element, which the style sheet lights up.
         for line in section.lines key line.text {

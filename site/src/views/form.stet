@@ -90,7 +90,7 @@ view Transfers() {
     <SwitchedFigure
       switch={:rounding}
       switch_label="Round transfers"
-      dial={:step}
+      dial={:rounding_step}
       label="Rounding step"
     />
     if editing.choices.is_on(:rounding) {

@@ -61,12 +61,12 @@ fn Working.figure(self, label: Str) -> Int? {
 fn expect_adds_up(working: Working, entry: Entry, has_wait: Bool) {
   limits = entry.duties.limits
   needed = max(0, entry.owed - (limits.threshold else 0))
-  held = entry.counted.sum(value_of)
-  gap = (needed - held).abs()
+  counted = entry.counted.sum(value_of)
+  gap = (needed - counted).abs()
   expect working.figure("Less its threshold") == limits.threshold.map(cents => Int(cents))
   expect working.figure("Collateral needed") == needed
-  expect working.figure("Less what its collateral counts for") == held
-  expect working.figure(if held > needed { "Over by" } else { "Short by" }) == gap
+  expect working.figure("Less what its collateral counts for") == counted
+  expect working.figure(if counted > needed { "Over by" } else { "Short by" }) == gap
   if limits.minimum is some(minimum) and gap > 0 {
     expect working.figure(if gap < minimum { "Under the" } else { "Reaches the" }) == Int(minimum)
   }
@@ -75,7 +75,7 @@ fn expect_adds_up(working: Working, entry: Entry, has_wait: Bool) {
   uncut = working.figure("Would have been") else moved
   if uncut != moved {
     cap = limits.cap else panic("only a cap cuts")
-    expect held < needed and moved <= cap < uncut
+    expect counted < needed and moved <= cap < uncut
     expect working.figure("Over the cap of") == Int(cap)
       and working.figure("Cut by") == uncut - moved
   }
@@ -95,7 +95,7 @@ fn expect_adds_up(working: Working, entry: Entry, has_wait: Bool) {
     ("Returned", "Delivered")
   }
 
-  expect working.figure(if held > needed { back } else { out }) == moved
+  expect working.figure(if counted > needed { back } else { out }) == moved
 }
 
 test "any day's working adds up, and has the replay's figures" (seed: Int, story: Story, day: Day) {

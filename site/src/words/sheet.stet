@@ -2,25 +2,25 @@
 import ../rules/choices { Names }
 import ../rules/clauses { Clause }
 import ./firms { name_of }
-import ./wording { Part, part_of, wording }
+import ./wording { Topic, topic_of, wording }
 
 pub const title = "Collateral term sheet"
 pub const caution = "This is a draft for discussion. It is not a contract, or legal advice."
 
 pub data Sheet { parties: Text, sections: List<Section> }
-pub data Section { number: Int, part: Part, lines: List<Line> }
+pub data Section { number: Int, topic: Topic, lines: List<Line> }
 pub data Line { number: Text, text: Text }
 
 pub fn Sheet.new(clauses: [Clause], names: Names) -> Sheet {
   var sections = List<Section>()
-  for part in Part.all {
+  for topic in Topic.all {
     number = sections.size + 1
     var lines = List<Line>()
-    for at, clause in clauses.filter(clause => part_of(clause) == part) {
+    for at, clause in clauses.filter(clause => topic_of(clause) == topic) {
       lines.push(Line { number: "{number}.{at + 1}", text: wording(clause, names) })
     }
 
-    if not lines.is_empty() { sections.push(Section { number, part, lines }) }
+    if not lines.is_empty() { sections.push(Section { number, topic, lines }) }
   }
 
   Sheet { parties: "Between {name_of(:ours, names)} and {name_of(:theirs, names)}", sections }
@@ -29,7 +29,7 @@ pub fn Sheet.new(clauses: [Clause], names: Names) -> Sheet {
 pub fn Sheet.plain_text(self) -> Text {
   var text = "{title}\n{@parties}\n"
   for section in @sections {
-    text.add("\n{section.number}. {section.part.title}\n")
+    text.add("\n{section.number}. {section.topic.title}\n")
     for line in section.lines { text.add("{line.number} {line.text}\n") }
   }
 

@@ -8,19 +8,20 @@ import ../rules/clauses { Clause }
 import ./figures { dollars, percentage }
 import ./firms { name_of }
 
-pub table Part | title: Str {
-  need         | "Who gives collateral, and how much"
-  transfers    | "When it moves"
-  assets       | "What can be given"
-  settling     | "Time to settle"
-  downgrade    | "After a credit downgrade"
+// What a section of the sheet is about.
+pub table Topic | title: Str {
+  need          | "Who gives collateral, and how much"
+  transfers     | "When it moves"
+  assets        | "What can be given"
+  settling      | "Time to settle"
+  downgrade     | "After a credit downgrade"
 }
 
-pub fn part_of(clause: Clause) -> Part {
+pub fn topic_of(clause: Clause) -> Topic {
   match clause {
     :both_give | :one_gives | :amount_owed => :need
     :threshold(_, _) | :need_above_threshold | :need_in_full => :need
-    :valuation(_) | :transfers | :calls | :minimum(_) => :transfers
+    :valuation(_) | :settles_that_day | :settles_later | :minimum(_) => :transfers
     :rounding(_) | :to_the_cent | :minimum_after_rounding => :transfers
     :cap(_) | :cap_for_both | :cut_to_cap | :cut_to_multiple(_) | :no_multiple_fits => :transfers
     :cut_under_minimum | :cut_is_shared | :cut_settles | :cut_is_dropped => :transfers
@@ -43,8 +44,8 @@ pub fn wording(clause: Clause, names: Names) -> Text {
     :need_in_full => "The collateral needed is the whole of what is owed, from the first cent."
     :threshold(firm, amount) => "The threshold for {name_of(firm, names)} is {dollars(amount)}."
     :valuation(schedule) => "The trades and the collateral are valued {when(schedule)}."
-    :transfers => "If a firm's collateral then counts for less than is needed, it delivers the difference that day. If it counts for more, the difference is returned that day."
-    :calls => "If a firm's collateral then counts for less than is needed, a delivery of the difference is called. If it counts for more, a return of the difference is called."
+    :settles_that_day => "If a firm's collateral then counts for less than is needed, it delivers the difference that day. If it counts for more, the difference is returned that day."
+    :settles_later => "If a firm's collateral then counts for less than is needed, a delivery of the difference is called. If it counts for more, a return of the difference is called."
     :minimum(amount) =>
       "The minimum transfer is {dollars(amount)}. Nothing moves for a smaller difference."
     :rounding(rounding) => rounding_wording(rounding)

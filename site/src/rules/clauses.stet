@@ -7,13 +7,14 @@ import ./choices { Choices, Switch }
 import ./money { Amount }
 import ./terms { Firm, Terms, Tightening }
 
+// These are in reading order, which the rest of this file follows.
 pub type Clause =
   | both_give
   | one_gives
   | amount_owed
-  | threshold(Firm, Amount)
   | need_above_threshold
   | need_in_full
+  | threshold(Firm, Amount)
   | valuation(Schedule)
   | settles_that_day
   | settles_later
@@ -50,17 +51,17 @@ pub type Clause =
   | earlier_assets
   | cap_stays
 
+// Returns the clauses in reading order.
 pub fn clauses_for(terms: Terms) -> List<Clause> {
   // The sheet says all that's true of the terms, and nothing else.
   claim every clause: Clause { result.has(clause) == is_true_of(clause, terms) }
 
   on_need(terms)
     + on_transfers(terms)
+    + on_cap(terms)
     + on_assets(terms.accepted, terms.rounding?.step else 1)
     + on_settling(terms)
-    + on_downgrade(terms.on_downgrade)
-    + on_earlier_parts(terms)
-    + on_cap(terms)
+    + on_downgrade(terms)
 }
 
 fn on_need(terms: Terms) -> List<Clause> {
@@ -82,6 +83,23 @@ fn on_transfers(terms: Terms) -> List<Clause> {
     clauses.push(:minimum_after_rounding)
   }
 
+  clauses
+}
+
+fn on_cap(terms: Terms) -> List<Clause> {
+  cap = terms.cap else return []
+  var clauses: List<Clause> = [:cap(cap)]
+  if terms.is_two_way { clauses.push(:cap_for_both) }
+  clauses.push(
+    if terms.rounding is some(rounding) { :cut_to_multiple(rounding.step) } else { :cut_to_cap }
+  )
+
+  most = most_within(cap, terms.rounding)
+  if most == 0 { clauses.push(:no_multiple_fits) }
+  if 0 < most < (terms.minimum else 0) { clauses.push(:cut_under_minimum) }
+  if terms.accepted.size > 1 { clauses.push(:cut_is_shared) }
+  if terms.has_wait() { clauses.push(:cut_settles) }
+  clauses.push(:cut_is_dropped)
   clauses
 }
 
@@ -122,38 +140,20 @@ fn securities_wait(terms: Terms) -> Bool {
   terms.accepted.any(item => item.asset != :cash and terms.time_for(item.asset) > 0)
 }
 
-fn on_earlier_parts(terms: Terms) -> List<Clause> {
-  var clauses = List<Clause>()
-  if terms.on_downgrade.changes_anything() and terms.has_wait() { clauses.push(:earlier_parts) }
-  if terms.on_downgrade.is_cash_only and securities_wait(terms) { clauses.push(:earlier_assets) }
-  clauses
-}
+fn on_downgrade(terms: Terms) -> List<Clause> {
+  tightening = terms.on_downgrade
+  if not tightening.changes_anything() { return [] }
 
-fn on_downgrade(tightening: Tightening) -> List<Clause> {
-  var clauses = List<Clause>()
-  if tightening.changes_anything() { clauses.push(:downgrade) }
+  var clauses: List<Clause> = [:downgrade]
   if tightening.threshold is some(amount) { clauses.push(:lower_threshold(amount)) }
   if tightening.drops_minimum { clauses.push(:no_minimum) }
   if tightening.is_daily { clauses.push(:daily_valuation) }
   if tightening.is_cash_only { clauses.push(:cash_only) }
-  clauses
-}
 
-fn on_cap(terms: Terms) -> List<Clause> {
-  cap = terms.cap else return []
-  var clauses: List<Clause> = [:cap(cap)]
-  if terms.is_two_way { clauses.push(:cap_for_both) }
-  clauses.push(
-    if terms.rounding is some(rounding) { :cut_to_multiple(rounding.step) } else { :cut_to_cap }
-  )
-
-  most = most_within(cap, terms.rounding)
-  if most == 0 { clauses.push(:no_multiple_fits) }
-  if 0 < most < (terms.minimum else 0) { clauses.push(:cut_under_minimum) }
-  if terms.accepted.size > 1 { clauses.push(:cut_is_shared) }
-  if terms.has_wait() { clauses.push(:cut_settles) }
-  clauses.push(:cut_is_dropped)
-  if terms.on_downgrade.changes_anything() { clauses.push(:cap_stays) }
+  // The rest say what a downgrade leaves alone.
+  if terms.has_wait() { clauses.push(:earlier_parts) }
+  if tightening.is_cash_only and securities_wait(terms) { clauses.push(:earlier_assets) }
+  if terms.cap is not none { clauses.push(:cap_stays) }
   clauses
 }
 
@@ -169,12 +169,12 @@ pub spec fn is_true_of(clause: Clause, terms: Terms) -> Bool {
     :both_give => terms.is_two_way
     :one_gives => not terms.is_two_way
     :amount_owed => true
-    :settles_that_day => not has_wait
-    :settles_later | :fixed_parts => has_wait
-    :threshold(firm, amount) => terms.threshold_of(firm) == amount
     :need_above_threshold => terms.their_threshold is not none
     :need_in_full => terms.their_threshold is none
+    :threshold(firm, amount) => terms.threshold_of(firm) == amount
     :valuation(schedule) => terms.schedule == schedule
+    :settles_that_day => not has_wait
+    :settles_later => has_wait
     :minimum(amount) => terms.minimum == amount
     :rounding(rounding) => terms.rounding == rounding
     :to_the_cent => terms.rounding is none
@@ -189,12 +189,12 @@ pub spec fn is_true_of(clause: Clause, terms: Terms) -> Bool {
     :cut_is_shared => has_cap and terms.accepted.size > 1
     :cut_settles => has_cap and has_wait
     :cut_is_dropped => has_cap
-    :cap_stays => has_cap and terms.on_downgrade.changes_anything()
     :accepts(accepted) => terms.accepted.has(accepted)
     :whole_holding | :fractions => terms.accepted.any(item => item.discount > 0)
     :mix | :odd_return => terms.accepted.size > 1
     :odd_delivery =>
       terms.accepted.size > 1 and (terms.rounding?.step else 1) % terms.accepted.size != 0
+    :fixed_parts => has_wait
     :time(asset, time) =>
       has_wait and terms.accepted.any(item => item.asset == asset) and terms.time_for(asset) == time
     :due_parts_first =>
@@ -208,6 +208,7 @@ pub spec fn is_true_of(clause: Clause, terms: Terms) -> Bool {
     :cash_only => terms.on_downgrade.is_cash_only
     :earlier_parts => terms.on_downgrade.changes_anything() and has_wait
     :earlier_assets => terms.on_downgrade.is_cash_only and has_waiting_security
+    :cap_stays => has_cap and terms.on_downgrade.changes_anything()
   }
 }
 
@@ -219,31 +220,32 @@ spec fn takes_at_least(days: Int, terms: Terms) -> Bool {
 pub spec fn refers_to(clause: Clause, switch: Switch) -> Bool {
   match clause {
     :both_give => switch is :two_way
+    :one_gives | :amount_owed | :need_in_full => false
+    :need_above_threshold | :threshold(:theirs, _) => switch is :thresholds
     :threshold(:ours, _) => switch is :thresholds | :two_way
-    :threshold(:theirs, _) | :need_above_threshold => switch is :thresholds
+    :valuation(_) | :settles_that_day => false
+    :settles_later => switch is :settling
     :minimum(_) => switch is :minimum
     :rounding(_) => switch is :rounding
+    :to_the_cent => false
     :minimum_after_rounding => switch is :minimum | :rounding
     :cap(_) | :cut_to_cap | :cut_is_shared | :cut_is_dropped => switch is :cap
     :cap_for_both => switch is :cap | :two_way
     :cut_to_multiple(_) | :no_multiple_fits => switch is :cap | :rounding
     :cut_under_minimum => switch is :cap | :minimum
     :cut_settles => switch is :cap | :settling
-    :cap_stays => switch is :cap | :downgrade
     :accepts(accepted) => switch == :accept(accepted.asset)
+    :whole_holding | :fractions | :mix | :odd_delivery | :odd_return => false
+    :fixed_parts | :due_parts_first | :counted_parts | :lapse => switch is :settling
+    :time(asset, _) => switch is :settling or switch == :accept(asset)
     :downgrade => switch is :downgrade
     :lower_threshold(_) => switch is :downgrade | :tighten(:lower_threshold) | :thresholds
     :no_minimum => switch is :downgrade | :tighten(:no_minimum) | :minimum
     :daily_valuation => switch is :downgrade | :tighten(:daily_valuation)
     :cash_only => switch is :downgrade | :tighten(:cash_only) | :accept(:cash)
-    :time(asset, _) => switch is :settling or switch == :accept(asset)
     :earlier_parts => switch is :settling | :downgrade
     :earlier_assets => switch is :settling | :downgrade | :tighten(:cash_only) | :accept(:cash)
-    :settles_later | :fixed_parts | :due_parts_first | :counted_parts | :lapse =>
-      switch is :settling
-    :one_gives | :amount_owed | :need_in_full | :valuation(_) => false
-    :settles_that_day | :to_the_cent | :whole_holding | :fractions => false
-    :mix | :odd_delivery | :odd_return => false
+    :cap_stays => switch is :cap | :downgrade
   }
 }
 

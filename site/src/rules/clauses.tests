@@ -1,6 +1,6 @@
-import ./presets { Preset }
+import ./presets { Preset, all_switches }
 
-test "the clauses come once each, in reading order" {
+test "the clauses come once each, in reading order, under Strict" {
   expect clauses_for(Preset.strict.choices().terms()) == [
     :both_give,
     :amount_owed,
@@ -16,6 +16,58 @@ test "the clauses come once each, in reading order" {
     :fractions,
     :mix,
     :odd_return,
+  ]
+}
+
+test "the clauses come once each, in reading order, with every option on" {
+  choices = Choices {
+    ..Preset.balanced.choices(),
+    switched_on: Set.of(all_switches()),
+    cap: 20_000_000,
+  }
+
+  expect clauses_for(choices.terms()) == [
+    :both_give,
+    :amount_owed,
+    :need_above_threshold,
+    :threshold(:theirs, 300_000_000),
+    :threshold(:ours, 200_000_000),
+    :valuation(:weekly(:wednesday)),
+    :settles_later,
+    :minimum(25_000_000),
+    :rounding(Rounding { step: 5_000_000, direction: :protective }),
+    :minimum_after_rounding,
+    :cap(20_000_000),
+    :cap_for_both,
+    :cut_to_multiple(5_000_000),
+    :cut_under_minimum,
+    :cut_is_shared,
+    :cut_settles,
+    :cut_is_dropped,
+    :accepts(Accepted { asset: :cash, discount: 0 }),
+    :accepts(Accepted { asset: :government_bonds, discount: 200 }),
+    :accepts(Accepted { asset: :corporate_bonds, discount: 800 }),
+    :accepts(Accepted { asset: :shares, discount: 1500 }),
+    :whole_holding,
+    :fractions,
+    :mix,
+    :odd_return,
+    :fixed_parts,
+    :time(:cash, 1),
+    :time(:government_bonds, 1),
+    :time(:corporate_bonds, 2),
+    :time(:shares, 2),
+    :due_parts_first,
+    :counted_parts,
+    :lapse,
+    :downgrade,
+    :lower_threshold(50_000_000),
+    :no_minimum,
+    :daily_valuation,
+    :cash_only,
+    :earlier_parts,
+    :earlier_assets,
+    :cap_stays,
   ]
 }
 

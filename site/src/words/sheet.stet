@@ -11,16 +11,18 @@ pub data Sheet { parties: Text, sections: List<Section> }
 pub data Section { number: Int, topic: Topic, lines: List<Line> }
 pub data Line { number: Text, text: Text }
 
+// The clauses keep their order, and a section starts wherever their topic changes.
 pub fn Sheet.new(clauses: [Clause], names: Names) -> Sheet {
   var sections = List<Section>()
-  for topic in Topic.all {
-    number = sections.size + 1
-    var lines = List<Line>()
-    for at, clause in clauses.filter(clause => topic_of(clause) == topic) {
-      lines.push(Line { number: "{number}.{at + 1}", text: wording(clause, names) })
+  for clause in clauses {
+    topic = topic_of(clause)
+    if sections.last()?.topic != topic {
+      sections.push(Section { number: sections.size + 1, topic, lines: [] })
     }
 
-    if not lines.is_empty() { sections.push(Section { number, topic, lines }) }
+    edit section = sections[sections.size - 1]
+    number = "{section.number}.{section.lines.size + 1}"
+    section.lines.push(Line { number, text: wording(clause, names) })
   }
 
   Sheet { parties: "Between {name_of(:ours, names)} and {name_of(:theirs, names)}", sections }

@@ -1,3 +1,4 @@
+import ../helpers { likely_choices }
 import ../rules/choices { Choices, Switch }
 import ../rules/clauses { clauses_for }
 import ../rules/presets { Preset, all_switches }
@@ -50,6 +51,13 @@ test "nor does any word on a cap that stops every delivery" {
   text = text_for(choices).lower_ascii()
   for switch in all_switches().filter(it => not choices.is_on(it)) {
     expect not telltales(switch).any(word => text.contains(word))
+  }
+}
+
+test "under any choices, each section comes once, in reading order" (choices: Choices, seed: Int) {
+  for chosen in [choices, likely_choices(seed)] {
+    topics = Sheet(clauses_for(chosen.terms()), Names {}).sections.map(section => section.topic)
+    expect topics == Topic.all.filter(topic => topics.has(topic))
   }
 }
 

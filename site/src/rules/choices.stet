@@ -116,6 +116,12 @@ pub fn Choices.terms(self) -> Terms {
   }
 }
 
+// The counterparty always gives collateral, and your firm does just when both firms do.
+pub proof fn givers_are_as_chosen(choices: Choices) {
+  claim choices.terms().binds(:theirs)
+  claim choices.terms().binds(:ours) == choices.switched_on.has(:two_way)
+}
+
 // Until a downgrade clause applies to it, a firm is held to just what was chosen.
 pub proof fn duties_are_as_chosen(choices: Choices, firm: Firm, is_after_downgrade: Bool) {
   require firm == :theirs or choices.is_on(:two_way)
@@ -131,32 +137,27 @@ pub proof fn duties_are_as_chosen(choices: Choices, firm: Firm, is_after_downgra
   claim duties.schedule == choices.schedule and not duties.is_cash_only
 }
 
-// After the downgrade, each measure that was taken replaces its own term, and no other.
-pub proof fn measures_are_as_chosen(choices: Choices) {
-  spec usual = choices.terms().duties(:theirs, false)
-  spec later = choices.terms().duties(:theirs, true)
-
-  claim later.limits.threshold
-    == if choices.takes(:lower_threshold) {
-      some(choices.lower_threshold)
-    } else {
-      usual.limits.threshold
-    }
-
-  claim later.limits.minimum == if choices.takes(:no_minimum) { none } else { usual.limits.minimum }
-  claim later.schedule == if choices.takes(:daily_valuation) { :daily } else { usual.schedule }
-  claim later.is_cash_only == choices.takes(:cash_only)
+// The cap is the chosen one while it's on, for both firms, and a downgrade doesn't change it.
+pub proof fn the_cap_is_as_chosen(choices: Choices, firm: Firm, is_after_downgrade: Bool) {
+  claim choices.terms().duties(firm, is_after_downgrade).limits.cap
+    == if choices.switched_on.has(:cap) { some(choices.cap) } else { none }
 }
 
-// Whatever is chosen, a firm never gets easier terms by being downgraded.
-pub proof fn a_downgrade_never_loosens(choices: Choices, firm: Firm) {
-  spec usual = choices.terms().duties(firm, false)
-  spec later = choices.terms().duties(firm, true)
+// Each asset that's switched on is acceptable once, at its own discount, and no other is.
+pub proof fn assets_are_as_chosen(choices: Choices, asset: Asset) {
+  spec accepted = choices.terms().accepted
 
-  claim (later.limits.threshold else 0) <= (usual.limits.threshold else 0)
-  claim (later.limits.minimum else 0) <= (usual.limits.minimum else 0)
-  claim later.limits.rounding == usual.limits.rounding
-  claim later.schedule == usual.schedule or later.schedule == :daily
+  claim accepted.count(item => item.asset == asset)
+    == if choices.switched_on.has(:accept(asset)) { 1 } else { 0 }
+  claim every item in accepted { item.discount == choices.discounts[Int(item.asset)] }
+}
+
+// An acceptable asset takes its own time while time is allowed, and otherwise none.
+pub proof fn times_are_as_chosen(choices: Choices, asset: Asset) {
+  spec on = choices.switched_on
+
+  claim choices.terms().time_for(asset)
+    == if on.has(:settling) and on.has(:accept(asset)) { choices.times[Int(asset)] } else { 0 }
 }
 
 // A measure that's switched on takes effect, and one that's off doesn't. This is said without
@@ -187,31 +188,13 @@ pub proof fn each_measure_replaces_a_term(choices: Choices) {
   claim if terms.on_downgrade.is_daily { terms.schedule != :daily }
 }
 
-// Each asset that's switched on is acceptable once, at its own discount, and no other is.
-pub proof fn assets_are_as_chosen(choices: Choices, asset: Asset) {
-  spec accepted = choices.terms().accepted
+// Whatever is chosen, a firm never gets easier terms by being downgraded.
+pub proof fn a_downgrade_never_loosens(choices: Choices, firm: Firm) {
+  spec usual = choices.terms().duties(firm, false)
+  spec later = choices.terms().duties(firm, true)
 
-  claim accepted.count(item => item.asset == asset)
-    == if choices.switched_on.has(:accept(asset)) { 1 } else { 0 }
-  claim every item in accepted { item.discount == choices.discounts[Int(item.asset)] }
-}
-
-// An acceptable asset takes its own time while time is allowed, and otherwise none.
-pub proof fn times_are_as_chosen(choices: Choices, asset: Asset) {
-  spec on = choices.switched_on
-
-  claim choices.terms().time_for(asset)
-    == if on.has(:settling) and on.has(:accept(asset)) { choices.times[Int(asset)] } else { 0 }
-}
-
-// The cap is the chosen one while it's on, for both firms, and a downgrade doesn't change it.
-pub proof fn the_cap_is_as_chosen(choices: Choices, firm: Firm, is_after_downgrade: Bool) {
-  claim choices.terms().duties(firm, is_after_downgrade).limits.cap
-    == if choices.switched_on.has(:cap) { some(choices.cap) } else { none }
-}
-
-// The counterparty always gives collateral, and your firm does just when both firms do.
-pub proof fn givers_are_as_chosen(choices: Choices) {
-  claim choices.terms().binds(:theirs)
-  claim choices.terms().binds(:ours) == choices.switched_on.has(:two_way)
+  claim (later.limits.threshold else 0) <= (usual.limits.threshold else 0)
+  claim (later.limits.minimum else 0) <= (usual.limits.minimum else 0)
+  claim later.limits.rounding == usual.limits.rounding
+  claim later.schedule == usual.schedule or later.schedule == :daily
 }

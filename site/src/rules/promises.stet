@@ -39,6 +39,22 @@ spec fn are_stated(limits: Limits, preview: Preview, firm: Firm, day: Day) -> Bo
   has_threshold and has_minimum and has_rounding and has_cap
 }
 
+pub proof fn calls_fall_on_the_sheets_days(
+  preview: Preview,
+  firm: Firm,
+  day: Day,
+  schedule: Schedule,
+) {
+  require day < preview.market.quotes.size and preview.clauses.has(:valuation(schedule))
+
+  spec is_daily = is_overridden(preview, firm, day) and preview.clauses.has(:daily_valuation)
+  spec gives = firm == :theirs or preview.clauses.has(:both_give)
+
+  claim preview.clauses.has(:both_give) != preview.clauses.has(:one_gives)
+  claim (preview.entries(firm)[day].call is not none)
+    == (gives and (is_daily or schedule.includes(day)))
+}
+
 // A call counts all that has been given, even once new deliveries have to be in cash.
 pub proof fn calls_follow_the_sheet(preview: Preview, firm: Firm, day: Day) {
   require day < preview.market.quotes.size
@@ -48,6 +64,37 @@ pub proof fn calls_follow_the_sheet(preview: Preview, firm: Firm, day: Day) {
   claim are_stated(entry.duties.limits, preview, firm, day)
   claim if entry.call is some(call) {
     follows(call, entry.duties.limits, entry.owed, entry.counted.sum(value_of))
+  }
+}
+
+// Where the sheet promises a transfer that day, nothing is ever on its way. A call goes by what's
+// held, and changes what that counts for by exactly its transfer.
+pub proof fn a_transfer_that_day_is_kept(preview: Preview, firm: Firm, day: Day) {
+  require day < preview.market.quotes.size and preview.clauses.has(:settles_that_day)
+
+  spec entry = preview.entries(firm)[day]
+
+  claim entry.before == entry.opening
+    and every position in entry.after { position.on_its_way.is_empty() }
+  claim entry.call is none or entry.counted.sum(value_of) == entry.before.sum(held_value)
+  claim entry.after.sum(held_value) == entry.before.sum(held_value) + entry.transfer()
+
+  prove every at in 0..entry.opening.size {
+    preview.terms.time_for(entry.opening[at].holding.asset) == 0
+  }
+
+  prove every at in 0..entry.opening.size {
+    entry.opening[at].on_its_way.is_empty() and entry.before[at] == entry.opening[at]
+  }
+
+  if entry.call is not none {
+    prove every at in 0..entry.before.size {
+      entry.counted[at].value == entry.before[at].holding.value
+    }
+
+    prove every at in 0..entry.before.size {
+      entry.after[at].holding.value == entry.before[at].holding.value + entry.parts[at].amount
+    }
   }
 }
 
@@ -73,22 +120,6 @@ pub proof fn a_cap_that_stops_deliveries_is_on_the_sheet(preview: Preview, firm:
   } else {
     (entry.call?.cut else 0) == 0 or entry.transfer() > 0
   }
-}
-
-pub proof fn calls_fall_on_the_sheets_days(
-  preview: Preview,
-  firm: Firm,
-  day: Day,
-  schedule: Schedule,
-) {
-  require day < preview.market.quotes.size and preview.clauses.has(:valuation(schedule))
-
-  spec is_daily = is_overridden(preview, firm, day) and preview.clauses.has(:daily_valuation)
-  spec gives = firm == :theirs or preview.clauses.has(:both_give)
-
-  claim preview.clauses.has(:both_give) != preview.clauses.has(:one_gives)
-  claim (preview.entries(firm)[day].call is not none)
-    == (gives and (is_daily or schedule.includes(day)))
 }
 
 pub proof fn assets_are_the_sheets(preview: Preview, firm: Firm, day: Day, accepted: Accepted) {
@@ -121,26 +152,6 @@ pub proof fn no_cent_turns_on_a_missing_clause(preview: Preview, firm: Firm, day
     or entry.transfer().abs() % entry.after.size == 0
 }
 
-pub proof fn a_cash_only_delivery_is_all_cash(preview: Preview, day: Day) {
-  require preview.market.downgrade_day <= day < preview.market.quotes.size
-  require preview.clauses.has(:cash_only) and preview.entries(:theirs)[day].transfer() >= 0
-
-  spec entry = preview.entries(:theirs)[day]
-
-  claim entry.parts.sum(part => part.amount) == entry.transfer()
-  claim every at in 0..entry.after.size {
-    entry.after[at].holding.asset == :cash or entry.after[at] == entry.before[at]
-  }
-}
-
-// Without that clause, no firm is held to cash.
-pub proof fn cash_only_is_on_the_sheet(preview: Preview, firm: Firm, day: Day) {
-  require day < preview.market.quotes.size
-
-  claim preview.entries(firm)[day].duties.is_cash_only
-    == (is_overridden(preview, firm, day) and preview.clauses.has(:cash_only))
-}
-
 // Each part is due as long after its call as the sheet says, or that day if the sheet says that.
 pub proof fn parts_take_the_sheets_time(
   preview: Preview,
@@ -161,33 +172,22 @@ pub proof fn parts_take_the_sheets_time(
   claim entry.parts[at].called == day and (entry.parts[at].due == day + time) == is_stated
 }
 
-// Where the sheet promises a transfer that day, nothing is ever on its way. A call goes by what's
-// held, and changes what that counts for by exactly its transfer.
-pub proof fn a_transfer_that_day_is_kept(preview: Preview, firm: Firm, day: Day) {
-  require day < preview.market.quotes.size and preview.clauses.has(:settles_that_day)
+// A firm is held to cash just when the sheet says so.
+pub proof fn cash_only_is_on_the_sheet(preview: Preview, firm: Firm, day: Day) {
+  require day < preview.market.quotes.size
 
-  spec entry = preview.entries(firm)[day]
+  claim preview.entries(firm)[day].duties.is_cash_only
+    == (is_overridden(preview, firm, day) and preview.clauses.has(:cash_only))
+}
 
-  claim entry.before == entry.opening
-    and every position in entry.after { position.on_its_way.is_empty() }
-  claim entry.call is none or entry.counted.sum(value_of) == entry.before.sum(held_value)
-  claim entry.after.sum(held_value) == entry.before.sum(held_value) + entry.transfer()
+pub proof fn a_cash_only_delivery_is_all_cash(preview: Preview, day: Day) {
+  require preview.market.downgrade_day <= day < preview.market.quotes.size
+  require preview.clauses.has(:cash_only) and preview.entries(:theirs)[day].transfer() >= 0
 
-  prove every at in 0..entry.opening.size {
-    preview.terms.time_for(entry.opening[at].holding.asset) == 0
-  }
+  spec entry = preview.entries(:theirs)[day]
 
-  prove every at in 0..entry.opening.size {
-    entry.opening[at].on_its_way.is_empty() and entry.before[at] == entry.opening[at]
-  }
-
-  if entry.call is not none {
-    prove every at in 0..entry.before.size {
-      entry.counted[at].value == entry.before[at].holding.value
-    }
-
-    prove every at in 0..entry.before.size {
-      entry.after[at].holding.value == entry.before[at].holding.value + entry.parts[at].amount
-    }
+  claim entry.parts.sum(part => part.amount) == entry.transfer()
+  claim every at in 0..entry.after.size {
+    entry.after[at].holding.asset == :cash or entry.after[at] == entry.before[at]
   }
 }

@@ -2,7 +2,7 @@
 import ../rules/assets { Asset, max_discount, percent }
 import ../rules/calendar { max_time }
 import ../rules/choices { Choices }
-import ../rules/money { dollar, max_amount, thousand }
+import ../rules/money { Cents, dollar, max_amount, thousand }
 import ../rules/terms { Firm }
 import ../words/figures { days, dollars, percentage, read_amount, read_discount, read_time }
 
@@ -28,7 +28,7 @@ pub fn Dial.get(self, choices: Choices) -> Int {
   }
 }
 
-// `figure` has to be one that `read` or `stops` gave.
+// `figure` has to be one that its kind has read, or one of its stops.
 pub fn Dial.set(self, edit choices: Choices, figure: Int) {
   match self {
     :threshold(:ours) => choices.our_threshold = figure
@@ -42,32 +42,11 @@ pub fn Dial.set(self, edit choices: Choices, figure: Int) {
   }
 }
 
-pub fn Dial.write(self, figure: Int) -> Text {
-  match self {
-    :discount(_) => percentage(figure)
-    :time(_) => days(figure)
-    else => dollars(figure)
-  }
-}
-
-pub fn Dial.read(self, typed: Str) -> Int? {
-  if self is :discount(_) { return try read_discount(typed) }
-  if self is :time(_) { return try read_time(typed) }
-  amount = try read_amount(typed)
-  if amount < @least() { none } else { amount }
-}
-
-fn Dial.least(self) -> Int {
-  if self is :rounding_step | :cap { 1 } else { 0 }
-}
-
-pub fn Dial.advice(self) -> Text {
-  if self is :discount(_) {
-    return "Enter 0% to {percentage(max_discount)}, to two decimal places."
-  }
-
-  if self is :time(_) { return "Enter 0 to {max_time} whole business days." }
-  "Enter {dollars(@least())} to {dollars(max_amount)} in whole cents, as in 250,000 or 1.5m."
+pub table Dial.kind(self) -> Kind {
+  :threshold(_) or :lower_threshold or :minimum => :sum(least: 0)
+  :rounding_step or :cap => :sum(least: 1)
+  :discount(_) => :percentage
+  :time(_) => :days
 }
 
 // Where the slider can rest. Other figures can be typed.
@@ -94,4 +73,31 @@ pub fn Dial.nearest_stop(self, figure: Int) -> Int {
   }
 
   nearest
+}
+
+// The kind of figure that a dial has, which decides how it's written and what may be typed.
+pub type Kind = sum(least: Cents) | percentage | days
+
+pub fn Kind.write(self, figure: Int) -> Text {
+  match self {
+    :sum(_) => dollars(figure)
+    :percentage => percentage(figure)
+    :days => days(figure)
+  }
+}
+
+pub fn Kind.read(self, typed: Str) -> Int? {
+  match self {
+    :sum(least) => if read_amount(typed) is some(amount) and amount >= least { amount } else { none }
+    :percentage => try read_discount(typed)
+    :days => try read_time(typed)
+  }
+}
+
+pub fn Kind.advice(self) -> Text {
+  match self {
+    :sum(least) => "Enter {dollars(least)} to {dollars(max_amount)} in whole cents, as in 250,000 or 1.5m."
+    :percentage => "Enter 0% to {percentage(max_discount)}, to two decimal places."
+    :days => "Enter 0 to {max_time} whole business days."
+  }
 }

@@ -42,6 +42,7 @@ pub view FigureField(dial: Dial, label: Str, is_shown: Bool = true, children: vi
   var refused: Text? = none
   var slides = 0
   live figure = dial.get(editing.choices)
+  live kind = dial.kind()
 
   task forget_refusal {
     restart on @figure, is_shown
@@ -69,13 +70,13 @@ pub view FigureField(dial: Dial, label: Str, is_shown: Bool = true, children: vi
         class="typed"
         aria-label={label}
         autocomplete="off"
-        text={dial.write(@figure)}
-        on.enter={if dial.read(value) is some(chosen) { set(chosen) } else { @refused = value }}
+        text={@kind.write(@figure)}
+        on.enter={if @kind.read(value) is some(chosen) { set(chosen) } else { @refused = value }}
       />
       <Slider
         class="figure-slider"
         aria-label="{label}, slider"
-        aria-valuetext={dial.write(@figure)}
+        aria-valuetext={@kind.write(@figure)}
         max={dial.stops().size - 1}
         at={dial.nearest_stop(@figure)}
         on.slide={
@@ -87,7 +88,7 @@ pub view FigureField(dial: Dial, label: Str, is_shown: Bool = true, children: vi
     if @refused is some(typed) {
       <small class="danger" role="alert">
         if typed.is_blank() { "A blank " } else { "“{typed}” " }
-        "won't do, so it's still {dial.write(@figure)}. {dial.advice()}"
+        "won't do, so it's still {@kind.write(@figure)}. {@kind.advice()}"
       </small>
     }
   </div>

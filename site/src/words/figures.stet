@@ -56,19 +56,17 @@ fn format_day(pattern: Str, day: DueDay) -> Text {
 // Reads a sum such as "$250,000.50", "250k" or "1.5m". A fraction of a cent is refused.
 pub fn read_amount(typed: Str) -> Amount? {
   lower = typed.trim().lower_ascii()
-  number = try without_commas((lower.strip_prefix("$") else lower).trim())
-  (digits, exponent) = if number.strip_suffix("k") is some(thousands) {
-    (thousands, 3)
-  } else if number.strip_suffix("m") is some(millions) {
-    (millions, 6)
-  } else {
-    (number[..], 0)
-  }
+  (digits, zeros) = split_suffix((lower.strip_prefix("$") else lower).trim())
+  number = try without_commas(digits)
+  if zeros == 0 and point_may_mark_thousands(number) { return none }
+  Amount.of(try read_hundredths(number, zeros: zeros))
+}
 
-  // Someone who types "250.000" may be marking thousands with the point.
-  if exponent == 0 and digits.cut('.').1 is some(decimals) and decimals.size > 2 { return none }
-
-  Amount.of((try Hundredths.read("{digits.trim()}e{exponent}")).units)
+// Takes off any k or m, and returns how many zeros it stands for.
+fn split_suffix(number: Str) -> (Str, Int) {
+  if number.strip_suffix("k") is some(thousands) { return (thousands, 3) }
+  if number.strip_suffix("m") is some(millions) { return (millions, 6) }
+  (number, 0)
 }
 
 // A comma has to mark thousands. Someone who types "1,5m" doesn't mean fifteen million.
@@ -84,12 +82,23 @@ fn without_commas(number: Str) -> Text? {
 
 const digit_set = ascii_set("0123456789")
 
-// Reads a percentage such as "2.5" or "2.5%". One with an exponent is refused.
-pub fn read_discount(typed: Str) -> Discount? {
-  if typed.lower_ascii().has('e') { return none }
+// Someone who types "250.000" may mean $250 or $250,000.
+fn point_may_mark_thousands(number: Str) -> Bool {
+  number.cut('.').1 is some(decimals) and decimals.size > 2
+}
 
-  number = typed.trim().strip_suffix("%") else typed
-  Discount.of((try Hundredths.read(number.trim())).units)
+// Reads a percentage such as "2.5" or "2.5%".
+pub fn read_discount(typed: Str) -> Discount? {
+  Discount.of(try read_hundredths(typed.trim().strip_suffix("%") else typed))
+}
+
+// Moves a number's point right by `zeros` places, and returns it in hundredths. It's refused if
+// that leaves a fraction of one, or if it has an exponent, as "1e1" does.
+fn read_hundredths(number: Str, zeros: Int = 0) -> Int? {
+  if number.has('e') or number.has('E') { return none }
+
+  // An exponent of our own moves the point without rounding.
+  Hundredths.read("{number.trim()}e{zeros}")?.units
 }
 
 // Reads a time such as "2", "2 days" or "1 business day".

@@ -1,19 +1,19 @@
 // The worked example for one day. It only puts the replay's own figures into words.
 import ../rules/assets { Holding, value_of }
 import ../rules/calendar { Day }
-import ../rules/calls { Call, Cap, Limits, Rounding, most_within }
+import ../rules/calls { Call, Limits, most_within }
 import ../rules/choices { Names }
 import ../rules/preview { Preview }
 import ../rules/replay { Entry }
 import ../rules/settling { Position }
 import ../rules/terms { Firm, Terms }
 import ./columns { Columns, holding_line }
-import ./figures { dollars, due_date, exact, long_date }
+import ./figures { dollars, exact, long_date }
 import ./firms { name_of }
+import ./outcome { Way, outcome_of, why_all_is_cut }
 import ./parts {
   arrival_steps, arrivals, call_step, counted_step, immediate_parts, movement_step, on_its_way_step,
 }
-import ./wording { when }
 
 pub data Example { date: Text, workings: List<Working> = [], asides: List<Text> = [] }
 pub data Working { key firm: Firm, outcome: Text, steps: List<Step> }
@@ -49,15 +49,9 @@ pub fn Example.new(preview: Preview, day: Day, names: Names) -> Example {
 }
 
 fn Working.new(terms: Terms, firm: Firm, name: Str, entry: Entry, day: Day) -> Working {
-  (outcome, steps) = if not terms.binds(firm) {
-    ("{name} gives no collateral under these terms.", same_day_steps(entry, name))
-  } else if terms.has_wait() {
-    (waiting_outcome(entry, name, day), waiting_steps(entry, name, day))
-  } else {
-    (same_day_outcome(entry, name), same_day_steps(entry, name))
-  }
-
-  Working { firm, outcome, steps }
+  can_wait = terms.binds(firm) and terms.has_wait()
+  steps = if can_wait { waiting_steps(entry, name, day) } else { same_day_steps(entry, name) }
+  Working { firm, outcome: outcome_of(terms, firm, name, entry, day), steps }
 }
 
 pub fn Example.plain_text(self) -> Text {
@@ -74,53 +68,6 @@ pub fn Example.plain_text(self) -> Text {
   text
 }
 
-fn same_day_outcome(entry: Entry, name: Str) -> Text {
-  if entry.transfer() > 0 { return "{name} delivers {dollars(entry.transfer())}." }
-  if entry.transfer() < 0 { return "{name} gets back {dollars(-entry.transfer())}." }
-  "Nothing moves for {name}, since {why_no_transfer(entry)}."
-}
-
-// This never says that nothing moves, since either firm's earlier parts may be settling.
-fn waiting_outcome(entry: Entry, name: Str, day: Day) -> Text {
-  call = call_outcome(entry, name, day)
-  if arrivals(entry, day).is_empty() {
-    call
-  } else {
-    "Collateral that was called earlier settles today. {call}"
-  }
-}
-
-fn call_outcome(entry: Entry, name: Str, day: Day) -> Text {
-  last = entry.last_due() else return "No call is made for {name}, since {why_no_transfer(entry)}."
-  if last == day { return same_day_outcome(entry, name) }
-
-  is_staggered = entry.parts.any(part => part.amount != 0 and part.due != last)
-  due = "due {if is_staggered { "by" } else { "on" }} {due_date(last)}"
-  if entry.transfer() > 0 {
-    return "{name} is called for {dollars(entry.transfer())}, {due}."
-  }
-
-  "A return of {dollars(-entry.transfer())} to {name} is called, {due}."
-}
-
-fn why_no_transfer(entry: Entry) -> Text {
-  call = entry.call else return "valuations are {when(entry.duties.schedule)}"
-  why_nothing_moves(call, entry.duties.limits)
-}
-
-fn why_nothing_moves(call: Call, limits: Limits) -> Text {
-  if call.gap == 0 { return "there is no difference to settle" }
-  if call.gap.abs() < (limits.minimum else 0) { return "the difference is under the minimum" }
-  if call.rounded == 0 { return "the difference rounds to nothing" }
-  if call.cut > 0 and limits.cap is some(cap) { return why_all_is_cut(cap, limits.rounding) }
-  "rounding takes the difference under the minimum"
-}
-
-fn why_all_is_cut(cap: Cap, rounding: Rounding?) -> Str {
-  if most_within(cap, rounding) == 0 { return "the cap is less than the rounding step" }
-  "no delivery within the cap would reach the minimum"
-}
-
 fn same_day_steps(entry: Entry, name: Str) -> List<Step> {
   var steps: List<Step> = [Step { label: "{name} owes", cents: entry.owed }]
   if entry.call is some(call) {
@@ -128,7 +75,7 @@ fn same_day_steps(entry: Entry, name: Str) -> List<Step> {
     steps += steps_to_gap(call, entry.duties.limits, held)
       + steps_from_gap(call, entry.duties.limits)
       + cut_steps("Would have been delivered", call, entry.duties.limits)
-    steps.push(movement_step(way_of(call), immediate_parts(entry)))
+    steps.push(movement_step(Way(call.transfer).moved, immediate_parts(entry)))
     if call.transfer != 0 {
       steps.push(
         valuation_step("Its collateral then counts for", entry.after.map(it => it.holding))
@@ -152,7 +99,7 @@ fn waiting_steps(entry: Entry, name: Str, day: Day) -> List<Step> {
     steps.push(call_step(entry))
     at_once = immediate_parts(entry)
     if not at_once.is_empty() {
-      steps.push(movement_step("{way_of(call)} at once", at_once))
+      steps.push(movement_step("{Way(call.transfer).moved} at once", at_once))
       steps.push(
         valuation_step("The collateral then held counts for", entry.after.map(it => it.holding))
       )
@@ -166,16 +113,6 @@ fn waiting_steps(entry: Entry, name: Str, day: Day) -> List<Step> {
   }
 
   steps + [last]
-}
-
-fn way_of(call: Call) -> Str {
-  if call.transfer > 0 {
-    "Delivered"
-  } else if call.transfer < 0 {
-    "Returned"
-  } else {
-    "Transferred"
-  }
 }
 
 fn uncovered_step(entry: Entry) -> Step {

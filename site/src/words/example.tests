@@ -1,6 +1,6 @@
 import ../helpers { likely_choices }
 import ../rules/calendar { Time }
-import ../rules/calls { work_out }
+import ../rules/calls { Cap, Rounding, work_out }
 import ../rules/choices { Choices }
 import ../rules/market { Story }
 import ../rules/presets { Preset }
@@ -30,15 +30,6 @@ test "each firm's outcome is told, and so is any collateral that's left over" {
 test "when the debt has changed sides, both firms get a working, and the debtor's is first" {
   choices = Choices { ..Preset.strict.choices(), schedule: :monthly }
   expect example_for(choices, 84).workings.map(working => working.firm) == [:ours, :theirs]
-}
-
-test "when nothing moves, the reason is the one that stopped it" {
-  rounded = Limits { rounding: Rounding { step: 100, direction: :down } }
-  both = Limits { ..rounded, minimum: 250 }
-  expect why_nothing_moves(work_out(both, 70, 70), both) == "there is no difference to settle"
-  expect why_nothing_moves(work_out(both, 249, 0), both) == "the difference is under the minimum"
-  expect why_nothing_moves(work_out(both, 250, 0), both).starts_with("rounding takes")
-  expect why_nothing_moves(work_out(rounded, 99, 0), rounded) == "the difference rounds to nothing"
 }
 
 test "an example never speaks of an option that's off" (choices: Choices, day: Day) {

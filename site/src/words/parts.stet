@@ -6,6 +6,7 @@ import ../rules/settling { Part, held_value }
 import ./columns { Line, headed, movement_lines }
 import ./example { Step }
 import ./figures { exact, short_date }
+import ./outcome { Way }
 
 // A part as it settles, with the holding on either side of it.
 pub data Movement { part: Part, before: Holding, after: Holding }
@@ -135,13 +136,7 @@ pub fn call_step(entry: Entry) -> Step {
 
   transfer = entry.transfer()
   Step {
-    label: if transfer > 0 {
-      "Delivery called"
-    } else if transfer < 0 {
-      "Return called"
-    } else {
-      "Called"
-    },
+    label: Way(transfer).called,
     cents: transfer.abs(),
     columns: headed("Due", "Counts for", lines),
     role: :transfer,

@@ -1,7 +1,7 @@
 import ../chosen_day
 import ../words/columns { Columns }
-import ../words/example { Step }
 import ../words/figures { exact }
+import ../words/step { Step }
 import ./prose { Prose }
 
 pub view WorkedExample() {

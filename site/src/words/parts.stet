@@ -1,12 +1,26 @@
-// The steps of a worked example that follow a call's parts until they settle.
+// The steps that list assets: what's held of each, and each one's part of a call, from when it's
+// called until it settles. working.stet chooses among them.
 import ../rules/assets { Holding, value_of }
 import ../rules/calendar { Day }
 import ../rules/replay { Entry }
 import ../rules/settling { Part, held_value }
-import ./columns { Line, headed, movement_lines }
-import ./example { Step }
+import ./columns { Line, headed, holding_line, movement_lines }
 import ./figures { exact, short_date }
-import ./outcome { Way }
+import ./step { Step }
+
+// What's held once the day's earlier parts have settled. It leaves out an asset if there's none.
+pub fn held_step(label: Str, entry: Entry) -> Step {
+  valuation_step(label, entry.before.map(it => it.holding).filter(holding => holding.worth > 0))
+}
+
+// What's held at the day's end, of every acceptable asset.
+pub fn then_held_step(label: Str, entry: Entry) -> Step {
+  valuation_step(label, entry.after.map(it => it.holding))
+}
+
+fn valuation_step(label: Str, holdings: [Holding]) -> Step {
+  Step { label, cents: holdings.sum(value_of), columns: columns.values(holdings.map(holding_line)) }
+}
 
 // A part as it settles, with the holding on either side of it.
 pub data Movement { part: Part, before: Holding, after: Holding }
@@ -15,7 +29,7 @@ fn Movement.moved(self) -> Int { (@after.value - @before.value).abs() }
 fn Movement.lapsed(self) -> Int { @part.amount.abs() - @moved() }
 
 // The parts of earlier calls that settle that day.
-pub fn arrivals(entry: Entry, day: Day) -> List<Movement> {
+fn arrivals(entry: Entry, day: Day) -> List<Movement> {
   var found = List<Movement>()
   for at, opening in entry.opening {
     part = opening.due_on(day) else continue
@@ -50,7 +64,8 @@ pub fn movement_step(label: Str, movements: [Movement]) -> Step {
   }
 }
 
-pub fn arrival_steps(arrived: [Movement]) -> List<Step> {
+pub fn arrival_steps(entry: Entry, day: Day) -> List<Step> {
+  arrived = arrivals(entry, day)
   var steps = List<Step>()
   for (way, is_delivery) in [("Delivered", true), ("Returned", false)] {
     movements = arrived.filter(it => (it.part.amount > 0) == is_delivery)
@@ -100,8 +115,8 @@ pub fn on_its_way_step(entry: Entry) -> Step? {
 }
 
 // What a call goes by, once what's held has been shown.
-pub fn counted_step(entry: Entry) -> Step {
-  (label, cents) = ("Less what its collateral counts for", entry.counted.sum(value_of))
+pub fn counted_step(label: Str, entry: Entry) -> Step {
+  cents = entry.counted.sum(value_of)
   if entry.before.all(it => it.on_its_way.is_empty()) { return Step { label, cents } }
 
   var lines = List<Line>()
@@ -126,7 +141,8 @@ pub fn counted_step(entry: Entry) -> Step {
   }
 }
 
-pub fn call_step(entry: Entry) -> Step {
+// The parts of the day's own call, and when each is due.
+pub fn call_step(label: Str, entry: Entry) -> Step {
   var lines = List<Line>()
   for at, part in entry.parts {
     if part.amount != 0 {
@@ -134,10 +150,9 @@ pub fn call_step(entry: Entry) -> Step {
     }
   }
 
-  transfer = entry.transfer()
   Step {
-    label: Way(transfer).called,
-    cents: transfer.abs(),
+    label,
+    cents: entry.transfer().abs(),
     columns: headed("Due", "Counts for", lines),
     role: :transfer,
   }

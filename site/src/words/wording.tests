@@ -9,8 +9,9 @@ import ../rules/market { Market, Story }
 import ../rules/presets { Preset }
 import ../rules/preview { Preview }
 import ../rules/terms { Firm }
-import ./example { Example, Working }
+import ./example { Example }
 import ./sheet { Sheet }
+import ./working { Working }
 
 // The order of the market's prices.
 const asset_names: List<Text> = ["Cash", "Government bonds", "Corporate bonds", "Listed shares"]

@@ -150,6 +150,6 @@ Names, typing and clicking, scrolling by touch, saving and its notice, undo, pin
 
 ## The code
 
-In site/src, rules/ has the rules and their claims, words/ turns their answers into English, and views/ draws them. The files at the top hold the page's state. rules/promises.stet claims what the sheet promises of the year, rules/journeys.stet claims what becomes of each part of a call, and words/wording.tests has the model that reads the sheet.
+In site/src, rules/ has the rules and their claims, words/ turns their answers into English, and views/ draws them. The files at the top hold the page's state. rules/promises.stet claims what the sheet promises of the year, rules/journeys.stet claims what becomes of each part of a call, and by_hand/ has the model that reads the sheet.
 
 The page uses Stet's look, icons, tabs, toasts, tooltips, shortcuts, data table, diff view, relative times and undo. It leaves widgets/menus, since its selects have plain options, and the data table's toolbar, since four or five sortable columns need no search. The worked example is a list of steps in a fixed order, and the terms that are set aside are a short list of buttons, so neither is a data table. Nor are the example's lines for assets, which have to stay in columns on a phone, where a data table turns into cards or scrolls sideways. A slider has one knob, so it's the browser's own and not widgets/range_slider. Stet has no part for charts, so the chart is SVG.

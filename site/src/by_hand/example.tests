@@ -1,6 +1,5 @@
 // Works each example again by hand, from the sheet's English and the few figures that a reader has
 // to take from it, and has to get all its other figures and dates.
-import time
 import ../helpers { likely_choices, with_time }
 import ../rules/choices { Choices }
 import ../rules/market { Market, Story }
@@ -10,117 +9,91 @@ import ../rules/terms { Firm }
 import ../words/example { Example }
 import ../words/sheet { Sheet }
 import ../words/working { Working }
-import ./deal { Books, Deal, Pile, Promise, dates }
-import ./sheet_reader { blank_out, elm_and_oak, read_sheet }
-
-const month_names = [
-  "Jan", "Feb", "Mar", "Apr", "May", "Jun", "Jul", "Aug", "Sep", "Oct", "Nov", "Dec",
-]
-
-// The numbers in a line, and then each of its dates, as a business day.
-fn numbers_in(line: Str) -> List<Int> {
-  var numbers = blank_out(line.replace("−", "")).1
-  if line.contains("−") { numbers[numbers.size - 1] *= -1 }
-  words = line.words().list()
-  for at, word in words {
-    month = 1 + (month_names.find(word) else continue)
-    year = if words.get(at + 1) == "2028" { 2028 } else { 2027 }
-    day = words[at - 1].to_int() else panic("a date has a day")
-    numbers.push(dates.find(time.Date { year, month, day }) else panic("it's a business day"))
-  }
-
-  numbers
-}
-
-// A step's own sum, and then the numbers in each of its lines.
-type Figures = (Int, List<List<Int>>)
-
-fn figures_of(working: Working, label: Str) -> Figures? {
-  step = try working.steps.first_where(it => it.label.starts_with(label))
-  lines = step.columns?.lines else []
-  (step.cents, lines.map(line => numbers_in("{line.label} {line.note} {line.cells.join(" ")}")))
-}
-
-fn noted(working: Working, label: Str) -> List<Int> {
-  working.steps
-    .filter(it => it.label.starts_with(label))
-    .flat_map(it => it.notes)
-    .flat_map(it => numbers_in(it))
-}
-
-fn row(numbers: [Int]) -> List<Int> { numbers }
-
-fn pile_figures(pile: Pile) -> List<Int> {
-  if pile.counts_for == 10_000 { return [pile.asset, pile.worth, pile.worth] }
-  [pile.asset, 10_000 - pile.counts_for, pile.worth, pile.value()]
-}
+import ./deal { Books, Deal, Pile, Promise }
+import ./example_reader { AssetLine, Figures, Held, read_step, sums_noted }
+import ./sheet_reader { elm_and_oak, read_sheet }
 
 fn valuation(piles: [Pile]) -> Figures {
-  (piles.sum(pile => pile.value()), piles.map(pile => pile_figures(pile)))
+  lines = piles.map(pile => {
+    discount: Int? = if pile.counts_for < 10_000 { 10_000 - pile.counts_for } else { none }
+    AssetLine { asset: pile.asset, discount, market_value: pile.worth, counts_for: pile.value() }
+  })
+
+  Figures { cents: piles.sum(pile => pile.value()), lines }
+}
+
+// Adds up one figure of each line. There's no such step if there are no lines.
+fn totaled(take lines: List<AssetLine>, figure: fn(AssetLine) -> Int?) -> Figures? {
+  if lines.is_empty() { return none }
+  Figures { cents: lines.sum(line => figure(line) else panic("each line has it")), lines }
 }
 
 fn movements(parts: [Promise], before: [Pile], after: [Pile]) -> Figures? {
-  if parts.is_empty() { return none }
-  var total = 0, lines = List<List<Int>>()
-  for part in parts.sorted_by(it => it.at) {
-    (was, now) = (before[part.at], after[part.at])
-    moved = (now.value() - was.value()).abs()
-    total += moved
-    lines.push([now.asset, (now.worth - was.worth).abs(), moved])
-    if part.called < part.due { lines[lines.size - 1].push(part.called) }
-    if now.counts_for < 10_000 {
-      for held in [was, now] { lines.push([held.worth, held.value()]) }
-    }
-  }
-
-  (total, lines)
+  lines = parts.sorted_by(it => it.at).map(part => movement(part, before[part.at], after[part.at]))
+  totaled(lines, line => line.counts_for)
 }
 
-// The market values in a valuation's lines.
-fn read_piles(deal: Deal, held: Figures) -> List<Pile> {
+fn movement(part: Promise, was: Pile, now: Pile) -> AssetLine {
+  var line = AssetLine {
+    asset: now.asset,
+    market_value: (now.worth - was.worth).abs(),
+    counts_for: (now.value() - was.value()).abs(),
+  }
+
+  if part.called < part.due { line.called = part.called }
+  if now.counts_for < 10_000 {
+    line.held_before = Held { market_value: was.worth, counts_for: was.value() }
+    line.held_after = Held { market_value: now.worth, counts_for: now.value() }
+  }
+
+  line
+}
+
+// The piles that a valuation shows. An asset that has no line isn't held.
+fn piles_in(held: Figures, deal: Deal) -> List<Pile> {
   deal.piles.map(pile => {
-    line = held.1.first_where(it => it[0] == pile.asset)
-    Pile { ..pile, worth: line.map(it => it[it.size - 2]) else 0 }
+    line = held.lines.first_where(it => it.asset == pile.asset)
+    Pile { ..pile, worth: line?.market_value else 0 }
   })
 }
 
-fn expect_cut_as_worded(deal: Deal, working: Working, owed: Int, held: Int) {
-  (uncut, transfer) = (deal.uncut(owed, held), deal.transfer(owed, held))
-  shown =
-    ["Would have been", "Over the cap", "Cut by"].filter_map(label => figures_of(working, label)?.0)
-  expect shown
-    == if uncut == transfer { [] } else { row([uncut, deal.cap else 0, uncut - transfer]) }
+fn expect_cut_as_worded(deal: Deal, working: Working, owed: Int, counted: Int) {
+  (uncut, transfer) = (deal.uncut(owed, counted), deal.transfer(owed, counted))
+  expected: List<Int> = if uncut == transfer {
+    []
+  } else {
+    [uncut, deal.cap else 0, uncut - transfer]
+  }
+
+  labels = ["Would have been", "Over the cap", "Cut by"]
+  expect labels.filter_map(label => read_step(working, label)?.cents) == expected
 }
 
-// Takes what's owed and the market values held from the example, and works out all the rest.
-fn expect_transfer_as_worded(deal: Deal, working: Working, day: Int) {
-  opening = figures_of(working, "Less what its collateral") else panic("a call has its holdings")
-  before = read_piles(deal, opening)
-  expect opening == valuation(before.filter(pile => pile.worth > 0))
+// Takes the market values held from the example, and works out all the rest.
+fn expect_transfer_as_worded(deal: Deal, working: Working, day: Int, owed: Int) {
+  held = read_step(working, "Less what its collateral") else panic("a call has its holdings")
+  before = piles_in(held, deal)
+  expect held == valuation(before.filter(pile => pile.worth > 0))
 
-  expect_cut_as_worded(deal, working, working.steps[0].cents, opening.0)
+  expect_cut_as_worded(deal, working, owed, held.cents)
 
   var books = Books { piles: before }
-  parts = deal.call(edit books, day, working.steps[0].cents)
+  parts = deal.call(edit books, day, owed)
   deal.settle_due(edit books, day)
-  expect figures_of(working, if parts[0].amount > 0 { "Delivered" } else { "Returned" })
-    == movements(parts, before, books.piles)
-  expect figures_of(working, "Its collateral then") == some(valuation(books.piles))
+  expect read_step(working, if parts.sum(it => it.amount) > 0 { "Delivered" } else { "Returned" })
+    == some(movements(parts, before, books.piles) else panic("the sheet makes a call too"))
+  expect read_step(working, "Its collateral then") == some(valuation(books.piles))
 }
 
 // What was held before the day's parts settled. Where there's no discount, that isn't spelled out.
-fn read_opening(deal: Deal, working: Working, held: Figures) -> List<Pile> {
-  var piles = read_piles(deal, held)
+fn opening_piles(held: Figures, deal: Deal, working: Working) -> List<Pile> {
+  var piles = piles_in(held, deal)
   for (label, sign) in [("Delivered, from", 1), ("Returned, from", -1)] {
-    lines = figures_of(working, label)?.1 else []
-    for at, line in lines {
-      if line.size < 4 { continue }
-      edit pile = piles[piles.find_where(it => it.asset == line[0]) else panic("it may be given")]
-      pile.worth = if pile.counts_for < 10_000 {
-        lines[at + 1][0]
-      } else {
-        pile.worth - sign * line[1]
-      }
+    for line in read_step(working, label)?.lines else [] {
+      edit pile =
+        piles[piles.find_where(it => it.asset == line.asset) else panic("it may be given")]
+      moved = line.market_value else panic("what moves has a market value")
+      pile.worth = line.held_before?.market_value else (pile.worth - sign * moved)
     }
   }
 
@@ -128,39 +101,44 @@ fn read_opening(deal: Deal, working: Working, held: Figures) -> List<Pile> {
 }
 
 fn expect_settling_as_worded(deal: Deal, edit books: Books, working: Working, day: Int) {
-  held = figures_of(working, "The collateral held") else panic("a day has its holdings")
-  opening = read_opening(deal, working, held)
+  held = read_step(working, "The collateral held") else panic("a day has its holdings")
+  opening = opening_piles(held, deal, working)
   due = books.promises.filter(it => it.due == day).sorted_by(it => it.at)
   books.piles = copy opening
   deal.settle_due(edit books, day)
-  expect figures_of(working, "Delivered, from")
+  expect read_step(working, "Delivered, from")
     == movements(due.filter(it => it.amount > 0), opening, books.piles)
-  expect figures_of(working, "Returned, from")
+  expect read_step(working, "Returned, from")
     == movements(due.filter(it => it.amount < 0), opening, books.piles)
   expect held == valuation(books.piles.filter(pile => pile.worth > 0))
 
-  lapses = due
-    .map(it => row([opening[it.at].asset, -it.amount, -it.amount - opening[it.at].value()]))
-    .filter(line => line[2] > 0)
-  expect figures_of(working, "Lapses")
-    == if lapses.is_empty() { none } else { some((lapses.sum(line => line[2]), lapses)) }
+  lapsing = due.filter(part => -part.amount > opening[part.at].value()).map(part => {
+    pile = opening[part.at]
+    AssetLine { asset: pile.asset, to_go_back: -part.amount, lapses: -part.amount - pile.value() }
+  })
 
-  waiting = books.promises.map(it => row([opening[it.at].asset, it.amount, it.called, it.due]))
-  expect figures_of(working, "On its way")
-    == if waiting.is_empty() { none } else { some((waiting.sum(line => line[1]), waiting)) }
+  expect read_step(working, "Lapses") == totaled(lapsing, line => line.lapses)
+
+  waiting = books.promises.map(it => {
+    AssetLine { asset: opening[it.at].asset, called: it.called, due: it.due, counts_for: it.amount }
+  })
+
+  expect read_step(working, "On its way") == totaled(waiting, line => line.counts_for)
 }
 
 fn expect_call_as_worded(deal: Deal, edit books: Books, working: Working, day: Int, owed: Int) {
   (before, counted) = (copy books.piles, deal.counted(books))
   total = counted.sum(pile => pile.value())
   lapsing = total - before.sum(pile => pile.value()) - books.promises.sum(it => it.amount)
-  var lines = List<List<Int>>()
+  var lines = List<AssetLine>()
   if not books.promises.is_empty() {
-    for at, pile in before { lines.push([pile.asset, pile.value(), counted[at].value()]) }
+    for at, pile in before {
+      lines.push(AssetLine { asset: pile.asset, held: pile.value(), counted: counted[at].value() })
+    }
   }
 
-  expect figures_of(working, "Less what its collateral") == some((total, lines))
-  expect noted(working, "Less what its collateral") == [lapsing].filter(it => it > 0)
+  expect read_step(working, "Less what its collateral") == some(Figures { cents: total, lines })
+  expect sums_noted(working, "Less what its collateral") == [lapsing].filter(it => it > 0)
 
   expect_cut_as_worded(deal, working, owed, total)
 
@@ -174,23 +152,25 @@ fn expect_call_as_worded(deal: Deal, edit books: Books, working: Working, day: I
     "Called"
   }
 
-  expect figures_of(working, label)
-    == some((transfer.abs(), parts.map(it => row([before[it.at].asset, it.amount.abs(), it.due]))))
+  called = parts.map(it => {
+    AssetLine { asset: before[it.at].asset, due: it.due, counts_for: it.amount.abs() }
+  })
+
+  expect read_step(working, label) == some(Figures { cents: transfer.abs(), lines: called })
 
   deal.settle_due(edit books, day)
   at_once = movements(parts.filter(it => it.due == day), before, books.piles)
-  expect figures_of(working, if transfer > 0 { "Delivered at once" } else { "Returned at once" })
+  expect read_step(working, if transfer > 0 { "Delivered at once" } else { "Returned at once" })
     == at_once
-  expect figures_of(working, "The collateral then") == at_once.map(_ => valuation(books.piles))
+  expect read_step(working, "The collateral then") == at_once.map(_ => valuation(books.piles))
 }
 
 // With time to settle, the reader also keeps a note of the parts that they've worked out so far.
-fn expect_day_as_worded(deal: Deal, edit books: Books, working: Working, day: Int, name: Str) {
-  owed = figures_of(working, "{name} owes")?.0 else panic("a day has its debt")
+fn expect_day_as_worded(deal: Deal, edit books: Books, working: Working, day: Int, owed: Int) {
   expect_settling_as_worded(deal, edit books, working, day)
   if deal.values_on(day) { expect_call_as_worded(deal, edit books, working, day, owed) }
-  expect figures_of(working, "Left uncovered")?.0 == books.uncovered(owed)
-  expect noted(working, "Left uncovered")
+  expect read_step(working, "Left uncovered")?.cents == books.uncovered(owed)
+  expect sums_noted(working, "Left uncovered")
     == [books.piles.sum(pile => pile.worth), books.awaited(owed)].filter(it => it > 0)
 }
 
@@ -204,10 +184,11 @@ fn expect_examples_as_worded(choices: Choices, market: Market) {
       working = Example(preview, day, elm_and_oak).workings.first_where(it => it.firm == firm)
         else panic("a transfer has a working until it has settled")
       deal = if day < market.downgrade_day { usual } else { later }
+      owed = read_step(working, "{name} owes")?.cents else panic("a day has its debt")
       if deal.told.has(:same_day) {
-        expect_transfer_as_worded(deal, working, day)
+        expect_transfer_as_worded(deal, working, day, owed)
       } else {
-        expect_day_as_worded(deal, edit books, working, day, name)
+        expect_day_as_worded(deal, edit books, working, day, owed)
       }
     }
   }

@@ -5,7 +5,7 @@ import ./calendar { Schedule, Time }
 import ./calls { Cap, Rounding, RoundingStep, most_within }
 import ./choices { Choices, Switch }
 import ./money { Amount }
-import ./terms { Firm, Terms, Tightening }
+import ./terms { Firm, Terms }
 
 // These are in reading order, which the rest of this file follows.
 pub type Clause =

@@ -1,5 +1,5 @@
 // Plays a year's market through the terms, a day at a time.
-import ./assets { Accepted, Holding, is_settled, is_shared_out, share_out, value_of }
+import ./assets { Accepted, Holding, is_shared_out, share_out, value_of }
 import ./calendar { Day, DueDay }
 import ./calls { Call, follows, work_out }
 import ./market { Market, Quote }

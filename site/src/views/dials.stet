@@ -44,9 +44,9 @@ pub fn Dial.set(self, edit choices: Choices, figure: Int) {
 
 pub table Dial.kind(self) -> Kind {
   :threshold(_) or :lower_threshold or :minimum => :sum(least: 0)
-  :rounding_step or :cap => :sum(least: 1)
-  :discount(_) => :percentage
-  :time(_) => :days
+  :rounding_step or :cap                        => :sum(least: 1)
+  :discount(_)                                  => :percentage
+  :time(_)                                      => :days
 }
 
 // Where the slider can rest. Other figures can be typed.
@@ -88,7 +88,11 @@ pub fn Kind.write(self, figure: Int) -> Text {
 
 pub fn Kind.read(self, typed: Str) -> Int? {
   match self {
-    :sum(least) => if read_amount(typed) is some(amount) and amount >= least { amount } else { none }
+    :sum(least) => if read_amount(typed) is some(amount) and amount >= least {
+      amount
+    } else {
+      none
+    }
     :percentage => try read_discount(typed)
     :days => try read_time(typed)
   }
@@ -96,7 +100,8 @@ pub fn Kind.read(self, typed: Str) -> Int? {
 
 pub fn Kind.advice(self) -> Text {
   match self {
-    :sum(least) => "Enter {dollars(least)} to {dollars(max_amount)} in whole cents, as in 250,000 or 1.5m."
+    :sum(least) =>
+      "Enter {dollars(least)} to {dollars(max_amount)} in whole cents, as in 250,000 or 1.5m."
     :percentage => "Enter 0% to {percentage(max_discount)}, to two decimal places."
     :days => "Enter 0 to {max_time} whole business days."
   }
